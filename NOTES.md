@@ -1,0 +1,14 @@
+# Notes
+
+## Open questions
+- SPEC.md names no command language. Any line of text is taken as one command, and the decimal numbers in it as its arguments. Is there a real command dictionary to follow?
+- It gives no uplink format, so this program defines one. Does a flight expander already exist that it has to match?
+- It gives no figure for the expander's depth or for the window. The depth is 4 unless `--depth` states another, up to 8, and a window is only enforced if `--window` states one.
+
+## Rules that must always hold
+1. The rover runs exactly the commands that I wrote, with the same arguments, in the same order.
+2. A loop is used only when it and its patches are smaller than the commands that they replace.
+3. Loops never nest deeper than the depth that I stated for the expander.
+4. The expander works in a small fixed space, and no file can crash it.
+5. A file that was damaged on the way is refused before any of its commands is run.
+6. I'm never given a file that's too large for the window that I stated.
