@@ -1,0 +1,99 @@
+// Numbers as a planner writes them. Each is kept as a whole number of its smallest unit, so that
+// steps are exact, together with a style that gives back its spelling.
+
+// Any number of this many digits fits in 64 bits.
+pub const max_digits = 18
+
+pub type DigitCount = Int where 0 <= it <= max_digits
+
+pub data Style {
+  places: DigitCount = 0,      // The unit is 10 to the power -places.
+  min_places: DigitCount = 0,  // Zeros at the end are dropped, down to this many places.
+  width: DigitCount = 0,       // The whole part is padded with zeros to this many digits.
+} where min_places <= places
+
+// A number in the style of its own spelling. For example, 02.50 is 250, with two places and a width
+// of two.
+pub data Numeral { value: Int, style: Style }
+
+const digits = ascii_set("0123456789")
+
+// Returns where the unsigned number that starts at `start` ends.
+pub fn end_of(text: [u8], start: Size) -> Size {
+  require start <= text.size
+
+  end = text.skip(start, digits)
+  has_fraction = end + 1 < text.size and text[end] == '.' and text[end + 1].is_digit()
+  if has_fraction { text.skip(end + 1, digits) } else { end }
+}
+
+// Reads an unsigned number that `end_of` found. Returns none if it has too many digits.
+pub fn read(text: [u8]) -> Numeral? {
+  (whole, after_point) = text.cut('.')
+  fraction = after_point else []
+  if whole.size + fraction.size > max_digits { return none }
+
+  var value = 0
+  for digit in text {
+    if digit != '.' { value = value * 10 + Int(digit - '0') }
+  }
+
+  width = if whole.size > 1 and whole[0] == '0' { whole.size } else { 0 }
+  Numeral { value, style: Style { places: fraction.size, min_places: fraction.size, width } }
+}
+
+pub fn Style.write(self, value: Int, edit out: List<u8>) {
+  if value < 0 { out.push('-') }
+  magnitude = if value < 0 { u64(0) -% u64.wrap(value) } else { u64(value) }
+  if self == Style {} {
+    out.extend("{magnitude}")
+    return
+  }
+
+  unit = u64(10.pow(@places))
+  out.extend("{magnitude / unit}".pad_start(@width, '0'))
+
+  var fraction = Int(magnitude % unit), places: Int = @places
+  while places > @min_places and fraction % 10 == 0 {
+    fraction /= 10
+    places -= 1
+  }
+
+  if places > 0 { out.extend(".{fraction.zero_pad(places)}") }
+}
+
+// Returns this number in the units of `style`, if that style spells it the same way.
+pub fn Numeral.in_style(self, style: Style) -> Int? {
+  if style == @style { return @value }
+  if style.places < @style.places { return none }
+
+  scaled = try @value.checked_mul(10.pow(style.places - @style.places))
+  var spelled = List<u8>(), respelled = List<u8>()
+  @style.write(@value, edit spelled)
+  style.write(scaled, edit respelled)
+  if spelled == respelled { scaled } else { none }
+}
+
+// Looks at the numbers in one argument of many commands, to find a style that suits them all. Then
+// 12.5, 15 and 17.5 can be steps of one loop.
+pub type Survey {
+  most_places: DigitCount = 0,
+  fewest_places: DigitCount = max_digits,
+  padded_places: DigitCount = 0,  // The most places of any number that ends in a needless zero.
+  width: DigitCount = 0,
+}
+
+pub fn Survey.new() -> Survey { Survey {} }
+
+pub fn Survey.add(edit self, numeral: Numeral) {
+  places = numeral.style.places
+  @most_places = max(@most_places, places)
+  @fewest_places = min(@fewest_places, places)
+  if numeral.value % 10 == 0 { @padded_places = max(@padded_places, places) }
+  @width = max(@width, numeral.style.width)
+}
+
+// Requires that a number has been added.
+pub fn Survey.style(self) -> Style {
+  Style { places: @most_places, min_places: max(@fewest_places, @padded_places), width: @width }
+}
