@@ -1,0 +1,123 @@
+// Turns a planner's text into commands. Each line is split into its numbers, which are the
+// arguments, and its form, which is everything else. `TURN az=12.5` has the form `TURN az=…`.
+import ./numeral { Numeral, Style, Survey }
+import ./sequence { Sequence }
+
+// The expander holds one command's arguments at a time. Any further numbers stay in the form.
+pub const max_arguments = 32
+
+// There's a piece of text before each argument, and one after the last.
+pub data Form { pieces: List<List<u8>>, styles: List<Style> } where pieces.size == styles.size + 1
+
+pub data Listing { forms: List<Form>, commands: Sequence }
+
+const name_bytes = ascii_set_where(c => c is 'a'..='z' | 'A'..='Z' | '0'..='9' | '_')
+const byte_order_mark: [u8; 3] = [0xef, 0xbb, 0xbf]
+
+// A line can't contain a newline, so that marks where an argument was taken out.
+const hole: u8 = '\n'
+
+// Returns the lines that hold commands, without the blanks around them.
+pub fn command_lines(text: [u8]) -> List<[u8]> {
+  var lines = List<[u8]>()
+  for untrimmed in (text.strip_prefix(byte_order_mark) else text).split('\n') {
+    line = untrimmed.trim()
+    if not line.is_empty() and line[0] != '#' { lines.push(line) }
+  }
+
+  lines
+}
+
+pub fn parse(lines: [[u8]]) -> Listing {
+  common_styles = survey(lines)
+  var form_numbers = Map<(Int, List<Style>), Int>(), shape_numbers = Map<List<u8>, Int>()
+  var listing = Listing { forms: [], commands: Sequence.new() }
+  var split = SplitLine {}, values = List<Int>()
+  for line in lines {
+    split.read(line)
+    var styles = copy common_styles.get(split.shape) else panic("every line was surveyed")
+    values.clear()
+    for i, number in split.numerals {
+      // A number that's spelled unlike its neighbors keeps its spelling, in a form of its own.
+      scaled = number.in_style(styles[i])
+      if scaled is none { styles[i] = number.style }
+      values.push(scaled else number.value)
+    }
+
+    shape = shape_numbers.get_or_insert(split.shape, shape_numbers.size)
+    form = form_numbers.get_or_insert((shape, styles), listing.forms.size)
+    if form == listing.forms.size {
+      listing.forms.push(Form { pieces: split.shape.split(hole).map(piece => copy piece), styles })
+    }
+
+    listing.commands.push(form, values)
+  }
+
+  listing
+}
+
+// Returns the usual style of each argument, for each shape of line.
+fn survey(lines: [[u8]]) -> Map<List<u8>, List<Style>> {
+  var surveys = Map<List<u8>, List<Survey>>(), split = SplitLine {}
+  for line in lines {
+    split.read(line)
+    edit arguments =
+      surveys.get_or_insert_by(split.shape, () => List.filled(split.numerals.size, Survey.new()))
+
+    for i, number in split.numerals { arguments[i].add(number) }
+  }
+
+  Map.of_pairs(surveys.map((shape, arguments) => (shape, arguments.map(each => each.style()))))
+}
+
+// A line's shape is its text, with a hole in place of each of its numbers.
+type SplitLine { shape: List<u8> = [], numerals: List<Numeral> = [] }
+
+fn SplitLine.read(edit self, line: [u8]) {
+  @shape.clear()
+  @numerals.clear()
+
+  // Digits in the command's name aren't an argument.
+  var at = if line.first() is some(first) and first.is_letter() {
+    line.skip(0, name_bytes)
+  } else {
+    0
+  }
+
+  var copied = 0
+  while at < line.size and @numerals.size < max_arguments {
+    if not line[at].is_digit() {
+      at += 1
+      continue
+    }
+
+    end = numeral.end_of(line, at)
+    if numeral.read(line[at..end]) is some(number) {
+      // A zero can't hold a sign, so the sign of -0 stays in the shape.
+      is_negative = has_minus_sign(line, at) and number.value != 0
+      @shape.extend(line[copied..at - Int(is_negative)])
+      @shape.push(hole)
+      @numerals.push(if is_negative { Numeral { ..number, value: -number.value } } else { number })
+      copied = end
+    }
+
+    at = end
+  }
+
+  @shape.extend(line[copied..])
+}
+
+// The dash in `tile-3` or `2027-01` is a hyphen.
+fn has_minus_sign(line: [u8], at: Int) -> Bool {
+  at >= 1 and line[at - 1] == '-' and not (at >= 2 and name_bytes.has(line[at - 2]))
+}
+
+// Appends the line that has this form and these arguments, with no newline.
+pub fn Form.write(self, arguments: [Int], edit out: List<u8>) {
+  for i, style in @styles {
+    out.extend(@pieces[i])
+    style.write(arguments[i], edit out)
+  }
+
+  out.extend(@pieces[@styles.size])
+}

@@ -1,0 +1,57 @@
+fn parsed(text: Str) -> Listing { parse(command_lines(text)) }
+
+fn Listing.lines(self) -> List<List<u8>> {
+  List.filled_by(@commands.size(), i => {
+    command = @commands.at(i)
+    var line = List<u8>()
+    @forms[command.form].write(command.terms, edit line)
+    line
+  })
+}
+
+fn arguments_of(line: Str) -> List<Int> { copy parsed(line).commands.at(0).terms }
+
+test "comments, blank lines and outer blanks aren't commands" {
+  lines = command_lines("\u{feff}# sol 12\r\n\r\n  TURN  5 \r\n\t# next\nPAUSE # 1")
+  expect lines.map(line => line.utf8_lossy()) == ["TURN  5", "PAUSE # 1"]
+}
+
+test "the numbers in a line are its arguments" {
+  expect arguments_of("TURN az=12.5 el=-3") == [125, -3]
+  expect arguments_of("CAM2 L3 tile-007.img") == [3, 7]
+  expect arguments_of("12:05 TURN(-1,-0.0)") == [12, 5, -1, 0]
+  expect arguments_of("KEY 1234567890123456789 4") == [4]
+  expect arguments_of("LOAD" + " 1".repeat(40)).size == 32
+}
+
+test "numbers with different places share a form" {
+  listing = parsed("TURN 12.5\nTURN 15\nTURN 17.25")
+  expect listing.forms.size == 1
+  expect List.filled_by(3, i => listing.commands.at(i).terms[0]) == [1250, 1500, 1725]
+}
+
+test "a number that's spelled unlike the others gets its own form" {
+  listing = parsed("TURN 12.50\nTURN 15\nTURN 17.25")
+  expect List.filled_by(3, i => listing.commands.at(i).form) == [0, 1, 0]
+}
+
+table Token | text: Str {
+  name      | "A"
+  blank     | " "
+  newline   | "\n"
+  minus     | "-"
+  point     | "."
+  zero      | "0"
+  five      | "5"
+  many      | "999999999"
+}
+
+test "every line is spelled as it was written" (tokens: List<Token>) {
+  text = tokens.map(token => token.text).join("")
+  expect parsed(text).lines() == command_lines(text).map(line => copy line)
+}
+
+test "a line may hold any bytes" (text: List<u8>) {
+  lines = command_lines(text)
+  expect parse(lines).lines() == lines.map(line => copy line)
+}
