@@ -1,0 +1,26 @@
+# The packed format
+
+A *varint* is an unsigned LEB128 number of up to 64 bits. A *signed* number is a varint in zigzag
+order: 0, -1, 1, -2 and so on.
+
+## The file
+
+| Size | Field |
+|-|-|
+| 1 | `0xB1` |
+| 1 | How deep the loops nest, from 0 to 8 |
+| varint | How many forms there are |
+| 1 for each form | How many arguments the form has, from 0 to 32 |
+| varint | The size of the spellings |
+| that size | The spellings |
+| the rest | The program |
+| 4 | The CRC-32 (as in gzip) of all the earlier bytes, lowest byte first |
+
+A *form* is a command without its numbers, such as `TURN az=… el=…`. Its spelling is the text before
+its first argument, and then for each argument a style and the text after it. Each piece of text
+ends with a newline.
+
+Every argument is a whole number. Its *style* is the varint `places + 32 * optional + 1024 * width`.
+The number is printed with `places` digits after the point, of which the last `optional` are dropped
+while they're zeros, and its whole part is padded with zeros to `width` digits. None of the three is
+above 18.

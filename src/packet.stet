@@ -1,0 +1,112 @@
+// The file that goes up to the rover: a dictionary of forms, a program, and a checksum. FORMAT.md
+// describes its bytes.
+import crc
+import leb128
+import ./listing { Form, max_arguments }
+import ./numeral { DigitCount, Style }
+
+const marker: u8 = 0xb1
+const checksum_size = 4
+
+// An argument has one byte to say which loops step it.
+pub const max_depth = 8
+
+pub type Depth = Int where 0 <= it <= max_depth
+
+pub table Damage | message: LogLine {
+  not_packed     | "this isn't a packed sequence"
+  bad_checksum   | "the checksum doesn't match, so the file is damaged"
+  bad_header     | "the header is malformed"
+}
+
+// The parts of a file whose checksum is right. They're borrowed, so opening one takes no memory.
+pub type Packet {
+  pub readonly depth: Depth,   // How deep the program's loops nest.
+  pub readonly arities: [u8],  // How many arguments each form has.
+  pub readonly program: [u8],
+  spellings: [u8],
+}
+
+pub fn seal(depth: Depth, forms: [Form], program: [u8]) -> List<u8> {
+  var spellings = List<u8>()
+  for form in forms {
+    for i, piece in form.pieces {
+      if i > 0 { leb128.put(edit spellings, style_code(form.styles[i - 1])) }
+      spellings.extend(piece)
+      spellings.push('\n')
+    }
+  }
+
+  var out: List<u8> = [marker, u8(depth)]
+  leb128.put(edit out, u64(forms.size))
+  for form in forms { out.push(u8(form.styles.size)) }
+  leb128.put(edit out, u64(spellings.size))
+  out.extend(spellings)
+  out.extend(program)
+  out.put_le32(crc.crc32(0, out))
+  out
+}
+
+pub fn open(file: [u8]) -> Packet fails Damage {
+  claim never panics
+  claim never allocates
+
+  // Nothing is read from a file unless its last four bytes are the CRC-32 of all the others.
+  claim if succeeds {
+    file.size >= 4 and file.le32(file.size - 4) == crc.crc32(0, file[..file.size - 4])
+  }
+
+  if file.size < 2 + checksum_size or file[0] != marker { fail Damage.not_packed }
+  contents = file[..file.size - checksum_size]
+  if file.load_le32(contents.size) != crc.crc32(0, contents) { fail Damage.bad_checksum }
+
+  depth = Depth.of(Int(contents[1])) else fail Damage.bad_header
+  (arities, after_arities) = split_sized(contents[2..])
+  (spellings, program) = split_sized(after_arities)
+  if arities.any(arity => arity > max_arguments) { fail Damage.bad_header }
+  Packet { depth, arities, program, spellings }
+}
+
+// Reads a size, and returns that many of the following bytes, and then the rest.
+fn split_sized(bytes: [u8]) -> ([u8], [u8]) {
+  var at = 0
+  size = leb128.read(bytes, edit at) else fail Damage.bad_header
+  if size > u64(bytes.size - at) { fail Damage.bad_header }
+  (bytes[at..at + Int(size)], bytes[at + Int(size)..])
+}
+
+// Reads the text of the forms, which is only needed to print commands.
+pub fn Packet.forms(self) -> List<Form> {
+  var forms = List<Form>(), at = 0
+  for arity in @arities {
+    var pieces = List<List<u8>>(), styles = List<Style>()
+    for i in 0..=Int(arity) {
+      if i > 0 {
+        code = leb128.read(@spellings, edit at) else fail Damage.bad_header
+        styles.push(style_of(code) else fail Damage.bad_header)
+      }
+
+      size = @spellings[at..].find('\n') else fail Damage.bad_header
+      pieces.push(@spellings[at..at + size])
+      at += size + 1
+    }
+
+    forms.push(Form { pieces, styles })
+  }
+
+  if at != @spellings.size { fail Damage.bad_header }
+  forms
+}
+
+// The usual styles take one byte.
+fn style_code(style: Style) -> u64 {
+  claim style_of(result) == style
+
+  u64(style.places + 32 * (style.places - style.min_places) + 1024 * style.width)
+}
+
+fn style_of(code: u64) -> Style? {
+  places = try DigitCount.of(Int(code % 32))
+  min_places = try DigitCount.of(places - Int(code / 32 % 32))
+  Style { places, min_places, width: try DigitCount.of(Int(code / 1024)) }
+}
