@@ -24,3 +24,9 @@ Every argument is a whole number. Its *style* is the varint `places + 32 * optio
 The number is printed with `places` digits after the point, of which the last `optional` are dropped
 while they're zeros, and its whole part is padded with zeros to `width` digits. None of the three is
 above 18.
+
+## The program
+
+A program is a series of items. Each begins with a varint, its *tag*.
+
+A **command** has the tag `2 + 2 * form`, and then each of the form's arguments as a signed number.

@@ -17,6 +17,7 @@ pub table Damage | message: LogLine {
   not_packed     | "this isn't a packed sequence"
   bad_checksum   | "the checksum doesn't match, so the file is damaged"
   bad_header     | "the header is malformed"
+  bad_program    | "the program is malformed"
 }
 
 // The parts of a file whose checksum is right. They're borrowed, so opening one takes no memory.
@@ -26,6 +27,7 @@ pub type Packet {
   pub readonly program: [u8],
   spellings: [u8],
 }
+  claim every arity in @arities { arity <= max_arguments }
 
 pub fn seal(depth: Depth, forms: [Form], program: [u8]) -> List<u8> {
   var spellings = List<u8>()
