@@ -29,4 +29,14 @@ above 18.
 
 A program is a series of items. Each begins with a varint, its *tag*.
 
-A **command** has the tag `2 + 2 * form`, and then each of the form's arguments as a signed number.
+| Tag | Item | What follows |
+|-|-|-|
+| 0 | A loop | Its count of turns, which is at least 2. The size of its body, and the body |
+| `2 + 2 * form` | A command | Each of the form's arguments, as a signed number |
+| `3 + 2 * form` | A command that steps | For each argument, a signed base, a mask byte, and a signed step for each bit that's set in the mask |
+
+Counts and sizes are varints. A body is a series of one or more items.
+
+Bit 0 of a mask stands for the outermost loop around the command, bit 1 for the next one in, and so
+on. Turns count from 0. An argument's value is its base plus each step times that loop's turn, in
+64-bit two's complement arithmetic that wraps.

@@ -2,7 +2,7 @@
 import ./encoder
 import ./expander { Expander }
 import ./listing
-import ./packet
+import ./packet { Depth }
 
 pub fn pack(text: [u8]) -> List<u8> {
   // No file is returned until the expander has given back the planner's commands from it.
@@ -17,13 +17,14 @@ pub fn pack(text: [u8]) -> List<u8> {
 }
 
 // Calls `visit` with each command's line, which has no newline.
-pub fn expand<E>(file: [u8], visit: fn([u8]) fails E) {
+pub fn expand<E>(file: [u8], stack_depth: Depth, visit: fn([u8]) fails E) {
   opened = packet.open(file)
   forms = opened.forms()
-  var machine = Expander.new(opened), line = List<u8>()
+  var machine = Expander.new(opened, stack_depth), line = List<u8>()
   loop {
     match machine.step() {
       :finished => return
+      :working => {}
       :command => {
         line.clear()
         forms[machine.form].write(machine.arguments, edit line)
@@ -39,7 +40,7 @@ type Mismatch {}
 fn expands_to(file: [u8], text: [u8]) -> Bool {
   lines = listing.command_lines(text)
   var matched = 0
-  expand(file, line => {
+  expand(file, 0, line => {
     if matched == lines.size or line != lines[matched] { fail Mismatch {} }
     matched += 1
   }) catch _ {

@@ -1,6 +1,6 @@
 fn expanded(file: [u8]) -> Text {
   var text = ""
-  expand(file, line => text.add("{line.utf8_lossy()}\n"))
+  expand(file, 8, line => text.add("{line.utf8_lossy()}\n"))
   text
 }
 

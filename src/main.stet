@@ -2,7 +2,9 @@
 import cli
 import io
 import ./codec
-import ./packet
+import ./packet { Depth }
+
+const default_depth = 4
 
 // Folds a list of rover commands into nested loops, and expands it again.
 data Options { action: Action }
@@ -16,7 +18,8 @@ data Pack {
 }
 
 data Expand {
-  out: cli.File?,  // write the commands here, and not to standard output
+  out: cli.File?,                // write the commands here, and not to standard output
+  depth: Depth = default_depth,  // how many loops the expander's stack holds, up to 8
 }
 
 Options is cli.Cli { action as "COMMAND" }
@@ -41,7 +44,7 @@ fn pack(file: cli.FileOrDash, options: Pack) {
 fn expand(file: cli.FileOrDash, options: Expand) {
   packed = read_input(file, options.out?.path())
   io.save_or_print(options.out?.path(), add => {
-    codec.expand(packed, line => {
+    codec.expand(packed, options.depth, line => {
       add(line)
       add("\n")
     })

@@ -17,6 +17,7 @@ pub table Damage | message: LogLine {
   not_packed     | "this isn't a packed sequence"
   bad_checksum   | "the checksum doesn't match, so the file is damaged"
   bad_header     | "the header is malformed"
+  too_deep       | "the loops nest deeper than the expander's stack"
   bad_program    | "the program is malformed"
 }
 

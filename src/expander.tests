@@ -1,0 +1,88 @@
+import leb128
+import random
+import ./model
+
+// Form n has n arguments.
+const arities: [u8; 3] = [0, 1, 2]
+
+// Returns each command as its form, followed by its arguments.
+fn run(program: [u8], depth: Depth = 3, stack_depth: Depth = 3) -> List<List<Int>> {
+  file = packet.seal(depth, listing.parse(listing.command_lines("A\nB 1\nC 1 2")).forms, program)
+  var machine = Expander.new(packet.open(file), stack_depth), commands = List<List<Int>>()
+  loop {
+    match machine.step() {
+      :finished => return commands
+      :working => {}
+      :command => commands.push(concat_ints(machine.form, machine.arguments[..machine.form]))
+    }
+  }
+}
+
+fn concat_ints(first: Int, rest: [Int]) -> List<Int> {
+  var all: List<Int> = [first]
+  all.extend(rest)
+  all
+}
+
+// Two turns of { three turns of { B 5 + 10i - j }, A }.
+const nested: [u8; 12] = [0, 2, 9, 0, 3, 5, 5, 10, 0b11, 20, 1, 2]
+
+test "nested loops, worked by hand" {
+  expect run(nested) == [[1, 5], [1, 4], [1, 3], [0], [1, 15], [1, 14], [1, 13], [0]]
+}
+
+test "a program that needs more frames than there are is refused" {
+  expect run(nested, depth: 2, stack_depth: 2).size == 8
+  expect run(nested, depth: 2, stack_depth: 1) fails :too_deep
+  expect run(nested, depth: 1, stack_depth: 8) fails :bad_program
+}
+
+test "a malformed item is refused" {
+  expect run([8]) fails :bad_program                    // There's no such form.
+  expect run([6, 1]) fails :bad_program                 // An argument is missing.
+  expect run([0, 1, 1, 2]) fails :bad_program           // The loop has one turn.
+  expect run([0, 2, 0]) fails :bad_program              // The body is empty.
+  expect run([0, 2, 2, 2]) fails :bad_program           // The body is cut short.
+  expect run([0, 2, 1, 4, 0]) fails :bad_program        // A command runs out of its body.
+  expect run([0, 2, 4, 5, 0, 2, 2]) fails :bad_program  // A step has no loop.
+}
+
+fn put_random_argument(edit out: List<u8>, edit rng: random.Rng, has_steps: Bool, level: Int) {
+  leb128.put(edit out, rng.next() >> rng.below(64))
+  if not has_steps { return }
+  mask = u8(rng.below(1 << level))
+  out.push(mask)
+  for _ in 0..mask.count_ones() { leb128.put(edit out, rng.next() >> rng.below(64)) }
+}
+
+fn put_random_command(edit out: List<u8>, edit rng: random.Rng, level: Int) {
+  form = rng.below(3)
+  has_steps = rng.chance(0.5)
+  out.push(u8(2 + 2 * form + Int(has_steps)))
+  for _ in 0..form { put_random_argument(edit out, edit rng, has_steps, level) }
+}
+
+fn random_items(edit rng: random.Rng, level: Int) -> List<u8> {
+  var out = List<u8>()
+  for _ in 0..rng.between(1, 3) {
+    if level == 3 or rng.chance(0.5) {
+      put_random_command(edit out, edit rng, level)
+      continue
+    }
+
+    body = random_items(edit rng, level + 1)
+    out.extend([0, u8(rng.between(2, 4))])
+    leb128.put(edit out, u64(body.size))
+    out.extend(body)
+  }
+
+  out
+}
+
+test "it agrees with a plain reading of the format" (seed: u64) {
+  var rng = random.new(seed)
+  program = random_items(edit rng, 0)
+  lines = model.unroll(program, arities).lines
+  expect run(program)
+    == lines.map(line => concat_ints(line.form, line.arguments.map(terms => terms[0])))
+}

@@ -1,0 +1,60 @@
+// A slow and plain reading of FORMAT.md, for other tests to compare with. It shares no code with
+// the program, and expects a valid one.
+import cursor { Cursor }
+
+// Each argument is its base, and then a step for each loop around it.
+pub data Line { form: Int, arguments: List<List<Int>> }
+
+pub data Reading {
+  lines: List<Line> = [],
+  depth: Int = 0,  // How deep the loops nest.
+}
+
+// Unrolls every loop in a series of items that's inside `level` loops.
+pub fn unroll(program: [u8], arities: [u8], level: Int = 0) -> Reading {
+  var input = cursor.new(program), reading = Reading {}
+  while not input.is_at_end() {
+    tag = input.varint_size()
+    if tag >= 2 {
+      reading.lines.push(read_line(edit input, tag, arities, level))
+      continue
+    }
+
+    count = input.varint_size()
+    body = unroll(input.length_prefixed(), arities, level + 1)
+    var lines = List<Line>()
+    for turn in 0..count { lines.append(body.lines.map(line => at_turn(line, turn))) }
+
+    reading.lines.append(lines)
+    reading.depth = max(reading.depth, body.depth + 1)
+  }
+
+  reading
+}
+
+fn read_line(edit input: Cursor, tag: Int, arities: [u8], level: Int) -> Line {
+  var line = Line { form: tag / 2 - 1, arguments: [] }
+  for _ in 0..Int(arities[line.form]) { line.arguments.push(read_argument(edit input, tag, level)) }
+  line
+}
+
+fn read_argument(edit input: Cursor, tag: Int, level: Int) -> List<Int> {
+  var terms: List<Int> = [input.zigzag_varint()]
+  mask = if tag % 2 == 1 { Int(input.u8()) } else { 0 }
+  for bit in 0..level {
+    terms.push(if mask / 2.pow(bit) % 2 == 1 { input.zigzag_varint() } else { 0 })
+  }
+
+  terms
+}
+
+// Puts in a number for the innermost loop's turn.
+fn at_turn(line: Line, turn: Int) -> Line {
+  arguments = line.arguments.map(terms => {
+    var outer = copy terms[..terms.size - 1]
+    outer[0] = outer[0] +% turn *% terms[terms.size - 1]
+    outer
+  })
+
+  Line { form: line.form, arguments }
+}
