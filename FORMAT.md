@@ -32,6 +32,7 @@ A program is a series of items. Each begins with a varint, its *tag*.
 | Tag | Item | What follows |
 |-|-|-|
 | 0 | A loop | Its count of turns, which is at least 2. The size of its body, and the body |
+| 1 | A loop with patches | Its count. The size of its patches, and the patches. The size of its body, and the body |
 | `2 + 2 * form` | A command | Each of the form's arguments, as a signed number |
 | `3 + 2 * form` | A command that steps | For each argument, a signed base, a mask byte, and a signed step for each bit that's set in the mask |
 
@@ -40,3 +41,19 @@ Counts and sizes are varints. A body is a series of one or more items.
 Bit 0 of a mask stands for the outermost loop around the command, bit 1 for the next one in, and so
 on. Turns count from 0. An argument's value is its base plus each step times that loop's turn, in
 64-bit two's complement arithmetic that wraps.
+
+## Patches
+
+A loop's patches edit the commands that its body gives over all of its turns, as any loops inside it
+have left them. Each begins with the varint `4 * gap + kind`, where `gap` is how many of those
+commands go by untouched since the last patch, or since the start.
+
+| Kind | Effect on the next command | What follows |
+|-|-|-|
+| 0 | Skip it | Nothing |
+| 1 | Insert another before it | A command |
+| 2 | Replace it | A command |
+| 3 | Amend some of its arguments | A command's tag with the same form, a varint with bit n set if argument n changes, and those arguments |
+
+A patch is outside its own loop, so its arguments can only step with the loops around that one. It's
+an error for a patch to be left over when its loop ends.

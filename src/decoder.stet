@@ -4,13 +4,20 @@ import ./listing { max_arguments }
 import ./packet { Damage, Depth, Packet, max_depth }
 
 pub const loop_tag = 0
+pub const patched_loop_tag = 1
 pub const first_command_tag = 2
 
 // The start of a command. Its arguments follow.
 pub data Head { form: Size, arity: Size, has_steps: Bool } where arity <= max_arguments
 
 // A loop takes its turns from 0 to `last_turn`.
-pub data Loop { last_turn: u64, body: Reader }
+pub data Loop { last_turn: u64, patches: Reader, body: Reader }
+
+// A kind's position in this list is its code.
+pub type PatchKind = skip | insert | replace | amend
+
+// The start of a patch. `gap` commands go by untouched before it applies.
+pub data Patch { gap: u64, kind: PatchKind }
 
 // An argument's value is its base, plus a step for each turn that each loop around it has taken.
 // The outermost loop's step comes first.
@@ -24,13 +31,29 @@ pub fn Reader.is_done(self) -> Bool { @rest.is_empty() }
 // Reads a whole loop if that's the next item, and otherwise reads nothing.
 pub fn Reader.next_loop(edit self) -> Loop? {
   var ahead = self
-  if ahead.varint() != loop_tag { return none }
+  tag = ahead.varint()
+  if tag >= first_command_tag { return none }
 
   count = ahead.varint()
+  patches = if tag == patched_loop_tag { ahead.part() } else { Reader {} }
   body = ahead.part()
   if count < 2 or body.is_done() { fail Damage.bad_program }
   self = ahead
-  Loop { last_turn: count - 1, body }
+  Loop { last_turn: count - 1, patches, body }
+}
+
+// Returns none if there are no more patches.
+pub fn Reader.next_patch(edit self) -> Patch? {
+  if @is_done() { return none }
+  code = @varint()
+  Patch { gap: code / 4, kind: PatchKind.all[Int(code % 4)] }
+}
+
+// Reads which of a command's arguments an `amend` patch gives, as one bit for each.
+pub fn Reader.amended_arguments(edit self, head: Head) -> u64 {
+  mask = @varint()
+  if mask >> head.arity != 0 { fail Damage.bad_program }
+  mask
 }
 
 pub fn Reader.head(edit self, opened: Packet) -> Head {

@@ -1,6 +1,6 @@
 // The onboard side: gives out a program's commands one at a time. All of its state is in one
 // record of a fixed size, and it uses no heap and no recursion.
-import ./decoder { Argument, Loop, Reader }
+import ./decoder { Argument, Loop, Patch, Reader }
 import ./listing { max_arguments }
 import ./packet { Damage, Depth, Packet, max_depth }
 
@@ -9,10 +9,23 @@ pub type Progress = command | working | finished
 
 // A loop that's running.
 type Frame {
-  running: Loop = Loop { last_turn: 0, body: Reader {} },
   turn: u64 = 0,
-  after: Reader = Reader {},  // The items that follow the loop.
+  last_turn: u64 = 0,
+  body: Reader = Reader {},
+  after: Reader = Reader {},    // The items that follow the loop.
+  next_patch: Patch? = none,    // Its gap counts down as commands go by.
+  patches: Reader = Reader {},  // The rest of that patch, and the later ones.
 }
+
+// Moves on to the patch at the start of `rest`.
+fn Frame.resume(edit self, rest: Reader) {
+  from rest
+
+  @patches = rest
+  @next_patch = @patches.next_patch()
+}
+
+fn Frame.is_due_to_insert(self) -> Bool { @next_patch == Patch { gap: 0, kind: :insert } }
 
 pub type Expander {
   opened: Packet,
@@ -59,13 +72,67 @@ pub fn Expander.step(edit self) -> Progress fails Damage {
     return :working
   }
 
-  head = @code.head(@opened)
-  @form = head.form
-  for i in 0..head.arity {
-    @arguments[i] = @value_of(@code.argument(head, @frames_in_use))
+  // The outermost insertion that's due goes first. Then each loop around it may patch it.
+  inserter = @frames[..@frames_in_use].find_where(frame => frame.is_due_to_insert())
+  if inserter is some(level) {
+    @frames[level].resume(@load_command(@frames[level].patches, level))
+  } else {
+    @code = @load_command(@code, @frames_in_use)
+  }
+
+  for level in reverse 0..(inserter else @frames_in_use) {
+    if not @apply_patch(level) { return :working }
   }
 
   :command
+}
+
+// Passes the current command through one loop's patches. Returns false if it's skipped.
+fn Expander.apply_patch(edit self, level: Size) -> Bool {
+  proved require level < @frames_in_use and not @frames[level].is_due_to_insert()
+
+  patch = @frames[level].next_patch else return true
+  if patch.gap > 0 {
+    @frames[level].next_patch = Patch { ..patch, gap: patch.gap - 1 }
+    return true
+  }
+
+  source = @frames[level].patches
+  rest = match patch.kind {
+    :skip => source
+    :replace => @load_command(source, level)
+    :amend => @amend_command(source, level)
+    :insert => never
+  }
+
+  @frames[level].resume(rest)
+  patch.kind != :skip
+}
+
+// Reads a command that's inside `level` loops, and returns the bytes after it.
+fn Expander.load_command(edit self, source: Reader, level: Depth) -> Reader {
+  from source
+
+  var rest = source
+  head = rest.head(@opened)
+  @form = head.form
+  for i in 0..head.arity { @arguments[i] = @value_of(rest.argument(head, level), level) }
+  rest
+}
+
+// Reads new values for some of the current command's arguments, and returns the bytes after them.
+fn Expander.amend_command(edit self, source: Reader, level: Depth) -> Reader {
+  from source
+
+  var rest = source
+  head = rest.head(@opened)
+  if head.form != @form { fail Damage.bad_program }
+  amended = rest.amended_arguments(head)
+  for i in 0..head.arity {
+    if (amended >> i) & 1 == 1 { @arguments[i] = @value_of(rest.argument(head, level), level) }
+  }
+
+  rest
 }
 
 fn Expander.enter(edit self, next: Loop) {
@@ -74,7 +141,8 @@ fn Expander.enter(edit self, next: Loop) {
   // The header has understated the depth.
   if @frames_in_use == @opened.depth { fail Damage.bad_program }
 
-  @frames[@frames_in_use] = Frame { running: next, after: @code }
+  @frames[@frames_in_use] = Frame { last_turn: next.last_turn, body: next.body, after: @code }
+  @frames[@frames_in_use].resume(next.patches)
   @frames_in_use += 1
   @code = next.body
 }
@@ -83,20 +151,21 @@ fn Expander.end_turn(edit self) {
   proved require @frames_in_use > 0
 
   edit frame = @frames[@frames_in_use - 1]
-  if frame.turn < frame.running.last_turn {
+  if frame.turn < frame.last_turn {
     frame.turn += 1
-    @code = frame.running.body
+    @code = frame.body
   } else {
+    if frame.next_patch is not none { fail Damage.bad_program }
     @code = frame.after
     @frames_in_use -= 1
   }
 }
 
 // The format's arithmetic is modulo 2^64.
-fn Expander.value_of(self, argument: Argument) -> Int {
+fn Expander.value_of(self, argument: Argument, level: Depth) -> Int {
   var value = argument.base
-  for level in 0..@frames_in_use {
-    value = value +% argument.steps[level] *% Int.wrap(@frames[level].turn)
+  for outer in 0..level {
+    value = value +% argument.steps[outer] *% Int.wrap(@frames[outer].turn)
   }
 
   value

@@ -47,6 +47,29 @@ test "a malformed item is refused" {
   expect run([0, 2, 4, 5, 0, 2, 2]) fails :bad_program  // A step has no loop.
 }
 
+test "each kind of patch, worked by hand" {
+  // Five turns of { C i, 7 }. Skip the first, insert A before the third, replace that one with B 9,
+  // and amend the fifth's second argument to 8.
+  patches: [u8; 10] = [0, 4 + 1, 2, 2, 4, 18, 4 + 3, 6, 0b10, 16]
+  expect run(concat([[1, 5, 10], patches, [6, 7, 0, 1, 2, 14, 0]]))
+    == [[2, 1, 7], [0], [1, 9], [2, 3, 7], [2, 4, 8]]
+}
+
+test "an inner patch applies on every outer turn, and an outer patch has the last word" {
+  // Three turns of { two turns of { B 1 }, the second of them replaced with B 10 + i }.
+  inner: [u8; 11] = [1, 2, 5, 4 + 2, 5, 20, 1, 2, 2, 4, 2]
+  expect run(concat([[1, 3, 2, 3 * 4 + 2, 2, 11], inner]))
+    == [[1, 1], [1, 10], [1, 1], [0], [1, 1], [1, 12]]
+}
+
+test "a patch that doesn't suit its loop is refused" {
+  expect run([1, 2, 1, 2 * 4, 1, 2]) fails :bad_program          // It's beyond the last command.
+  expect run([1, 2, 2, 2 * 4 + 1, 2, 1, 2]) fails :bad_program   // It inserts after the last.
+  expect run([1, 2, 4, 3, 4, 1, 0, 1, 2]) fails :bad_program     // It amends another form.
+  expect run([1, 2, 4, 3, 4, 2, 0, 2, 4, 0]) fails :bad_program  // There's no such argument.
+  expect run([1, 2, 3, 2, 0, 2, 1, 2]) fails :bad_program        // It holds a loop.
+}
+
 fn put_random_argument(edit out: List<u8>, edit rng: random.Rng, has_steps: Bool, level: Int) {
   leb128.put(edit out, rng.next() >> rng.below(64))
   if not has_steps { return }
@@ -62,6 +85,26 @@ fn put_random_command(edit out: List<u8>, edit rng: random.Rng, level: Int) {
   for _ in 0..form { put_random_argument(edit out, edit rng, has_steps, level) }
 }
 
+// Patches a loop that gives these lines.
+fn random_patches(edit rng: random.Rng, lines: [model.Line], level: Int) -> List<u8> {
+  var out = List<u8>(), used = 0
+  loop {
+    gap = rng.below(4)
+    used += gap
+    if used >= lines.size { return out }
+    kind = rng.below(4)
+    out.push(u8(4 * gap + kind))
+    if kind == 1 or kind == 2 { put_random_command(edit out, edit rng, level) }
+    if kind == 3 {
+      mask = u8(rng.below(1 << lines[used].form))
+      out.extend([u8(3 + 2 * lines[used].form), mask])
+      for _ in 0..mask.count_ones() { put_random_argument(edit out, edit rng, true, level) }
+    }
+
+    if kind != 1 { used += 1 }
+  }
+}
+
 fn random_items(edit rng: random.Rng, level: Int) -> List<u8> {
   var out = List<u8>()
   for _ in 0..rng.between(1, 3) {
@@ -71,7 +114,16 @@ fn random_items(edit rng: random.Rng, level: Int) -> List<u8> {
     }
 
     body = random_items(edit rng, level + 1)
-    out.extend([0, u8(rng.between(2, 4))])
+    count = rng.between(2, 4)
+    is_patched = rng.chance(0.6)
+    out.extend([u8(Int(is_patched)), u8(count)])
+    if is_patched {
+      turn = model.unroll(body, arities, level + 1).lines
+      patches = random_patches(edit rng, List.filled(count, turn).flat_map(lines => lines), level)
+      leb128.put(edit out, u64(patches.size))
+      out.extend(patches)
+    }
+
     leb128.put(edit out, u64(body.size))
     out.extend(body)
   }

@@ -21,15 +21,43 @@ pub fn unroll(program: [u8], arities: [u8], level: Int = 0) -> Reading {
     }
 
     count = input.varint_size()
+    patches = if tag == 1 { input.length_prefixed() } else { [] }
     body = unroll(input.length_prefixed(), arities, level + 1)
     var lines = List<Line>()
     for turn in 0..count { lines.append(body.lines.map(line => at_turn(line, turn))) }
 
-    reading.lines.append(lines)
+    reading.lines.append(patched(lines, patches, arities, level))
     reading.depth = max(reading.depth, body.depth + 1)
   }
 
   reading
+}
+
+fn patched(lines: [Line], patches: [u8], arities: [u8], level: Int) -> List<Line> {
+  var input = cursor.new(patches), out = List<Line>(), used = 0
+  while not input.is_at_end() {
+    code = input.varint_size()
+    out.extend(lines[used..used + code / 4])
+    used += code / 4
+    if code % 4 == 1 or code % 4 == 2 {
+      tag = input.varint_size()
+      out.push(read_line(edit input, tag, arities, level))
+    } else if code % 4 == 3 {
+      tag = input.varint_size()
+      mask = input.varint_size()
+      var line = lines[used]
+      for i in 0..line.arguments.size {
+        if mask / 2.pow(i) % 2 == 1 { line.arguments[i] = read_argument(edit input, tag, level) }
+      }
+
+      out.push(line)
+    }
+
+    if code % 4 != 1 { used += 1 }
+  }
+
+  out.extend(lines[used..])
+  out
 }
 
 fn read_line(edit input: Cursor, tag: Int, arities: [u8], level: Int) -> Line {
