@@ -36,7 +36,8 @@ A program is a series of items. Each begins with a varint, its *tag*.
 | `2 + 2 * form` | A command | Each of the form's arguments, as a signed number |
 | `3 + 2 * form` | A command that steps | For each argument, a signed base, a mask byte, and a signed step for each bit that's set in the mask |
 
-Counts and sizes are varints. A body is a series of one or more items.
+Counts and sizes are varints. A body is a series of one or more items. A loop or a program gives
+fewer than 2^63 commands.
 
 Bit 0 of a mask stands for the outermost loop around the command, bit 1 for the next one in, and so
 on. Turns count from 0. An argument's value is its base plus each step times that loop's turn, in

@@ -2,6 +2,7 @@
 import cli
 import io
 import ./codec
+import ./outline
 import ./packet { Depth }
 
 const default_depth = 4
@@ -10,8 +11,9 @@ const default_depth = 4
 data Options { action: Action }
 
 type Action =
-  | pack(file: cli.FileOrDash, Pack)      // pack a list of commands
+  | pack(file: cli.FileOrDash, Pack)      // pack a list of commands, and print its outline
   | expand(file: cli.FileOrDash, Expand)  // print the commands in a packed sequence
+  | outline(file: cli.FileOrDash)         // print a packed sequence's outline
 
 data Pack {
   out: cli.File,  // write the packed sequence here
@@ -39,6 +41,12 @@ fn read_input(file: cli.FileOrDash, out: Path?) -> List<u8> {
 fn pack(file: cli.FileOrDash, options: Pack) {
   packed = codec.pack(read_input(file, options.out.path()))
   io.save_or_print(options.out.path(), add => add(packed))
+  print_outline(packed)
+}
+
+fn print_outline(packed: [u8]) {
+  text = outline.describe(packed)
+  io.with_stdout(add => add(text))
 }
 
 fn expand(file: cli.FileOrDash, options: Expand) {
@@ -55,6 +63,7 @@ fn run(action: Action) {
   match action {
     :pack(file, options) => pack(file, options)
     :expand(file, options) => expand(file, options)
+    :outline(file) => print_outline(read_input(file, none))
   }
 }
 

@@ -24,6 +24,14 @@ test "expanding gives back what was packed" with scenarios {
   })
 }
 
+test "packing prints the outline of the file that it wrote" with scenarios {
+  with_tool(() => {
+    printed = run_command("pack sweep -o packed").stdout
+    expect printed.starts_with("# 8 commands in {packed_file().size} bytes")
+    expect run_command("outline packed") == CommandResult { stdout: printed }
+  })
+}
+
 test "a dash stands for standard input" with scenarios {
   with_tool(() => {
     expect run_command("pack - -o packed", input: sweep).exit_code == 0

@@ -1,0 +1,129 @@
+// Shows a packed sequence to the people who review it. It reads the packed bytes, so what it shows
+// is what the rover will get.
+import printf
+import ./decoder { Argument, Head, Loop, Reader }
+import ./listing { Form }
+import ./numeral { Style }
+import ./packet { Damage, Depth, Packet }
+
+const counters = "ijklmnpq"  // One for each level of loop.
+
+pub fn describe(file: [u8]) -> Text {
+  opened = packet.open(file)
+  var outline = Outline { opened, forms: opened.forms() }
+  count = outline.add_items(Reader { rest: opened.program }, 0)
+  nesting = if opened.depth == 0 { "no loops" } else { "loops {opened.depth} deep" }
+  commands = count.with_noun("command", "commands")
+  "# {commands} in {file.size.with_commas()} bytes, with {nesting}\n{outline.text}"
+}
+
+type Outline { opened: Packet, forms: List<Form>, text: Text = "" }
+
+// Returns how many commands the items expand to.
+fn Outline.add_items(edit self, items: Reader, level: Depth) -> Int {
+  var rest = items, count = 0
+  while not rest.is_done() {
+    if rest.next_loop() is some(next) {
+      count = add_counts(count, @add_loop(next, level))
+    } else {
+      @add_line(level, @command_text(edit rest, level))
+      count = add_counts(count, 1)
+    }
+  }
+
+  count
+}
+
+fn Outline.add_loop(edit self, shown: Loop, level: Depth) -> Int {
+  if level >= @opened.depth { fail Damage.bad_program }
+  counter = Char(counters[level])
+  @add_line(level, "for {counter} = 0 to {shown.last_turn}:")
+  per_turn = @add_items(shown.body, level + 1)
+  turns = Int.of(shown.last_turn + 1) else fail Damage.bad_program
+  unpatched = per_turn.checked_mul(turns) else fail Damage.bad_program
+
+  var rest = shown.patches, position = 0, count = unpatched
+  while rest.next_patch() is some(patch) {
+    position = add_counts(position, Int(patch.gap))
+    (used, added, effect) = match patch.kind {
+      :skip => {
+        skipped = 1 + read_adjacent_skips(edit rest)
+        (skipped, -skipped, "skip {skipped.with_noun("command", "commands")}")
+      }
+      :insert => (0, 1, "first run {@command_text(edit rest, level)}")
+      :replace => (1, 0, "use {@command_text(edit rest, level)}")
+      :amend => (1, 0, "use {@amendment_text(edit rest, level)}")
+    }
+
+    if position > unpatched - max(used, 1) { fail Damage.bad_program }
+    within_turn = if per_turn == 1 { "" } else { ", command {position % per_turn + 1}" }
+    @add_line(level, "except at {counter} = {position / per_turn}{within_turn}: {effect}")
+    position += used
+    count = add_counts(count, added)
+  }
+
+  count
+}
+
+// The format allows fewer than 2^63 commands.
+fn add_counts(a: Int, b: Int) -> Int { a.checked_add(b) else fail Damage.bad_program }
+
+fn read_adjacent_skips(edit rest: Reader) -> Int {
+  var count = 0, ahead = rest
+  while ahead.next_patch() == decoder.Patch { gap: 0, kind: :skip } {
+    count += 1
+    rest = ahead
+  }
+
+  count
+}
+
+fn Outline.add_line(edit self, level: Depth, line: Str) {
+  @text.add("{"  ".repeat(level)}{line}\n")
+}
+
+fn Outline.command_text(self, edit rest: Reader, level: Depth) -> Text {
+  head = rest.head(@opened)
+  @form_text(edit rest, head, level, u64.max_value())
+}
+
+fn Outline.amendment_text(self, edit rest: Reader, level: Depth) -> Text {
+  head = rest.head(@opened)
+  @form_text(edit rest, head, level, rest.amended_arguments(head))
+}
+
+// Reads the arguments whose bits are set in `given`, and shows a star for each of the others.
+fn Outline.form_text(self, edit rest: Reader, head: Head, level: Depth, given: u64) -> Text {
+  form = @forms[head.form]
+  var line = copy form.pieces[0]
+  for i, style in form.styles {
+    if (given >> i) & 1 == 1 {
+      write_argument(rest.argument(head, level), style, edit line)
+    } else {
+      line.push('*')
+    }
+
+    line.extend(form.pieces[i + 1])
+  }
+
+  printf.replace_control_chars(line.replace("\t", " ").utf8_lossy())
+}
+
+// Writes a number, or a formula such as {-30 + 7.5i}.
+fn write_argument(argument: Argument, style: Style, edit line: List<u8>) {
+  if argument.steps.all(step => step == 0) { return style.write(argument.base, edit line) }
+
+  line.push('{')
+  style.write(argument.base, edit line)
+  for level, step in argument.steps {
+    if step == 0 { continue }
+    var spelled = List<u8>()
+    Style { places: style.places }.write(step, edit spelled)
+    size = spelled.strip_prefix("-") else spelled
+    line.extend(if step < 0 { " - " } else { " + " })
+    if size != "1".bytes { line.extend(size) }
+    line.push(counters[level])
+  }
+
+  line.push('}')
+}
