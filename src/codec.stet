@@ -10,7 +10,10 @@ pub fn pack(text: [u8]) -> List<u8> {
 
   parsed = listing.parse(listing.command_lines(text))
   var program = List<u8>()
-  encoder.put_plain(edit program, parsed.commands, 0, parsed.commands.size())
+  for at in 0..parsed.commands.size() {
+    encoder.put_command(edit program, parsed.commands.at(at), 0)
+  }
+
   file = packet.seal(0, parsed.forms, program)
   if not expands_to(file, text) { panic("the packed sequence doesn't expand to its input") }
   file
