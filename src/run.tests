@@ -1,0 +1,27 @@
+import ./samples
+
+fn run_from(text: Str, start: Size, period: Size) -> Run {
+  commands = samples.commands(text)
+  follow(commands, pattern.fit(commands, start, period), start)
+}
+
+fn sweep(from: Int, to: Int) -> Text { List.filled_by(to - from, i => "A {from + i};B;").join("") }
+
+test "a run spreads both ways from its seed" {
+  run = run_from(sweep(0, 20), 11, 2)
+  expect run.edits.is_empty()
+  expect run.whole == Span { start: Place { slot: -11, at: 0 }, end: Place { slot: 29, at: 40 } }
+  expect run.solid == run.whole
+}
+
+test "it carries on past exceptions, and lists them in order" {
+  run = run_from(sweep(0, 4) + "A 99;B;" + sweep(5, 16) + "A 16;C;" + sweep(17, 25), 20, 2)
+  expect run.edits.map(each => each.place.at) == [8, 33]
+  expect run.solid.start.at == 0 and run.solid.end.at == 50
+}
+
+test "it stops soon after a sweep starts again" {
+  run = run_from(sweep(0, 30).repeat(3), 70, 2)
+  expect run.solid.start.at == 59 and run.solid.end.at == 120
+  expect run.whole.start.at > 50 and run.whole.end.at < 130
+}
