@@ -1,0 +1,94 @@
+// Guesses where a group of commands may repeat. A guess is cheap and may be wrong.
+//
+// Trying every period everywhere would take quadratic time. So periods are measured between the
+// items of the best plan so far. Once each row of a panorama is one loop, the next row is only an
+// item or two away, however many commands lie between.
+import ./sequence { Sequence }
+
+// A group of `period` commands that begins at `start`, and has room for a second turn.
+pub data Seed { start: Size, period: Size }
+
+// A loop in the best plan so far, which covers the commands from `start` to `end`.
+pub data Folded { start: Size, end: Size, period: Size }
+
+// An item of that plan. Its kind is a command's form, or minus a loop's period.
+pub data Landmark { at: Size, kind: Int }
+
+const items_to_compare = 4
+const commands_to_probe = 8
+
+pub fn landmarks(commands: Sequence, loops: [Folded]) -> List<Landmark> {
+  var items = List<Landmark>(), at = 0, next_loop = 0
+  while at < commands.size() {
+    if loops.get(next_loop) is some(folded) and folded.start == at {
+      items.push(Landmark { at, kind: -folded.period })
+      at = folded.end
+      next_loop += 1
+    } else {
+      items.push(Landmark { at, kind: commands.at(at).form })
+      at += 1
+    }
+  }
+
+  items
+}
+
+// Calls `visit` with a seed wherever items resemble those that are `lag` items later. A long repeat
+// can't hide between widely spaced probes, so all the lags together take n log n probes.
+pub fn each_at_lag(commands: Sequence, items: [Landmark], lag: Size, visit: fn(Seed)) {
+  compared = min(lag, items_to_compare)
+  for first in 0..=items.size - lag - compared by max(lag / 4, 1) {
+    var alike = 0, has_loop = false
+    while alike < compared and items[first + alike].kind == items[first + lag + alike].kind {
+      has_loop |= items[first + alike].kind < 0
+      alike += 1
+    }
+
+    if alike < compared { continue }
+    period = items[first + lag].at - items[first].at
+    if not has_loop and not looks_regular(commands, items[first].at, period) { continue }
+
+    start = if lag < 8 { items[first].at } else { slide_back(commands, items[first].at, period) }
+    if start + 2 * period <= commands.size() { visit(Seed { start, period }) }
+  }
+}
+
+// Whether a few commands have the same forms one period later, and at least half of their arguments
+// are predictable.
+fn looks_regular(commands: Sequence, start: Size, period: Size) -> Bool {
+  var balance = 0
+  for at in start..min(start + min(period, commands_to_probe), commands.size() - period) {
+    balance += regularity(commands, at, period) else return false
+  }
+
+  balance >= 0
+}
+
+// A probe may land in the middle of the first turn, so this looks for where that began.
+fn slide_back(commands: Sequence, start: Size, period: Size) -> Size {
+  var last_regular = start
+  for at in reverse max(start - period / 2, 0)..start {
+    balance = regularity(commands, at, period) else return at + 1
+    if balance >= 0 { last_regular = at }
+    if last_regular - at >= commands_to_probe { return last_regular }
+  }
+
+  max(start - period / 2, 0)
+}
+
+// Returns how many more of a command's arguments are predictable than not, or none if the form is
+// different one period later. A predictable one stays the same, or takes the same step twice.
+fn regularity(commands: Sequence, at: Size, period: Size) -> Int? {
+  (first, second) = (commands.at(at), commands.at(at + period))
+  if first.form != second.form { return none }
+  third = if at + 2 * period < commands.size() { commands.at(at + 2 * period) } else { second }
+
+  var balance = 0
+  for base in 0..first.terms.size by commands.level + 1 {
+    step = second.terms[base] -% first.terms[base]
+    is_steady = third.form == first.form and third.terms[base] -% second.terms[base] == step
+    balance += if step == 0 or is_steady { 1 } else { -1 }
+  }
+
+  balance
+}
