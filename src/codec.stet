@@ -1,21 +1,21 @@
 // Packs a planner's text, and expands it again.
-import ./encoder
 import ./expander { Expander }
+import ./fold
 import ./listing
 import ./packet { Depth }
 
-pub fn pack(text: [u8]) -> List<u8> {
-  // No file is returned until the expander has given back the planner's commands from it.
-  claim expands_to(result, text)
+pub fn pack(text: [u8], stack_depth: Depth) -> List<u8> {
+  // No file is returned until an expander with the stated depth has given back the planner's
+  // commands from it.
+  claim expands_to(result, stack_depth, text)
 
   parsed = listing.parse(listing.command_lines(text))
-  var program = List<u8>()
-  for at in 0..parsed.commands.size() {
-    encoder.put_command(edit program, parsed.commands.at(at), 0)
+  program = fold.fold(parsed.commands, stack_depth)
+  file = packet.seal(program.depth, parsed.forms, program.bytes)
+  if not expands_to(file, stack_depth, text) {
+    panic("the packed sequence doesn't expand to its input")
   }
 
-  file = packet.seal(0, parsed.forms, program)
-  if not expands_to(file, text) { panic("the packed sequence doesn't expand to its input") }
   file
 }
 
@@ -40,10 +40,10 @@ pub fn expand<E>(file: [u8], stack_depth: Depth, visit: fn([u8]) fails E) {
 type Mismatch {}
 
 // Whether the file expands to all of the text's commands, in order, and to nothing else.
-fn expands_to(file: [u8], text: [u8]) -> Bool {
+fn expands_to(file: [u8], stack_depth: Depth, text: [u8]) -> Bool {
   lines = listing.command_lines(text)
   var matched = 0
-  expand(file, 0, line => {
+  expand(file, stack_depth, line => {
     if matched == lines.size or line != lines[matched] { fail Mismatch {} }
     matched += 1
   }) catch _ {

@@ -16,7 +16,8 @@ type Action =
   | outline(file: cli.FileOrDash)         // print a packed sequence's outline
 
 data Pack {
-  out: cli.File,  // write the packed sequence here
+  out: cli.File,                 // write the packed sequence here
+  depth: Depth = default_depth,  // how many loops the expander's stack holds, up to 8
 }
 
 data Expand {
@@ -39,7 +40,7 @@ fn read_input(file: cli.FileOrDash, out: Path?) -> List<u8> {
 }
 
 fn pack(file: cli.FileOrDash, options: Pack) {
-  packed = codec.pack(read_input(file, options.out.path()))
+  packed = codec.pack(read_input(file, options.out.path()), options.depth)
   io.save_or_print(options.out.path(), add => add(packed))
   print_outline(packed)
 }

@@ -7,13 +7,15 @@ pub data Line { form: Int, arguments: List<List<Int>> }
 
 pub data Reading {
   lines: List<Line> = [],
-  depth: Int = 0,  // How deep the loops nest.
+  depth: Int = 0,           // How deep the loops nest.
+  savings: List<Int> = [],  // For each loop, how much smaller it is than its commands would be.
 }
 
 // Unrolls every loop in a series of items that's inside `level` loops.
 pub fn unroll(program: [u8], arities: [u8], level: Int = 0) -> Reading {
   var input = cursor.new(program), reading = Reading {}
   while not input.is_at_end() {
+    start = input.position()
     tag = input.varint_size()
     if tag >= 2 {
       reading.lines.push(read_line(edit input, tag, arities, level))
@@ -26,7 +28,10 @@ pub fn unroll(program: [u8], arities: [u8], level: Int = 0) -> Reading {
     var lines = List<Line>()
     for turn in 0..count { lines.append(body.lines.map(line => at_turn(line, turn))) }
 
-    reading.lines.append(patched(lines, patches, arities, level))
+    lines = patched(lines, patches, arities, level)
+    reading.savings.append(body.savings)
+    reading.savings.push(lines.sum(plain_size) - (input.position() - start))
+    reading.lines.append(lines)
     reading.depth = max(reading.depth, body.depth + 1)
   }
 
@@ -85,4 +90,20 @@ fn at_turn(line: Line, turn: Int) -> Line {
   })
 
   Line { form: line.form, arguments }
+}
+
+// The fewest bytes in which the format can hold one command.
+fn plain_size(line: Line) -> Int {
+  steps = line.arguments.flat_map(terms => terms[1..].filter(step => step != 0))
+  masks = if steps.is_empty() { 0 } else { line.arguments.size }
+  bases = line.arguments.sum(terms => signed_size(terms[0]))
+  unsigned_size(2 + 2 * line.form) + bases + masks + steps.sum(signed_size)
+}
+
+fn signed_size(n: Int) -> Int {
+  unsigned_size(if n < 0 { -2 * i128(n) - 1 } else { 2 * i128(n) })
+}
+
+fn unsigned_size(n: i128) -> Int {
+  if n < 128 { 1 } else { 1 + unsigned_size(n / 128) }
 }

@@ -1,5 +1,6 @@
 // Follows a pattern forward and backward through the commands, noting each exception, until the two
 // have clearly parted.
+import ./choose { Cut }
 import ./encoder { Patches }
 import ./pattern { Pattern }
 import ./sequence { Command, Sequence }
@@ -78,18 +79,57 @@ fn walk(commands: Sequence, pattern: Pattern, from: Place, direction: Int) -> Tr
   trail
 }
 
-// Returns how many of the edits come before a slot.
-pub fn Run.edits_before(self, slot: Int) -> Size {
+// Returns the slots at which a loop's first turn might best begin. Its turns may line up with the
+// seed, with the run's start or with its end.
+pub fn Run.first_slots(self) -> List<Int> {
+  var slots = List<Int>()
+  for aligned in [@solid.start.slot, @solid.end.slot, 0] {
+    slots.push_unique(@whole.start.slot + (aligned - @whole.start.slot).floor_mod(@pattern.period))
+  }
+
+  slots
+}
+
+// Returns the size of the first n edits' patches, for each n.
+pub fn Run.patch_bytes(self, commands: Sequence) -> List<Int> {
+  var sizes: List<Int> = [0], patches = Patches.new(commands.level)
+  for each in @edits {
+    @add_patch(each, commands, @whole.start.slot, edit patches)
+    sizes.push(patches.bytes.size)
+  }
+
+  sizes
+}
+
+// Returns the cuts between whole turns, from `first_slot` on.
+pub fn Run.cuts(self, first_slot: Int, patch_bytes: [Int]) -> List<Cut> {
+  var cuts = List<Cut>(), passed = 0
+  offset = @whole.start.at - @whole.start.slot
+  for slot in first_slot..=@whole.end.slot by @pattern.period {
+    while passed < @edits.size and @edits[passed].place.slot < slot { passed += 1 }
+    cuts.push(Cut { at: slot + offset, patch_bytes: patch_bytes[passed] })
+  }
+
+  cuts
+}
+
+// Returns the patches of a loop that covers these slots.
+pub fn Run.patches(self, commands: Sequence, first_slot: Int, end_slot: Int) -> List<u8> {
+  var patches = Patches.new(commands.level)
+  for each in @edits[@edits_before(first_slot)..@edits_before(end_slot)] {
+    @add_patch(each, commands, first_slot, edit patches)
+  }
+
+  patches.bytes
+}
+
+fn Run.edits_before(self, slot: Int) -> Size {
   @edits.partition_point(each => each.place.slot < slot)
 }
 
-// Adds the patch for an edit, in a loop that begins at `first_slot`.
-pub fn Run.patch(self, change: Edit, commands: Sequence, first_slot: Int, edit patches: Patches) {
+fn Run.add_patch(self, change: Edit, commands: Sequence, first_slot: Int, edit patches: Patches) {
+  Place { slot, at } = change.place
   var terms = List<Int>()
-  form = @pattern.predict(change.place.slot, edit terms)
-  patches.change(
-    change.place.slot - first_slot,
-    Command { form, terms },
-    commands.at(change.place.at),
-  )
+  form = @pattern.predict(slot, edit terms)
+  patches.change(slot - first_slot, Command { form, terms }, commands.at(at))
 }

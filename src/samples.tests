@@ -2,6 +2,25 @@
 import ./listing
 import ./sequence { Sequence }
 
+// Rows of frames, each taken through some filters.
+pub fn panorama(rows: Int, columns: Int, filters: Int) -> List<Text> {
+  var lines: List<Text> = ["POWER on"]
+  for row in 0..rows {
+    lines.push("TILT {5 * row - 30}")
+    for column in 0..columns {
+      lines.push("TURN {F64(column) * 7.5}")
+      for filter in 1..=filters {
+        lines.extend(["FILTER L{filter}", "EXPOSE {80 + 20 * filter}"])
+      }
+
+      lines.push("PAUSE 2")
+    }
+  }
+
+  lines.push("POWER off")
+  lines
+}
+
 // Reads commands that are separated by semicolons.
 pub fn commands(text: Str) -> Sequence {
   listing.parse(listing.command_lines(text.replace(";", "\n"))).commands

@@ -1,0 +1,191 @@
+// Folds a sequence into loops, from the outside in.
+//
+// Each round looks for runs with longer periods, prices them, and has `choose` pick the cheapest
+// mix of all the runs so far. Pricing a run folds its body, which is how loops come to nest. The
+// body comes from the run's pattern and not from the input, so an exception in one row doesn't stop
+// the inner loop from being found.
+import ./choose { Choice, Cut, Offer }
+import ./encoder
+import ./packet { Depth }
+import ./pattern
+import ./run { Run }
+import ./seeds { Folded, Seed }
+import ./sequence { Sequence }
+
+pub data Program {
+  bytes: List<u8>,
+  depth: Depth,  // How deep its loops nest.
+  work: Int,     // Roughly how many commands were looked at to find it.
+}
+
+// Each round tries lags up to this many times longer than the last round's.
+const lag_growth = 4
+
+// A round stops following new seeds once it has looked at each command this many times, so that
+// input that's nearly regular at every period can't take quadratic time.
+const work_per_command = 48
+const work_for_any_round = 20_000
+
+// Returns the commands as a program whose loops nest no more than `levels` deep.
+pub fn fold(commands: Sequence, levels: Depth) -> Program {
+  claim result.depth <= levels
+
+  var search = Search.new(commands, levels)
+  search.write(if levels == 0 { [] } else { search.find_loops() })
+}
+
+// An offer is one run, cut into turns from one slot.
+data Origin { run: Size, first_slot: Int }
+
+type Search {
+  commands: read Sequence,
+  levels: Depth,
+  plain: List<u8>,         // The commands, written with no loops.
+  plain_bytes: List<Int>,  // Where each of them begins there, and then the end.
+  runs: List<Run> = [],
+  offers: List<Offer> = [],
+  origins: List<Origin> = [],  // One for each offer.
+
+  // For each period, and each block of that many commands, how far the runs that pass through the
+  // block reach. Loose runs are kept apart, since they mustn't hide better ones.
+  reaches: Map<(Size, Bool), List<Int>> = Map(),
+  work: Int = 0,
+}
+
+fn Search.new(commands: Sequence, levels: Depth) -> Search {
+  var plain = List<u8>(), plain_bytes: List<Int> = [0]
+  for at in 0..commands.size() {
+    encoder.put_command(edit plain, commands.at(at), commands.level)
+    plain_bytes.push(plain.size)
+  }
+
+  Search { commands, levels, plain, plain_bytes, work: commands.size() }
+}
+
+fn Search.find_loops(edit self) -> List<Choice> {
+  commands = @commands
+  var plan = choose.Plan { loops: [], bytes: @plain.size }
+  var items = seeds.landmarks(commands, []), first_lag = 1, last_lag = lag_growth
+  while 2 * first_lag <= items.size {
+    offers_before = @offers.size
+    work_limit = @work + work_per_command * commands.size() + work_for_any_round
+    for lag in first_lag..=min(last_lag, items.size / 2) {
+      seeds.each_at_lag(commands, items, lag, seed => if @work < work_limit { @follow(seed) })
+    }
+
+    first_lag = last_lag + 1
+    last_lag = min(last_lag * lag_growth, commands.size())
+    if @offers.size == offers_before { continue }
+
+    next_plan = choose.cheapest(@plain_bytes, @offers)
+    if next_plan.bytes < plan.bytes {
+      // The items are new, so the short lags are worth another look.
+      plan = next_plan
+      items = seeds.landmarks(commands, plan.loops.map(choice => @folded(choice)))
+      first_lag = 1
+    }
+  }
+
+  plan.loops
+}
+
+fn Search.folded(self, choice: Choice) -> Folded {
+  cuts = @offers[choice.offer].cuts
+  period = @runs[@origins[choice.offer].run].pattern.period
+  Folded { start: cuts[choice.first_cut].at, end: cuts[choice.last_cut].at, period }
+}
+
+// Grows a seed into a run, and offers it, unless an earlier run has covered it.
+fn Search.follow(edit self, seed: Seed) {
+  if @is_covered(seed, is_loose: false) { return }
+  guess = pattern.fit(@commands, seed.start, seed.period)
+  @work += 4 * seed.period
+  is_loose = guess.has_loose_terms()
+  if is_loose and @is_covered(seed, is_loose) { return }
+
+  found = run.follow(@commands, guess, seed.start)
+  @work += found.whole.end.at - found.whole.start.at
+  @cover(found, is_loose)
+
+  offers_before = @offers.size
+  patch_bytes = found.patch_bytes(@commands)
+  for first_slot in found.first_slots() { @offer(found, first_slot, patch_bytes) }
+  if @offers.size > offers_before { @runs.push(found) }
+}
+
+fn Search.is_covered(self, seed: Seed, is_loose: Bool) -> Bool {
+  @reaches.get((seed.period, is_loose)) is some(reaches)
+    and reaches[seed.start / seed.period] >= seed.start + 2 * seed.period
+}
+
+fn Search.cover(edit self, found: Run, is_loose: Bool) {
+  period = found.pattern.period
+  blocks = @commands.size().ceil_div(period)
+  edit reaches = @reaches.get_or_insert_by((period, is_loose), () => List.filled(blocks, 0))
+  end = found.solid.end.at
+  for block in found.solid.start.at / period..end.ceil_div(period) {
+    reaches[block] = max(reaches[block], end)
+  }
+}
+
+// Offers a run that's about to be added, if some stretch of its turns would save bytes. The price
+// is that of its body near the seed, which may be a few bytes off for the stretch that's chosen.
+fn Search.offer(edit self, found: Run, first_slot: Int, patch_bytes: [Int]) {
+  cuts = found.cuts(first_slot, patch_bytes)
+  if cuts.size < 3 { return }
+  saving = @best_saving(cuts)
+  if saving <= encoder.loop_size(2, 1) { return }
+
+  body = fold(found.pattern.body(first_slot.floor_mod(found.pattern.period)), @levels - 1)
+  @work += body.work
+  fixed_bytes = encoder.loop_size(cuts.size - 1, body.bytes.size)
+  if saving <= fixed_bytes { return }
+
+  @offers.push(Offer { fixed_bytes, cuts })
+  @origins.push(Origin { run: @runs.size, first_slot })
+}
+
+// Returns the most by which any stretch's patches are smaller than its plain commands.
+fn Search.best_saving(self, cuts: [Cut]) -> Int {
+  var best = 0, ending_here = 0
+  for turn in 1..cuts.size {
+    (from, to) = (cuts[turn - 1], cuts[turn])
+    saved = @plain_bytes[to.at] - @plain_bytes[from.at] - (to.patch_bytes - from.patch_bytes)
+    ending_here = max(ending_here, 0) + saved
+    best = max(best, ending_here)
+  }
+
+  best
+}
+
+// Each loop is judged again here by its real bytes, and left out unless it's smaller.
+fn Search.write(self, loops: [Choice]) -> Program {
+  claim result.depth <= @levels
+
+  var program = Program { bytes: [], depth: 0, work: @work }, written = 0
+  for choice in loops {
+    origin = @origins[choice.offer]
+    found = @runs[origin.run]
+    Folded { start, end, period } = @folded(choice)
+    program.bytes.extend(@plain_between(written, start))
+    written = start
+
+    count = choice.last_cut - choice.first_cut
+    first_slot = origin.first_slot + choice.first_cut * period
+    patches = found.patches(@commands, first_slot, first_slot + count * period)
+    body = fold(found.pattern.body(first_slot), @levels - 1)
+    program.work += body.work
+    replaced = @plain_between(start, end)
+    if encoder.put_loop_if_smaller(edit program.bytes, count, patches, body.bytes, replaced) {
+      program.depth = max(program.depth, body.depth + 1)
+      written = end
+    }
+  }
+
+  program.bytes.extend(@plain_between(written, @commands.size()))
+  program
+}
+
+fn Search.plain_between(self, start: Int, end: Int) -> [u8] {
+  @plain[@plain_bytes[start]..@plain_bytes[end]]
+}

@@ -1,0 +1,148 @@
+import random
+import ./listing
+import ./model
+import ./outline
+import ./samples { panorama }
+
+// Folds the lines, checks the spec's three rules by a plain reading of the bytes, and returns the
+// outline without its heading.
+fn folded(lines: [Text], levels: Depth = 4) -> Text {
+  parsed = listing.parse(lines.map(line => line.bytes))
+  program = fold(parsed.commands, levels)
+  reading = model.unroll(program.bytes, parsed.forms.map(form => u8(form.styles.size)))
+
+  expect reading.lines == List.filled_by(lines.size, at => {
+    command = parsed.commands.at(at)
+    model.Line { form: command.form, arguments: command.terms.map(term => List.filled(1, term)) }
+  })
+
+  expect reading.savings.all(saving => saving > 0)
+  expect reading.depth == program.depth and reading.depth <= levels
+
+  outline.describe(packet.seal(program.depth, parsed.forms, program.bytes)).lines()[1..].join("\n")
+}
+
+fn split(text: Str) -> List<Text> { text.split(';').map(line => copy line) }
+
+test "a panorama becomes one nest of loops" {
+  expect folded(panorama(6, 20, 4)) == """
+    POWER on
+    for i = 0 to 5:
+      TILT \{-30 + 5i}
+      for j = 0 to 19:
+        TURN \{0 + 7.5j}
+        for k = 0 to 3:
+          FILTER L\{1 + k}
+          EXPOSE \{100 + 20k}
+        PAUSE 2
+    POWER off
+    """
+}
+
+test "a shallow stack is spent on the loops that save the most" {
+  expect folded(panorama(6, 20, 4), levels: 2).count("for ") == 2
+  expect folded(panorama(6, 20, 4), levels: 1).count("for i = 0 to 19:") == 6
+  expect folded(panorama(2, 3, 1), levels: 0) == panorama(2, 3, 1).join("\n")
+}
+
+test "a loop is used from the first size at which it's smaller" {
+  expect folded(split("A;A;A;A")) == "A\nA\nA\nA"
+  expect folded(split("A;A;A;A;A")) == "for i = 0 to 4:\n  A"
+  expect folded(split("A 1;A 2;A 3")) == "A 1\nA 2\nA 3"
+  expect folded(split("A 1;A 2;A 3;A 4")) == "for i = 0 to 3:\n  A \{1 + i}"
+}
+
+test "one exception, wherever it is, costs one patch and leaves the nest alone" {
+  clean = panorama(4, 6, 1)
+  var lines = copy clean
+  lines[each(1..lines.size - 1)] = "EXPOSE 450"
+  shown = folded(lines).lines()
+  expect shown.count(line => line.contains("except")) == 1
+  expect shown.filter(line => not line.contains("except")).join("\n") == folded(clean)
+}
+
+test "an exception that comes in every row is stored once" {
+  lines: List<Text> =
+    panorama(6, 12, 1).map(line => if line == "TURN 30" { "TURN 31" } else { line })
+  expect folded(lines).lines().filter(line => line.contains("except"))
+    == ["  except at j = 4, command 1: use TURN 31"]
+}
+
+test "rows that sweep back and forth are folded in pairs" {
+  var lines = List<Text>()
+  for row in 0..8 {
+    for step in 0..10 {
+      lines.push("POINT {if row % 2 == 0 { step } else { 9 - step }} {row}")
+    }
+  }
+
+  expect folded(lines) == """
+    for i = 0 to 3:
+      for j = 0 to 9:
+        POINT \{0 + j} \{0 + 2i}
+      for j = 0 to 9:
+        POINT \{9 - j} \{1 + 2i}
+    """
+}
+
+test "a long irregular group is found" {
+  var rng = random.new(1)
+  targets = List.filled_by(150, _ => rng.below(100_000))
+  lines = List.filled_by(600, i => "POINT {targets[i % 150] + i / 150}")
+  shown = folded(lines).lines()
+  expect shown[0] == "for i = 0 to 3:" and shown.size == 151
+}
+
+test "the deepest stack can be filled, and no more" {
+  var lines: List<Text> = ["GO 1000000 1000000"]
+  for level in 0..9 { lines = ["LEVEL{level} 1000000"] + lines + lines }
+  expect folded(lines, levels: 8).count("for ") >= 8
+}
+
+test "steps between the largest numbers are exact" {
+  // With one decimal place, these are near the ends of 64 bits, and their differences overflow.
+  huge = "922337203685477580"
+  _ = folded(split("A 0.5;" + "A {huge};B 1;A -{huge};B 2;".repeat(9) + "A 0"))
+}
+
+// A random nest of loops, whose arguments step with each loop around them.
+fn random_nest(edit rng: random.Rng, levels: Int) -> List<(Int, [Int; 2])> {
+  var commands = List<(Int, [Int; 2])>()
+  for _ in 0..rng.between(1, 3) {
+    if levels == 0 or rng.chance(0.4) {
+      commands.push((rng.below(3), [rng.between(-70, 70), rng.below(3)]))
+      continue
+    }
+
+    body = random_nest(edit rng, levels - 1)
+    steps = List.filled_by(3, _ => if rng.chance(0.5) { 0 } else { rng.between(-40, 40) })
+    for turn in 0..rng.between(2, 6) {
+      for (form, [a, b]) in body { commands.push((form, [a + turn * steps[form], b])) }
+    }
+  }
+
+  commands
+}
+
+test "the rules hold for nests with exceptions of every kind" (seed: u64, levels: Depth) {
+  var rng = random.new(seed)
+  var lines = random_nest(edit rng, 3).map(((form, [a, b])) => "C{form} {a} {b}")
+  for _ in 0..rng.below(6) {
+    at = rng.below(lines.size)
+    odd = "C{rng.below(4)} {rng.between(-70, 70)} {rng.below(3)}"
+    match rng.below(3) {
+      0 => lines[at] = odd
+      1 => lines.insert(at, odd)
+      else => if lines.size > 1 { _ = lines.remove(at) }
+    }
+  }
+
+  _ = folded(lines, levels)
+}
+
+// With so few values, loops overlap and barely pay.
+type Tiny = Int where 0 <= it <= 2
+
+test "the rules hold for noise" (commands: List<(Tiny, Tiny)>, levels: Depth) {
+  _ = folded(commands.map(((form, value)) => "C{form} {63 + value}"), levels)
+}
