@@ -37,6 +37,9 @@ pub fn fold(commands: Sequence, levels: Depth) -> Program {
 // An offer is one run, cut into turns from one slot.
 data Origin { run: Size, first_slot: Int }
 
+// A loop in a plan is the part of a run between two slots.
+data Loop { run: Size, first_slot: Int, end_slot: Int, place: Folded }
+
 type Search {
   commands: read Sequence,
   levels: Depth,
@@ -50,6 +53,7 @@ type Search {
   // block reach. Loose runs are kept apart, since they mustn't hide better ones.
   reaches: Map<(Size, Bool), List<Int>> = Map(),
   work: Int = 0,
+  work_limit: Int = 0,
 }
 
 fn Search.new(commands: Sequence, levels: Depth) -> Search {
@@ -62,42 +66,65 @@ fn Search.new(commands: Sequence, levels: Depth) -> Search {
   Search { commands, levels, plain, plain_bytes, work: commands.size() }
 }
 
-fn Search.find_loops(edit self) -> List<Choice> {
+fn Search.find_loops(edit self) -> List<Loop> {
   commands = @commands
-  var plan = choose.Plan { loops: [], bytes: @plain.size }
-  var items = seeds.landmarks(commands, []), first_lag = 1, last_lag = lag_growth
-  while 2 * first_lag <= items.size {
+  var loops = List<Loop>(), bytes = @plain.size, items = seeds.landmarks(commands, [])
+  var first_lag = 1, last_lag = lag_growth
+  while first_lag == 1 or 2 * first_lag <= items.size {
     offers_before = @offers.size
-    work_limit = @work + work_per_command * commands.size() + work_for_any_round
+    @work_limit = @work + work_per_command * commands.size() + work_for_any_round
     for lag in first_lag..=min(last_lag, items.size / 2) {
-      seeds.each_at_lag(commands, items, lag, seed => if @work < work_limit { @follow(seed) })
+      seeds.each_at_lag(commands, items, lag, seed => @follow(seed))
+    }
+
+    if first_lag == 1 {
+      for seed in @seeds_among_patches(loops) { @follow(seed) }
     }
 
     first_lag = last_lag + 1
     last_lag = min(last_lag * lag_growth, commands.size())
     if @offers.size == offers_before { continue }
 
-    next_plan = choose.cheapest(@plain_bytes, @offers)
-    if next_plan.bytes < plan.bytes {
+    plan = choose.cheapest(@plain_bytes, @offers)
+    if plan.bytes < bytes {
       // The items are new, so the short lags are worth another look.
-      plan = next_plan
-      items = seeds.landmarks(commands, plan.loops.map(choice => @folded(choice)))
+      (loops, bytes) = (plan.loops.map(choice => @loop_of(choice)), plan.bytes)
+      items = seeds.landmarks(commands, loops.map(each => each.place))
       first_lag = 1
     }
   }
 
-  plan.loops
+  loops
 }
 
-fn Search.folded(self, choice: Choice) -> Folded {
+fn Search.loop_of(self, choice: Choice) -> Loop {
   cuts = @offers[choice.offer].cuts
-  period = @runs[@origins[choice.offer].run].pattern.period
-  Folded { start: cuts[choice.first_cut].at, end: cuts[choice.last_cut].at, period }
+  origin = @origins[choice.offer]
+  found = @runs[origin.run]
+  period = found.pattern.period
+  end_slot = origin.first_slot + choice.last_cut * period
+  end = cuts[choice.last_cut].at - found.extras_before(end_slot)
+  Loop {
+    run: origin.run,
+    first_slot: origin.first_slot + choice.first_cut * period,
+    end_slot,
+    place: Folded { start: cuts[choice.first_cut].at, end, period },
+  }
+}
+
+fn Search.seeds_among_patches(self, loops: [Loop]) -> List<Seed> {
+  var found = List<Seed>()
+  for each in loops {
+    edits = @runs[each.run].edits_between(each.first_slot, each.end_slot)
+    seeds.each_among_patches(@commands, edits, each.end_slot, seed => found.push(seed))
+  }
+
+  found
 }
 
 // Grows a seed into a run, and offers it, unless an earlier run has covered it.
 fn Search.follow(edit self, seed: Seed) {
-  if @is_covered(seed, is_loose: false) { return }
+  if @work >= @work_limit or @is_covered(seed, is_loose: false) { return }
   guess = pattern.fit(@commands, seed.start, seed.period)
   @work += 4 * seed.period
   is_loose = guess.has_loose_terms()
@@ -159,21 +186,19 @@ fn Search.best_saving(self, cuts: [Cut]) -> Int {
 }
 
 // Each loop is judged again here by its real bytes, and left out unless it's smaller.
-fn Search.write(self, loops: [Choice]) -> Program {
+fn Search.write(self, loops: [Loop]) -> Program {
   claim result.depth <= @levels
 
   var program = Program { bytes: [], depth: 0, work: @work }, written = 0
-  for choice in loops {
-    origin = @origins[choice.offer]
-    found = @runs[origin.run]
-    Folded { start, end, period } = @folded(choice)
+  for chosen in loops {
+    Folded { start, end, period } = chosen.place
     program.bytes.extend(@plain_between(written, start))
     written = start
 
-    count = choice.last_cut - choice.first_cut
-    first_slot = origin.first_slot + choice.first_cut * period
-    patches = found.patches(@commands, first_slot, first_slot + count * period)
-    body = fold(found.pattern.body(first_slot), @levels - 1)
+    found = @runs[chosen.run]
+    count = (chosen.end_slot - chosen.first_slot) / period
+    patches = found.patches(@commands, chosen.first_slot, chosen.end_slot)
+    body = fold(found.pattern.body(chosen.first_slot), @levels - 1)
     program.work += body.work
     replaced = @plain_between(start, end)
     if encoder.put_loop_if_smaller(edit program.bytes, count, patches, body.bytes, replaced) {

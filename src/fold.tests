@@ -61,11 +61,44 @@ test "one exception, wherever it is, costs one patch and leaves the nest alone" 
   expect shown.filter(line => not line.contains("except")).join("\n") == folded(clean)
 }
 
+test "an extra command and a missing frame are patches too" {
+  var lines = panorama(8, 20, 1)
+  lines.remove_range(520, 524)
+  lines.insert(100, "CALIBRATE")
+  shown = folded(lines).lines()
+  expect shown.count(line => line.contains("for ")) == 2
+  expect shown.filter(line => line.contains("except")) == [
+    "except at i = 1, command 19: first run CALIBRATE",
+    "except at i = 6, command 34: skip 4 commands",
+  ]
+}
+
 test "an exception that comes in every row is stored once" {
   lines: List<Text> =
     panorama(6, 12, 1).map(line => if line == "TURN 30" { "TURN 31" } else { line })
   expect folded(lines).lines().filter(line => line.contains("except"))
     == ["  except at j = 4, command 1: use TURN 31"]
+}
+
+test "an exception that comes at even intervals becomes part of the loop" {
+  lines = List.filled_by(500, i => "SHOT {i} {if i % 25 == 3 { 400 } else { 120 }}")
+  expect folded(lines) == """
+    for i = 0 to 19:
+      for j = 0 to 24:
+        SHOT \{0 + 25i + j} 120
+      except at j = 3: use SHOT * 400
+    """
+}
+
+test "rows of relative turns, which only their tilts set apart, still nest" {
+  expect folded(split(("TILT 5;" + "TURN 6;EXPOSE 120;".repeat(30)).repeat(9) + "STOW")) == """
+    for i = 0 to 8:
+      TILT 5
+      for j = 0 to 29:
+        TURN 6
+        EXPOSE 120
+    STOW
+    """
 }
 
 test "rows that sweep back and forth are folded in pairs" {
@@ -93,10 +126,19 @@ test "a long irregular group is found" {
   expect shown[0] == "for i = 0 to 3:" and shown.size == 151
 }
 
+fn counting(base: Int, digits: Int) -> List<Text> {
+  List.filled_by(base.pow(digits), n => {
+    "COUNT" + List.filled_by(digits, digit => " {n / base.pow(digit) % base}").join("")
+  })
+}
+
 test "the deepest stack can be filled, and no more" {
   var lines: List<Text> = ["GO 1000000 1000000"]
   for level in 0..9 { lines = ["LEVEL{level} 1000000"] + lines + lines }
-  expect folded(lines, levels: 8).count("for ") >= 8
+  _ = folded(lines, levels: 8)
+
+  // Counting in base 3, with an argument for each digit, takes a loop for each digit.
+  expect folded(counting(base: 3, digits: 8), levels: 8).contains("for q = 0 to 2:")
 }
 
 test "steps between the largest numbers are exact" {

@@ -12,7 +12,14 @@ pub data Place { slot: Int, at: Int }
 pub data Span { start: Place, end: Place }
 
 // A place where the commands depart from the pattern.
-pub data Edit { place: Place }
+pub data Edit { kind: EditKind, place: Place }
+
+// `drift` is how far each kind moves the later commands, relative to their slots.
+pub table EditKind | drift: Int {
+  change           | 0
+  insert           | 1
+  skip             | -1
+}
 
 pub data Run {
   pattern: Pattern,
@@ -43,40 +50,134 @@ type Trail { edits: List<Edit>, stop: Place, solid_stop: Place }
 // Each miss adds this much strain, and each match takes one away.
 const strain_of_miss = 3
 
+// How many turns in a row have missed one command of the group, and where the first of them was.
+type Streak { misses: Int = 0, first: Place = Place { slot: 0, at: 0 } }
+
 // Stopping late only wastes time, since a loop needn't use all of its run.
 fn walk(commands: Sequence, pattern: Pattern, from: Place, direction: Int) -> Trail {
   max_strain = 24 + pattern.period / 2
   max_streak = 3 + min(pattern.period, 8) / 2
-
-  // For each command of the group, how many turns in a row have missed it.
-  var streaks = List.filled(pattern.period, 0), index = from.slot.floor_mod(pattern.period)
+  var streaks = List.filled(pattern.period, Streak {})
   var trail = Trail { edits: [], stop: from, solid_stop: from }, strain = 0
   while 0 <= trail.stop.at < commands.size() and strain <= max_strain {
     here = trail.stop
+    edit streak = streaks[here.slot.floor_mod(pattern.period)]
     likeness = pattern.compare(here.slot, commands.at(here.at))
     if likeness is :different {
-      streaks[index] += 1
       strain += strain_of_miss
-      if streaks[index] == max_streak {
-        first_miss = here.moved(-direction * (max_streak - 1) * pattern.period)
-        if direction * (trail.solid_stop.slot - first_miss.slot) > 0 {
-          trail.solid_stop = first_miss
+      if realign(commands, pattern, here, direction) is some(shift) {
+        trail.take_shift(shift, direction)
+        continue
+      }
+
+      if streak.misses == 0 { streak.first = here }
+      streak.misses += 1
+      if streak.misses == max_streak {
+        if direction * (trail.solid_stop.slot - streak.first.slot) > 0 {
+          trail.solid_stop = streak.first
         }
 
         break
       }
     } else {
-      streaks[index] = 0
+      streak.misses = 0
       strain = max(strain - 1, 0)
     }
 
-    if likeness is not :same { trail.edits.push(Edit { place: here }) }
+    if likeness is not :same { trail.edits.push(Edit { kind: :change, place: here }) }
     trail.stop = here.moved(direction)
     if strain == 0 { trail.solid_stop = trail.stop }
-    index = trail.stop.slot.floor_mod(pattern.period)
   }
 
   trail
+}
+
+// A way to bring the commands back in step with the pattern.
+type Shift = extra(Int) | missing(Int)
+
+fn Trail.take_shift(edit self, shift: Shift, direction: Int) {
+  match shift {
+    :extra(count) => for _ in 0..count {
+      // An insertion belongs to the slot that follows it, whichever way the walk is going.
+      slot = if direction > 0 { @stop.slot } else { @stop.slot + 1 }
+      @edits.push(Edit { kind: :insert, place: Place { slot, at: @stop.at } })
+      @stop.at += direction
+    }
+    :missing(count) => for _ in 0..count {
+      @edits.push(Edit { kind: :skip, place: @stop })
+      @stop.slot += direction
+    }
+  }
+}
+
+// The typical sizes of patches, in bytes.
+const command_patch_size = 4
+const skip_patch_size = 1
+
+// Returns the shift that the commands ahead call for, if any.
+fn realign(commands: Sequence, pattern: Pattern, here: Place, direction: Int) -> Shift? {
+  horizon = min(3 * pattern.period + 3, 128)
+  if best_shift(commands, pattern, here, direction, horizon) is some(shift) { return shift }
+
+  // A second shift within the horizon would have hidden the first.
+  if horizon < 64 { none } else { best_shift(commands, pattern, here, direction, horizon / 4) }
+}
+
+// Returns the shift that makes the next `horizon` commands cheapest to patch, unless it's as cheap
+// to stay in step.
+fn best_shift(
+  commands: Sequence,
+  pattern: Pattern,
+  here: Place,
+  direction: Int,
+  horizon: Int,
+) -> Shift? {
+  var best: Shift? = none
+  var best_size =
+    command_patch_size * misses_ahead(commands, pattern, here, direction, horizon, horizon)
+  for count in 1..=min(2 * pattern.period + 2, 64) {
+    if count * skip_patch_size >= best_size { break }
+    for shift in [Shift.missing(count), Shift.extra(count)] {
+      (there, shift_size) = match shift {
+        :missing(_) =>
+          (Place { ..here, slot: here.slot + direction * count }, count * skip_patch_size)
+        :extra(_) => (Place { ..here, at: here.at + direction * count }, count * command_patch_size)
+      }
+
+      if shift_size >= best_size or not 0 <= there.at < commands.size() { continue }
+      if pattern.compare(there.slot, commands.at(there.at)) is :different { continue }
+
+      // A shift has to be followed by a nearly clean stretch, or any noise would suggest one.
+      tolerated = 1 + horizon / 32
+      misses = misses_ahead(commands, pattern, there, direction, horizon, tolerated + 1)
+      size = shift_size + command_patch_size * misses
+      if misses <= tolerated and size < best_size {
+        best = shift
+        best_size = size
+      }
+    }
+  }
+
+  best
+}
+
+// Counts the misses among the next `horizon` commands, but stops when it has found `enough`.
+fn misses_ahead(
+  commands: Sequence,
+  pattern: Pattern,
+  from: Place,
+  direction: Int,
+  horizon: Int,
+  enough: Int,
+) -> Int {
+  var misses = 0
+  for distance in 0..horizon {
+    Place { slot, at } = from.moved(direction * distance)
+    if misses == enough or not 0 <= at < commands.size() { break }
+    misses += Int(pattern.compare(slot, commands.at(at)) is :different)
+  }
+
+  misses
 }
 
 // Returns the slots at which a loop's first turn might best begin. Its turns may line up with the
@@ -101,35 +202,62 @@ pub fn Run.patch_bytes(self, commands: Sequence) -> List<Int> {
   sizes
 }
 
-// Returns the cuts between whole turns, from `first_slot` on.
+// Returns the cuts between whole turns, from `first_slot` on. Extra commands between two turns come
+// before the cut, so that no loop begins with a patch for them.
 pub fn Run.cuts(self, first_slot: Int, patch_bytes: [Int]) -> List<Cut> {
   var cuts = List<Cut>(), passed = 0
-  offset = @whole.start.at - @whole.start.slot
+  var offset = @whole.start.at - @whole.start.slot
   for slot in first_slot..=@whole.end.slot by @pattern.period {
-    while passed < @edits.size and @edits[passed].place.slot < slot { passed += 1 }
+    while passed < @edits.size and @edits[passed].is_before_cut(slot) {
+      offset += @edits[passed].kind.drift
+      passed += 1
+    }
+
     cuts.push(Cut { at: slot + offset, patch_bytes: patch_bytes[passed] })
   }
 
   cuts
 }
 
+fn Edit.is_before_cut(self, slot: Int) -> Bool {
+  @place.slot < slot or (@place.slot == slot and @kind is :insert)
+}
+
+// Returns how many extra commands come just before the cut at a slot. A loop that ends there leaves
+// them to be written plainly.
+pub fn Run.extras_before(self, slot: Int) -> Size { @edits_before_cut(slot) - @edits_before(slot) }
+
 // Returns the patches of a loop that covers these slots.
 pub fn Run.patches(self, commands: Sequence, first_slot: Int, end_slot: Int) -> List<u8> {
   var patches = Patches.new(commands.level)
-  for each in @edits[@edits_before(first_slot)..@edits_before(end_slot)] {
+  for each in @edits_between(first_slot, end_slot) {
     @add_patch(each, commands, first_slot, edit patches)
   }
 
   patches.bytes
 }
 
+pub fn Run.edits_between(self, first_slot: Int, end_slot: Int) -> [Edit] {
+  @edits[@edits_before_cut(first_slot)..@edits_before(end_slot)]
+}
+
 fn Run.edits_before(self, slot: Int) -> Size {
   @edits.partition_point(each => each.place.slot < slot)
 }
 
+fn Run.edits_before_cut(self, slot: Int) -> Size {
+  @edits.partition_point(each => each.is_before_cut(slot))
+}
+
 fn Run.add_patch(self, change: Edit, commands: Sequence, first_slot: Int, edit patches: Patches) {
   Place { slot, at } = change.place
-  var terms = List<Int>()
-  form = @pattern.predict(slot, edit terms)
-  patches.change(slot - first_slot, Command { form, terms }, commands.at(at))
+  match change.kind {
+    :skip => patches.skip(slot - first_slot)
+    :insert => patches.insert(slot - first_slot, commands.at(at))
+    :change => {
+      var terms = List<Int>()
+      form = @pattern.predict(slot, edit terms)
+      patches.change(slot - first_slot, Command { form, terms }, commands.at(at))
+    }
+  }
 }

@@ -20,6 +20,17 @@ test "it carries on past exceptions, and lists them in order" {
   expect run.solid.start.at == 0 and run.solid.end.at == 50
 }
 
+test "it gets back in step after extra or missing commands, on either side of its seed" {
+  text = sweep(0, 8) + "X;Y;" + sweep(8, 16) + sweep(17, 30)
+  run = run_from(text, each(2, 22, 44), 2)
+  expect run.whole.start.at == 0 and run.whole.end.at == 60
+  expect run.edits.map(each => each.kind) == [:insert, :insert, :skip, :skip]
+
+  cuts = run.cuts(run.whole.start.slot, run.patch_bytes(samples.commands(text)))
+  expect cuts[7..=10].map(cut => cut.at) == [14, 18, 20, 22]
+  expect cuts.size == 31 and cuts[30].at == 60
+}
+
 test "it stops soon after a sweep starts again" {
   run = run_from(sweep(0, 30).repeat(3), 70, 2)
   expect run.solid.start.at == 59 and run.solid.end.at == 120

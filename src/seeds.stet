@@ -3,6 +3,7 @@
 // Trying every period everywhere would take quadratic time. So periods are measured between the
 // items of the best plan so far. Once each row of a panorama is one loop, the next row is only an
 // item or two away, however many commands lie between.
+import ./run { Edit }
 import ./sequence { Sequence }
 
 // A group of `period` commands that begins at `start`, and has room for a second turn.
@@ -16,6 +17,8 @@ pub data Landmark { at: Size, kind: Int }
 
 const items_to_compare = 4
 const commands_to_probe = 8
+const patches_to_pair = 8
+const convincing_recurrences = 4
 
 pub fn landmarks(commands: Sequence, loops: [Folded]) -> List<Landmark> {
   var items = List<Landmark>(), at = 0, next_loop = 0
@@ -51,6 +54,35 @@ pub fn each_at_lag(commands: Sequence, items: [Landmark], lag: Size, visit: fn(S
     start = if lag < 8 { items[first].at } else { slide_back(commands, items[first].at, period) }
     if start + 2 * period <= commands.size() { visit(Seed { start, period }) }
   }
+}
+
+// Calls `visit` with a seed wherever a loop's patches come at even intervals. They aren't
+// exceptions then, but part of a longer group.
+pub fn each_among_patches(commands: Sequence, edits: [Edit], end_slot: Int, visit: fn(Seed)) {
+  for i, first in edits {
+    for second in edits[i + 1..].first_items(patches_to_pair) {
+      interval = second.place.slot - first.place.slot
+      period = second.place.at - first.place.at
+      if second.kind != first.kind or interval <= 1 or period <= 1 { continue }
+      if not recurs(edits[i..], interval, end_slot) { continue }
+
+      start = min(first.place.at, commands.size() - 2 * period)
+      if start >= 0 { visit(Seed { start, period }) }
+    }
+  }
+}
+
+// Whether the first edit is followed by others at this interval, for long enough to rule out chance
+// or, if there are at least three, until the loop ends.
+fn recurs(edits: [Edit], interval: Int, end_slot: Int) -> Bool {
+  for times in 2..=convincing_recurrences {
+    slot = edits[0].place.slot + times * interval
+    if slot >= end_slot { return times > 2 }
+    found = edits.get(edits.partition_point(each => each.place.slot < slot)) else return false
+    if found.place.slot != slot { return false }
+  }
+
+  true
 }
 
 // Whether a few commands have the same forms one period later, and at least half of their arguments
