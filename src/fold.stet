@@ -23,8 +23,14 @@ const lag_growth = 4
 
 // A round stops following new seeds once it has looked at each command this many times, so that
 // input that's nearly regular at every period can't take quadratic time.
-const work_per_command = 48
-const work_for_any_round = 20_000
+const work_per_command = 16
+const work_for_inner_round = 2_000
+const work_for_outermost_round = 200_000
+
+fn work_allowance(commands: Sequence) -> Int {
+  least = if commands.level == 0 { work_for_outermost_round } else { work_for_inner_round }
+  least + work_per_command * commands.size()
+}
 
 // Returns the commands as a program whose loops nest no more than `levels` deep.
 pub fn fold(commands: Sequence, levels: Depth) -> Program {
@@ -37,6 +43,9 @@ pub fn fold(commands: Sequence, levels: Depth) -> Program {
 // An offer is one run, cut into turns from one slot.
 data Origin { run: Size, first_slot: Int }
 
+// An offer that has no price yet. Its body has to cost less than `saving` to be any use.
+data Prospect { origin: Origin, cuts: List<Cut>, saving: Int }
+
 // A loop in a plan is the part of a run between two slots.
 data Loop { run: Size, first_slot: Int, end_slot: Int, place: Folded }
 
@@ -46,11 +55,12 @@ type Search {
   plain: List<u8>,         // The commands, written with no loops.
   plain_bytes: List<Int>,  // Where each of them begins there, and then the end.
   runs: List<Run> = [],
+  prospects: List<Prospect> = [],
   offers: List<Offer> = [],
   origins: List<Origin> = [],  // One for each offer.
 
   // For each period, and each block of that many commands, how far the runs that pass through the
-  // block reach. Loose runs are kept apart, since they mustn't hide better ones.
+  // block reach. Runs with weak evidence are kept apart, since they mustn't hide better ones.
   reaches: Map<(Size, Bool), List<Int>> = Map(),
   work: Int = 0,
   work_limit: Int = 0,
@@ -72,7 +82,7 @@ fn Search.find_loops(edit self) -> List<Loop> {
   var first_lag = 1, last_lag = lag_growth
   while first_lag == 1 or 2 * first_lag <= items.size {
     offers_before = @offers.size
-    @work_limit = @work + work_per_command * commands.size() + work_for_any_round
+    @work_limit = @work + work_allowance(commands)
     for lag in first_lag..=min(last_lag, items.size / 2) {
       seeds.each_at_lag(commands, items, lag, seed => @follow(seed))
     }
@@ -81,6 +91,7 @@ fn Search.find_loops(edit self) -> List<Loop> {
       for seed in @seeds_among_patches(loops) { @follow(seed) }
     }
 
+    @price_prospects()
     first_lag = last_lag + 1
     last_lag = min(last_lag * lag_growth, commands.size())
     if @offers.size == offers_before { continue }
@@ -122,54 +133,71 @@ fn Search.seeds_among_patches(self, loops: [Loop]) -> List<Seed> {
   found
 }
 
-// Grows a seed into a run, and offers it, unless an earlier run has covered it.
+// Grows a seed into a run, and lists its prospects, unless an earlier run has covered it.
 fn Search.follow(edit self, seed: Seed) {
-  if @work >= @work_limit or @is_covered(seed, is_loose: false) { return }
-  guess = pattern.fit(@commands, seed.start, seed.period)
-  @work += 4 * seed.period
-  is_loose = guess.has_loose_terms()
-  if is_loose and @is_covered(seed, is_loose) { return }
+  if @work >= @work_limit or @is_covered(seed, is_weak: false) { return }
+  turns = pattern.similar_turns(@commands, seed.start, seed.period)
+  @work += turns * seed.period
+  if turns < 2 { return }
 
-  found = run.follow(@commands, guess, seed.start)
-  @work += found.whole.end.at - found.whole.start.at
-  @cover(found, is_loose)
+  guess = pattern.fit(@commands, seed.start, seed.period, turns)
+  is_weak = turns == 2 or guess.has_loose_terms()
+  if is_weak and @is_covered(seed, is_weak) { return }
 
-  offers_before = @offers.size
+  var found = run.follow(@commands, guess, seed.start)
+  if turns < pattern.voting_turns and found.refitted(@commands) is some(better) { found = better }
+  @work += found.size()
+  @cover(found, is_weak)
+
+  prospects_before = @prospects.size
   patch_bytes = found.patch_bytes(@commands)
-  for first_slot in found.first_slots() { @offer(found, first_slot, patch_bytes) }
-  if @offers.size > offers_before { @runs.push(found) }
+  for first_slot in found.first_slots() {
+    cuts = found.cuts(first_slot, patch_bytes)
+    saving = @best_saving(cuts)
+    if cuts.size >= 3 and saving > encoder.loop_size(2, 1) {
+      @prospects.push(Prospect { origin: Origin { run: @runs.size, first_slot }, cuts, saving })
+    }
+  }
+
+  if @prospects.size > prospects_before { @runs.push(found) }
 }
 
-fn Search.is_covered(self, seed: Seed, is_loose: Bool) -> Bool {
-  @reaches.get((seed.period, is_loose)) is some(reaches)
+fn Search.is_covered(self, seed: Seed, is_weak: Bool) -> Bool {
+  @reaches.get((seed.period, is_weak)) is some(reaches)
     and reaches[seed.start / seed.period] >= seed.start + 2 * seed.period
 }
 
-fn Search.cover(edit self, found: Run, is_loose: Bool) {
+fn Search.cover(edit self, found: Run, is_weak: Bool) {
   period = found.pattern.period
   blocks = @commands.size().ceil_div(period)
-  edit reaches = @reaches.get_or_insert_by((period, is_loose), () => List.filled(blocks, 0))
+  edit reaches = @reaches.get_or_insert_by((period, is_weak), () => List.filled(blocks, 0))
   end = found.solid.end.at
   for block in found.solid.start.at / period..end.ceil_div(period) {
     reaches[block] = max(reaches[block], end)
   }
 }
 
-// Offers a run that's about to be added, if some stretch of its turns would save bytes. The price
-// is that of its body near the seed, which may be a few bytes off for the stretch that's chosen.
-fn Search.offer(edit self, found: Run, first_slot: Int, patch_bytes: [Int]) {
-  cuts = found.cuts(first_slot, patch_bytes)
-  if cuts.size < 3 { return }
-  saving = @best_saving(cuts)
-  if saving <= encoder.loop_size(2, 1) { return }
-
-  body = fold(found.pattern.body(first_slot.floor_mod(found.pattern.period)), @levels - 1)
-  @work += body.work
-  fixed_bytes = encoder.loop_size(cuts.size - 1, body.bytes.size)
-  if saving <= fixed_bytes { return }
-
-  @offers.push(Offer { fixed_bytes, cuts })
-  @origins.push(Origin { run: @runs.size, first_slot })
+// Turns this round's prospects into offers. Folding a body is the costly part of the search, so
+// those that promise the most for their period go first, in case the work runs out.
+//
+// The price is that of the body near the seed, which may be a few bytes off for the turns that are
+// chosen.
+fn Search.price_prospects(edit self) {
+  var prospects = replace(edit @prospects, [])
+  prospects.sort_by_int(each => -16 * each.saving / @runs[each.origin.run].pattern.period)
+  work_limit = @work + work_allowance(@commands)
+  for prospect in take prospects {
+    if @work >= work_limit { return }
+    Prospect { origin, cuts, saving } = take prospect
+    guess = @runs[origin.run].pattern
+    body = fold(guess.body(origin.first_slot.floor_mod(guess.period)), @levels - 1)
+    @work += body.work
+    fixed_bytes = encoder.loop_size(cuts.size - 1, body.bytes.size)
+    if fixed_bytes < saving {
+      @offers.push(Offer { fixed_bytes, cuts })
+      @origins.push(origin)
+    }
+  }
 }
 
 // Returns the most by which any stretch's patches are smaller than its plain commands.

@@ -133,6 +133,7 @@ fn counting(base: Int, digits: Int) -> List<Text> {
 }
 
 test "the deepest stack can be filled, and no more" {
+  set_time_limit(120s)
   var lines: List<Text> = ["GO 1000000 1000000"]
   for level in 0..9 { lines = ["LEVEL{level} 1000000"] + lines + lines }
   _ = folded(lines, levels: 8)

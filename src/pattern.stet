@@ -3,7 +3,7 @@
 import ./sequence { Command, Sequence }
 
 // Enough turns to outvote two exceptions.
-const voting_turns = 5
+pub const voting_turns = 5
 
 pub type Pattern {
   pub readonly period: Size,
@@ -24,11 +24,10 @@ pub type Likeness = same | loose | different
 
 data Sample { turn: Int, value: Int }
 
-// Finds the pattern that best suits the few turns from `start`. There have to be at least two.
-pub fn fit(commands: Sequence, start: Size, period: Size) -> Pattern {
-  require period > 0, start + 2 * period <= commands.size()
+// Finds the pattern that best suits this many turns from `start`.
+pub fn fit(commands: Sequence, start: Size, period: Size, turns: Size) -> Pattern {
+  require period > 0, turns >= 2, start + turns * period <= commands.size()
 
-  turns = similar_turns(commands, start, period)
   var pattern = Pattern { period, level: commands.level }
   var voters = List<Int>(), samples = List<Sample>()
   for first in start..start + period {
@@ -52,8 +51,8 @@ pub fn fit(commands: Sequence, start: Size, period: Size) -> Pattern {
 }
 
 // Counts the turns that have nearly the same forms as the first, up to `voting_turns`.
-fn similar_turns(commands: Sequence, start: Size, period: Size) -> Int {
-  var turns = 2
+pub fn similar_turns(commands: Sequence, start: Size, period: Size) -> Size {
+  var turns = 1
   while turns < voting_turns and start + (turns + 1) * period <= commands.size() {
     var unlike = 0
     for at in start..start + period {

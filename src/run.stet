@@ -180,6 +180,56 @@ fn misses_ahead(
   misses
 }
 
+// A seed's turns stop lining up at the first extra or missing command, which may leave too few to
+// vote. This votes again among turns that the run has lined up, and returns the new pattern's run
+// if that has fewer edits for its length.
+pub fn Run.refitted(self, commands: Sequence) -> Run? {
+  period = @pattern.period
+  first_turn = max(@whole.start.slot.ceil_div(period), -2)
+  turns = min(@whole.end.slot.floor_div(period) - first_turn, pattern.voting_turns)
+  if turns < 3 { return none }
+
+  (first_slot, end_slot) = (first_turn * period, (first_turn + turns) * period)
+  if @edits_between(first_slot, end_slot).all(each => each.kind is :change) { return none }
+
+  voters = @lined_up(commands, first_slot, end_slot)
+  other = follow(commands, pattern.fit(voters, 0, period, turns), @cut_at(first_slot))
+  if other.edits.size * @size() < @edits.size * other.size() { other } else { none }
+}
+
+// Returns the command in each of these slots. The pattern stands in for any that's missing.
+fn Run.lined_up(self, commands: Sequence, first_slot: Int, end_slot: Int) -> Sequence {
+  var lined_up = Sequence.new(commands.level), terms = List<Int>()
+  var edits = @edits_between(first_slot, end_slot), at = @cut_at(first_slot)
+  for slot in first_slot..end_slot {
+    var is_missing = false
+    while edits.first() is some(next) and next.place.slot == slot {
+      at += Int(next.kind is :insert)
+      is_missing = next.kind is :skip
+      edits = edits[1..]
+    }
+
+    if is_missing {
+      form = @pattern.predict(slot, edit terms)
+      lined_up.push(form, terms)
+    } else {
+      lined_up.push(commands.at(at).form, commands.at(at).terms)
+      at += 1
+    }
+  }
+
+  lined_up
+}
+
+// Returns how many commands come before the cut at a slot.
+fn Run.cut_at(self, slot: Int) -> Int {
+  drift = @edits[..@edits_before_cut(slot)].sum(each => each.kind.drift)
+  @whole.start.at + (slot - @whole.start.slot) + drift
+}
+
+// Returns how many commands it covers.
+pub fn Run.size(self) -> Int { @whole.end.at - @whole.start.at }
+
 // Returns the slots at which a loop's first turn might best begin. Its turns may line up with the
 // seed, with the run's start or with its end.
 pub fn Run.first_slots(self) -> List<Int> {

@@ -2,7 +2,11 @@ import ./samples
 
 fn run_from(text: Str, start: Size, period: Size) -> Run {
   commands = samples.commands(text)
-  follow(commands, pattern.fit(commands, start, period), start)
+  follow(
+    commands,
+    pattern.fit(commands, start, period, pattern.similar_turns(commands, start, period)),
+    start,
+  )
 }
 
 fn sweep(from: Int, to: Int) -> Text { List.filled_by(to - from, i => "A {from + i};B;").join("") }
@@ -29,6 +33,18 @@ test "it gets back in step after extra or missing commands, on either side of it
   cuts = run.cuts(run.whole.start.slot, run.patch_bytes(samples.commands(text)))
   expect cuts[7..=10].map(cut => cut.at) == [14, 18, 20, 22]
   expect cuts.size == 31 and cuts[30].at == 60
+}
+
+test "a second vote mends a pattern that two turns got wrong" {
+  turns = List.filled_by(6, i => {
+    List.filled_by(40, j => "F{j} {if i == 1 and j == 5 { 99 } else { i }};").join("")
+  })
+
+  text = turns[..2].join("") + "X;" + turns[2..].join("")
+  first = run_from(text, 0, 40)
+  second = try first.refitted(samples.commands(text))
+  expect first.edits.size == 5
+  expect second.edits.map(each => each.place.at) == [45, 80] and second.size() == 241
 }
 
 test "it stops soon after a sweep starts again" {

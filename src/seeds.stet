@@ -12,10 +12,11 @@ pub data Seed { start: Size, period: Size }
 // A loop in the best plan so far, which covers the commands from `start` to `end`.
 pub data Folded { start: Size, end: Size, period: Size }
 
-// An item of that plan. Its kind is a command's form, or minus a loop's period.
-pub data Landmark { at: Size, kind: Int }
+// Where an item of that plan begins. The period is 0 unless the item is a loop.
+pub data Landmark { at: Size, form: Int, period: Size = 0 }
 
 const items_to_compare = 4
+const turns_of_short_loop = 4
 const commands_to_probe = 8
 const patches_to_pair = 8
 const convincing_recurrences = 4
@@ -24,11 +25,20 @@ pub fn landmarks(commands: Sequence, loops: [Folded]) -> List<Landmark> {
   var items = List<Landmark>(), at = 0, next_loop = 0
   while at < commands.size() {
     if loops.get(next_loop) is some(folded) and folded.start == at {
-      items.push(Landmark { at, kind: -folded.period })
+      items.push(Landmark { at, form: commands.at(at).form, period: folded.period })
+
+      // A short loop may have formed by chance across the edge of a longer group, so each of its
+      // turns is a landmark too.
+      if folded.end - at <= turns_of_short_loop * folded.period {
+        for turn in at + folded.period..folded.end by folded.period {
+          items.push(Landmark { at: turn, form: commands.at(turn).form })
+        }
+      }
+
       at = folded.end
       next_loop += 1
     } else {
-      items.push(Landmark { at, kind: commands.at(at).form })
+      items.push(Landmark { at, form: commands.at(at).form })
       at += 1
     }
   }
@@ -41,19 +51,27 @@ pub fn landmarks(commands: Sequence, loops: [Folded]) -> List<Landmark> {
 pub fn each_at_lag(commands: Sequence, items: [Landmark], lag: Size, visit: fn(Seed)) {
   compared = min(lag, items_to_compare)
   for first in 0..=items.size - lag - compared by max(lag / 4, 1) {
-    var alike = 0, has_loop = false
-    while alike < compared and items[first + alike].kind == items[first + lag + alike].kind {
-      has_loop |= items[first + alike].kind < 0
-      alike += 1
+    (here, there) = (items[first], items[first + lag])
+    if here.form != there.form { continue }
+
+    period = there.at - here.at
+    if not have_same_loops(items[first..first + compared], items[first + lag..])
+        and not looks_regular(commands, here.at, period) {
+      continue
     }
 
-    if alike < compared { continue }
-    period = items[first + lag].at - items[first].at
-    if not has_loop and not looks_regular(commands, items[first].at, period) { continue }
-
-    start = if lag < 8 { items[first].at } else { slide_back(commands, items[first].at, period) }
+    start = if lag < 8 { here.at } else { slide_back(commands, here.at, period) }
     if start + 2 * period <= commands.size() { visit(Seed { start, period }) }
   }
+}
+
+// Whether the later items begin like the earlier ones, and at least one of those is a loop.
+fn have_same_loops(earlier: [Landmark], later: [Landmark]) -> Bool {
+  for i, item in earlier {
+    if item.form != later[i].form or item.period != later[i].period { return false }
+  }
+
+  earlier.any(item => item.period > 0)
 }
 
 // Calls `visit` with a seed wherever a loop's patches come at even intervals. They aren't

@@ -14,8 +14,14 @@ test "steady steps give a seed, and erratic ones don't" {
 }
 
 test "a loop counts as one item" {
-  loops = [Folded { start: 1, end: 5, period: 1 }, Folded { start: 6, end: 10, period: 1 }]
-  expect seeds_in("T 0;A;A;A;A;T 5;A;A;A;A", 2, loops) == [Seed { start: 0, period: 5 }]
+  loops = [Folded { start: 1, end: 6, period: 1 }, Folded { start: 7, end: 12, period: 1 }]
+  expect seeds_in("T 0;A;A;A;A;A;T 5;A;A;A;A;A", 2, loops) == [Seed { start: 0, period: 6 }]
+}
+
+test "but each turn of a short loop is a landmark" {
+  commands = samples.commands("T;A;B;A;B;A;B;T")
+  found = landmarks(commands, [Folded { start: 1, end: 7, period: 2 }])
+  expect found.map(item => (item.at, item.period)) == [(0, 0), (1, 2), (3, 0), (5, 0), (7, 0)]
 }
 
 test "a long group that comes just twice is found from its start" {
