@@ -1,25 +1,13 @@
-// Follows a pattern forward and backward through the commands, noting each exception, until the two
-// have clearly parted.
+// A run is a pattern, the stretch of commands that follows it, and the exceptions in that stretch.
+// Any two or more of its turns can become a loop.
 import ./choose { Cut }
 import ./encoder { Patches }
 import ./pattern { Pattern }
 import ./sequence { Command, Sequence }
-
-// A slot of the pattern, and the index of the command that lines up with it.
-pub data Place { slot: Int, at: Int }
+import ./walk { Edit, Place }
 
 // Places between commands: `start` is just before its own, and so is `end`.
 pub data Span { start: Place, end: Place }
-
-// A place where the commands depart from the pattern.
-pub data Edit { kind: EditKind, place: Place }
-
-// `drift` is how far each kind moves the later commands, relative to their slots.
-pub table EditKind | drift: Int {
-  change           | 0
-  insert           | 1
-  skip             | -1
-}
 
 pub data Run {
   pattern: Pattern,
@@ -30,154 +18,14 @@ pub data Run {
 
 // Slot 0 of the pattern lines up with the command at `start`.
 pub fn follow(commands: Sequence, take pattern: Pattern, start: Size) -> Run {
-  before = walk(commands, pattern, Place { slot: -1, at: start - 1 }, -1)
-  after = walk(commands, pattern, Place { slot: 0, at: start }, 1)
+  before = walk.walk(commands, pattern, Place { slot: -1, at: start - 1 }, -1)
+  after = walk.walk(commands, pattern, Place { slot: 0, at: start }, 1)
   Run {
     pattern,
     edits: before.edits.reversed() + after.edits,
     whole: Span { start: before.stop.moved(1), end: after.stop },
     solid: Span { start: before.solid_stop.moved(1), end: after.solid_stop },
   }
-}
-
-fn Place.moved(self, distance: Int) -> Place {
-  Place { slot: @slot + distance, at: @at + distance }
-}
-
-// What a walk in one direction found. Each stop is the first place that it doesn't include.
-type Trail { edits: List<Edit>, stop: Place, solid_stop: Place }
-
-// Each miss adds this much strain, and each match takes one away.
-const strain_of_miss = 3
-
-// How many turns in a row have missed one command of the group, and where the first of them was.
-type Streak { misses: Int = 0, first: Place = Place { slot: 0, at: 0 } }
-
-// Stopping late only wastes time, since a loop needn't use all of its run.
-fn walk(commands: Sequence, pattern: Pattern, from: Place, direction: Int) -> Trail {
-  max_strain = 24 + pattern.period / 2
-  max_streak = 3 + min(pattern.period, 8) / 2
-  var streaks = List.filled(pattern.period, Streak {})
-  var trail = Trail { edits: [], stop: from, solid_stop: from }, strain = 0
-  while 0 <= trail.stop.at < commands.size() and strain <= max_strain {
-    here = trail.stop
-    edit streak = streaks[here.slot.floor_mod(pattern.period)]
-    likeness = pattern.compare(here.slot, commands.at(here.at))
-    if likeness is :different {
-      strain += strain_of_miss
-      if realign(commands, pattern, here, direction) is some(shift) {
-        trail.take_shift(shift, direction)
-        continue
-      }
-
-      if streak.misses == 0 { streak.first = here }
-      streak.misses += 1
-      if streak.misses == max_streak {
-        if direction * (trail.solid_stop.slot - streak.first.slot) > 0 {
-          trail.solid_stop = streak.first
-        }
-
-        break
-      }
-    } else {
-      streak.misses = 0
-      strain = max(strain - 1, 0)
-    }
-
-    if likeness is not :same { trail.edits.push(Edit { kind: :change, place: here }) }
-    trail.stop = here.moved(direction)
-    if strain == 0 { trail.solid_stop = trail.stop }
-  }
-
-  trail
-}
-
-// A way to bring the commands back in step with the pattern.
-type Shift = extra(Int) | missing(Int)
-
-fn Trail.take_shift(edit self, shift: Shift, direction: Int) {
-  match shift {
-    :extra(count) => for _ in 0..count {
-      // An insertion belongs to the slot that follows it, whichever way the walk is going.
-      slot = if direction > 0 { @stop.slot } else { @stop.slot + 1 }
-      @edits.push(Edit { kind: :insert, place: Place { slot, at: @stop.at } })
-      @stop.at += direction
-    }
-    :missing(count) => for _ in 0..count {
-      @edits.push(Edit { kind: :skip, place: @stop })
-      @stop.slot += direction
-    }
-  }
-}
-
-// The typical sizes of patches, in bytes.
-const command_patch_size = 4
-const skip_patch_size = 1
-
-// Returns the shift that the commands ahead call for, if any.
-fn realign(commands: Sequence, pattern: Pattern, here: Place, direction: Int) -> Shift? {
-  horizon = min(3 * pattern.period + 3, 128)
-  if best_shift(commands, pattern, here, direction, horizon) is some(shift) { return shift }
-
-  // A second shift within the horizon would have hidden the first.
-  if horizon < 64 { none } else { best_shift(commands, pattern, here, direction, horizon / 4) }
-}
-
-// Returns the shift that makes the next `horizon` commands cheapest to patch, unless it's as cheap
-// to stay in step.
-fn best_shift(
-  commands: Sequence,
-  pattern: Pattern,
-  here: Place,
-  direction: Int,
-  horizon: Int,
-) -> Shift? {
-  var best: Shift? = none
-  var best_size =
-    command_patch_size * misses_ahead(commands, pattern, here, direction, horizon, horizon)
-  for count in 1..=min(2 * pattern.period + 2, 64) {
-    if count * skip_patch_size >= best_size { break }
-    for shift in [Shift.missing(count), Shift.extra(count)] {
-      (there, shift_size) = match shift {
-        :missing(_) =>
-          (Place { ..here, slot: here.slot + direction * count }, count * skip_patch_size)
-        :extra(_) => (Place { ..here, at: here.at + direction * count }, count * command_patch_size)
-      }
-
-      if shift_size >= best_size or not 0 <= there.at < commands.size() { continue }
-      if pattern.compare(there.slot, commands.at(there.at)) is :different { continue }
-
-      // A shift has to be followed by a nearly clean stretch, or any noise would suggest one.
-      tolerated = 1 + horizon / 32
-      misses = misses_ahead(commands, pattern, there, direction, horizon, tolerated + 1)
-      size = shift_size + command_patch_size * misses
-      if misses <= tolerated and size < best_size {
-        best = shift
-        best_size = size
-      }
-    }
-  }
-
-  best
-}
-
-// Counts the misses among the next `horizon` commands, but stops when it has found `enough`.
-fn misses_ahead(
-  commands: Sequence,
-  pattern: Pattern,
-  from: Place,
-  direction: Int,
-  horizon: Int,
-  enough: Int,
-) -> Int {
-  var misses = 0
-  for distance in 0..horizon {
-    Place { slot, at } = from.moved(direction * distance)
-    if misses == enough or not 0 <= at < commands.size() { break }
-    misses += Int(pattern.compare(slot, commands.at(at)) is :different)
-  }
-
-  misses
 }
 
 // A seed's turns stop lining up at the first extra or missing command, which may leave too few to
@@ -258,7 +106,7 @@ pub fn Run.cuts(self, first_slot: Int, patch_bytes: [Int]) -> List<Cut> {
   var cuts = List<Cut>(), passed = 0
   var offset = @whole.start.at - @whole.start.slot
   for slot in first_slot..=@whole.end.slot by @pattern.period {
-    while passed < @edits.size and @edits[passed].is_before_cut(slot) {
+    while passed < @edits.size and is_before_cut(@edits[passed], slot) {
       offset += @edits[passed].kind.drift
       passed += 1
     }
@@ -269,8 +117,8 @@ pub fn Run.cuts(self, first_slot: Int, patch_bytes: [Int]) -> List<Cut> {
   cuts
 }
 
-fn Edit.is_before_cut(self, slot: Int) -> Bool {
-  @place.slot < slot or (@place.slot == slot and @kind is :insert)
+fn is_before_cut(change: Edit, slot: Int) -> Bool {
+  change.place.slot < slot or (change.place.slot == slot and change.kind is :insert)
 }
 
 // Returns how many extra commands come just before the cut at a slot. A loop that ends there leaves
@@ -296,7 +144,7 @@ fn Run.edits_before(self, slot: Int) -> Size {
 }
 
 fn Run.edits_before_cut(self, slot: Int) -> Size {
-  @edits.partition_point(each => each.is_before_cut(slot))
+  @edits.partition_point(each => is_before_cut(each, slot))
 }
 
 fn Run.add_patch(self, change: Edit, commands: Sequence, first_slot: Int, edit patches: Patches) {

@@ -3,8 +3,8 @@
 // Trying every period everywhere would take quadratic time. So periods are measured between the
 // items of the best plan so far. Once each row of a panorama is one loop, the next row is only an
 // item or two away, however many commands lie between.
-import ./run { Edit }
 import ./sequence { Sequence }
+import ./walk { Edit }
 
 // A group of `period` commands that begins at `start`, and has room for a second turn.
 pub data Seed { start: Size, period: Size }
