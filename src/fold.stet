@@ -9,7 +9,7 @@ import ./encoder
 import ./packet { Depth }
 import ./pattern
 import ./run { Run }
-import ./seeds { Folded, Seed }
+import ./seeds { Folded, Landmark, Seed }
 import ./sequence { Sequence }
 
 pub data Program {
@@ -21,11 +21,12 @@ pub data Program {
 // Each round tries lags up to this many times longer than the last round's.
 const lag_growth = 4
 
-// A round stops following new seeds once it has looked at each command this many times, so that
-// input that's nearly regular at every period can't take quadratic time.
+// A round stops following seeds, and then stops pricing them, once it has looked at each command
+// this many times. Otherwise input that's nearly regular at every period would take quadratic time.
 const work_per_command = 16
-const work_for_inner_round = 2_000
-const work_for_outermost_round = 200_000
+const work_for_inner_round = 20_000
+const work_for_outermost_round = 2_000_000
+const lags_that_share = 8
 
 fn work_allowance(commands: Sequence) -> Int {
   least = if commands.level == 0 { work_for_outermost_round } else { work_for_inner_round }
@@ -63,7 +64,6 @@ type Search {
   // block reach. Runs with weak evidence are kept apart, since they mustn't hide better ones.
   reaches: Map<(Size, Bool), List<Int>> = Map(),
   work: Int = 0,
-  work_limit: Int = 0,
 }
 
 fn Search.new(commands: Sequence, levels: Depth) -> Search {
@@ -80,17 +80,13 @@ fn Search.find_loops(edit self) -> List<Loop> {
   commands = @commands
   var loops = List<Loop>(), bytes = @plain.size, items = seeds.landmarks(commands, [])
   var first_lag = 1, last_lag = lag_growth
-  while first_lag == 1 or 2 * first_lag <= items.size {
+
+  // That's enough rounds to reach the longest lag, and then one for each level.
+  for _ in 0..u64(commands.size()).bit_width() / 2 + @levels {
+    if first_lag > 1 and 2 * first_lag > items.size { break }
     offers_before = @offers.size
-    @work_limit = @work + work_allowance(commands)
-    for lag in first_lag..=min(last_lag, items.size / 2) {
-      seeds.each_at_lag(commands, items, lag, seed => @follow(seed))
-    }
-
-    if first_lag == 1 {
-      for seed in @seeds_among_patches(loops) { @follow(seed) }
-    }
-
+    @follow_lags(items, first_lag, min(last_lag, items.size / 2))
+    if first_lag == 1 { @follow_patches(loops) }
     @price_prospects()
     first_lag = last_lag + 1
     last_lag = min(last_lag * lag_growth, commands.size())
@@ -123,19 +119,35 @@ fn Search.loop_of(self, choice: Choice) -> Loop {
   }
 }
 
-fn Search.seeds_among_patches(self, loops: [Loop]) -> List<Seed> {
+fn Search.follow_lags(edit self, items: [Landmark], first_lag: Size, last_lag: Size) {
+  commands = @commands
+  round_limit = @work + work_allowance(commands)
+  for lag in first_lag..=last_lag {
+    if @work >= round_limit { return }
+
+    // Each lag gets only a share, so that false leads at short lags can't starve the longer ones.
+    limit = @work + (round_limit - @work).ceil_div(min(last_lag + 1 - lag, lags_that_share))
+    probed = seeds.each_at_lag(commands, items, lag, seed => if @work < limit { @follow(seed) })
+    @work += probed
+  }
+}
+
+fn Search.follow_patches(edit self, loops: [Loop]) {
   var found = List<Seed>()
   for each in loops {
     edits = @runs[each.run].edits_between(each.first_slot, each.end_slot)
     seeds.each_among_patches(@commands, edits, each.end_slot, seed => found.push(seed))
   }
 
-  found
+  limit = @work + work_allowance(@commands) / 4
+  for seed in found {
+    if @work < limit { @follow(seed) }
+  }
 }
 
 // Grows a seed into a run, and lists its prospects, unless an earlier run has covered it.
 fn Search.follow(edit self, seed: Seed) {
-  if @work >= @work_limit or @is_covered(seed, is_weak: false) { return }
+  if @is_covered(seed, is_weak: false) { return }
   turns = pattern.similar_turns(@commands, seed.start, seed.period)
   @work += turns * seed.period
   if turns < 2 { return }
@@ -145,8 +157,12 @@ fn Search.follow(edit self, seed: Seed) {
   if is_weak and @is_covered(seed, is_weak) { return }
 
   var found = run.follow(@commands, guess, seed.start)
-  if turns < pattern.voting_turns and found.refitted(@commands) is some(better) { found = better }
-  @work += found.size()
+  @work += found.work
+  if turns < pattern.voting_turns and found.refitted(@commands) is some(other) {
+    @work += other.work
+    if other.is_cleaner_than(found) { found = other }
+  }
+
   @cover(found, is_weak)
 
   prospects_before = @prospects.size

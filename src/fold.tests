@@ -142,6 +142,10 @@ test "the deepest stack can be filled, and no more" {
   expect folded(counting(base: 3, digits: 8), levels: 8).contains("for q = 0 to 2:")
 }
 
+test "false leads at short lags don't hide a grid of short loops" {
+  expect folded(counting(base: 4, digits: 5), levels: 5).lines().size == 6
+}
+
 test "steps between the largest numbers are exact" {
   // With one decimal place, these are near the ends of 64 bits, and their differences overflow.
   huge = "922337203685477580"

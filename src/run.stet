@@ -14,6 +14,7 @@ pub data Run {
   edits: List<Edit>,  // In order. With them, the pattern gives exactly the commands in `whole`.
   whole: Span,
   solid: Span,  // The same, without the burst of misses at each end.
+  work: Int,    // How many commands were compared to find it.
 }
 
 // Slot 0 of the pattern lines up with the command at `start`.
@@ -25,12 +26,12 @@ pub fn follow(commands: Sequence, take pattern: Pattern, start: Size) -> Run {
     edits: before.edits.reversed() + after.edits,
     whole: Span { start: before.stop.moved(1), end: after.stop },
     solid: Span { start: before.solid_stop.moved(1), end: after.solid_stop },
+    work: before.work + after.work,
   }
 }
 
 // A seed's turns stop lining up at the first extra or missing command, which may leave too few to
-// vote. This votes again among turns that the run has lined up, and returns the new pattern's run
-// if that has fewer edits for its length.
+// vote. This votes again among turns that the run has lined up, and follows the new pattern.
 pub fn Run.refitted(self, commands: Sequence) -> Run? {
   period = @pattern.period
   first_turn = max(@whole.start.slot.ceil_div(period), -2)
@@ -41,8 +42,12 @@ pub fn Run.refitted(self, commands: Sequence) -> Run? {
   if @edits_between(first_slot, end_slot).all(each => each.kind is :change) { return none }
 
   voters = @lined_up(commands, first_slot, end_slot)
-  other = follow(commands, pattern.fit(voters, 0, period, turns), @cut_at(first_slot))
-  if other.edits.size * @size() < @edits.size * other.size() { other } else { none }
+  follow(commands, pattern.fit(voters, 0, period, turns), @cut_at(first_slot))
+}
+
+// Whether it has fewer edits for its length.
+pub fn Run.is_cleaner_than(self, other: Run) -> Bool {
+  @edits.size * other.size() < other.edits.size * @size()
 }
 
 // Returns the command in each of these slots. The pattern stands in for any that's missing.
@@ -76,7 +81,7 @@ fn Run.cut_at(self, slot: Int) -> Int {
 }
 
 // Returns how many commands it covers.
-pub fn Run.size(self) -> Int { @whole.end.at - @whole.start.at }
+fn Run.size(self) -> Int { @whole.end.at - @whole.start.at }
 
 // Returns the slots at which a loop's first turn might best begin. Its turns may line up with the
 // seed, with the run's start or with its end.

@@ -48,7 +48,10 @@ pub fn landmarks(commands: Sequence, loops: [Folded]) -> List<Landmark> {
 
 // Calls `visit` with a seed wherever items resemble those that are `lag` items later. A long repeat
 // can't hide between widely spaced probes, so all the lags together take n log n probes.
-pub fn each_at_lag(commands: Sequence, items: [Landmark], lag: Size, visit: fn(Seed)) {
+//
+// Returns how many commands it looked at besides those probes.
+pub fn each_at_lag(commands: Sequence, items: [Landmark], lag: Size, visit: fn(Seed)) -> Int {
+  var work = 0
   compared = min(lag, items_to_compare)
   for first in 0..=items.size - lag - compared by max(lag / 4, 1) {
     (here, there) = (items[first], items[first + lag])
@@ -61,8 +64,11 @@ pub fn each_at_lag(commands: Sequence, items: [Landmark], lag: Size, visit: fn(S
     }
 
     start = if lag < 8 { here.at } else { slide_back(commands, here.at, period) }
+    work += here.at - start
     if start + 2 * period <= commands.size() { visit(Seed { start, period }) }
   }
+
+  work
 }
 
 // Whether the later items begin like the earlier ones, and at least one of those is a loop.

@@ -3,7 +3,7 @@ import ./samples
 fn seeds_in(text: Str, lag: Size, loops: [Folded] = []) -> List<Seed> {
   commands = samples.commands(text)
   var found = List<Seed>()
-  each_at_lag(commands, landmarks(commands, loops), lag, seed => found.push(seed))
+  _ = each_at_lag(commands, landmarks(commands, loops), lag, seed => found.push(seed))
   found
 }
 

@@ -25,10 +25,14 @@ pub data Trail {
   edits: List<Edit> = [],  // In the order that they were met.
   stop: Place,
   solid_stop: Place,  // Where the last burst of misses began.
+  work: Int = 0,      // How many commands were compared.
 }
 
 // Each miss adds this much strain, and each match takes one away.
 const strain_of_miss = 3
+
+// Looking for a shift is slow, and seldom helps after the first few misses of a burst.
+const max_strain_to_realign = 5 * strain_of_miss
 
 // The typical sizes of patches, in bytes.
 const command_patch_size = 4
@@ -66,7 +70,7 @@ fn Walker.go(edit self) {
     likeness = @compare(here)
     if likeness is :different {
       strain += strain_of_miss
-      if @realign() is some(shift) {
+      if strain <= max_strain_to_realign and @realign() is some(shift) {
         @take_shift(shift)
         continue
       }
@@ -91,7 +95,8 @@ fn Walker.go(edit self) {
 
 fn Walker.has_command(self, place: Place) -> Bool { 0 <= place.at < @commands.size() }
 
-fn Walker.compare(self, place: Place) -> Likeness {
+fn Walker.compare(edit self, place: Place) -> Likeness {
+  @trail.work += 1
   @pattern.compare(place.slot, @commands.at(place.at))
 }
 
@@ -112,7 +117,7 @@ fn Walker.take_shift(edit self, shift: Shift) {
 }
 
 // Returns the shift that the commands ahead call for, if any.
-fn Walker.realign(self) -> Shift? {
+fn Walker.realign(edit self) -> Shift? {
   horizon = min(3 * @pattern.period + 3, 128)
   if @best_shift(horizon) is some(shift) { return shift }
 
@@ -122,7 +127,7 @@ fn Walker.realign(self) -> Shift? {
 
 // Returns the shift that makes the next `horizon` commands cheapest to patch, unless it's as cheap
 // to stay in step.
-fn Walker.best_shift(self, horizon: Int) -> Shift? {
+fn Walker.best_shift(edit self, horizon: Int) -> Shift? {
   // A shift has to be followed by a nearly clean stretch, or any noise would suggest one.
   tolerated = 1 + horizon / 32
   here = @trail.stop
@@ -148,7 +153,7 @@ fn Walker.best_shift(self, horizon: Int) -> Shift? {
 }
 
 // Counts the misses among the next `horizon` commands, but stops when it has found `enough`.
-fn Walker.misses_ahead(self, from: Place, horizon: Int, enough: Int) -> Int {
+fn Walker.misses_ahead(edit self, from: Place, horizon: Int, enough: Int) -> Int {
   var misses = 0
   for distance in 0..horizon {
     place = from.moved(@direction * distance)
