@@ -96,7 +96,8 @@ fn Search.find_loops(edit self) -> List<Loop> {
     if plan.bytes < bytes {
       // The items are new, so the short lags are worth another look.
       (loops, bytes) = (plan.loops.map(choice => @loop_of(choice)), plan.bytes)
-      items = seeds.landmarks(commands, loops.map(each => each.place))
+      items =
+        seeds.landmarks(commands, loops.filter(each => @is_tidy(each)).map(each => each.place))
       first_lag = 1
     }
   }
@@ -117,6 +118,13 @@ fn Search.loop_of(self, choice: Choice) -> Loop {
     end_slot,
     place: Folded { start: cuts[choice.first_cut].at, end, period },
   }
+}
+
+// A loop that's mostly patches has begun and ended by chance, so its edges would be no guide to
+// longer periods.
+fn Search.is_tidy(self, chosen: Loop) -> Bool {
+  edits = @runs[chosen.run].edits_between(chosen.first_slot, chosen.end_slot)
+  4 * edits.size <= chosen.place.end - chosen.place.start
 }
 
 fn Search.follow_lags(edit self, items: [Landmark], first_lag: Size, last_lag: Size) {

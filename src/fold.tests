@@ -126,6 +126,14 @@ test "a long irregular group is found" {
   expect shown[0] == "for i = 0 to 3:" and shown.size == 151
 }
 
+test "a list of scattered targets that's shot twice is stored once" {
+  var rng = random.new(2)
+  targets = List.filled_by(120, _ => "POINT {rng.below(360)} {rng.below(90)};EXPOSE 120;").join("")
+  shown = folded(split("FILTER 1;{targets}FILTER 2;{targets}STOW")).lines()
+  expect shown[..2] == ["for i = 0 to 1:", "  FILTER \{1 + i}"]
+  expect shown[2..shown.size - 1].all(line => line.starts_with("  "))
+}
+
 fn counting(base: Int, digits: Int) -> List<Text> {
   List.filled_by(base.pow(digits), n => {
     "COUNT" + List.filled_by(digits, digit => " {n / base.pow(digit) % base}").join("")
