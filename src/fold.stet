@@ -44,8 +44,11 @@ pub fn fold(commands: Sequence, levels: Depth) -> Program {
 // An offer is one run, cut into turns from one slot.
 data Origin { run: Size, first_slot: Int }
 
-// An offer that has no price yet. Its body has to cost less than `saving` to be any use.
-data Prospect { origin: Origin, cuts: List<Cut>, saving: Int }
+// A run that has no price yet. Its promise is the most that it could save, divided by its period.
+data Prospect { run: Run, cuttings: List<Cutting>, promise: F64 }
+
+// One way to cut a run into turns. Its body has to cost less than `saving` to be any use.
+data Cutting { first_slot: Int, cuts: List<Cut>, saving: Int }
 
 // A loop in a plan is the part of a run between two slots.
 data Loop { run: Size, first_slot: Int, end_slot: Int, place: Folded }
@@ -153,7 +156,7 @@ fn Search.follow_patches(edit self, loops: [Loop]) {
   }
 }
 
-// Grows a seed into a run, and lists its prospects, unless an earlier run has covered it.
+// Grows a seed into a run, and lists it as a prospect, unless an earlier run has covered it.
 fn Search.follow(edit self, seed: Seed) {
   if @is_covered(seed, is_weak: false) { return }
   turns = pattern.similar_turns(@commands, seed.start, seed.period)
@@ -173,17 +176,19 @@ fn Search.follow(edit self, seed: Seed) {
 
   @cover(found, is_weak)
 
-  prospects_before = @prospects.size
   patch_bytes = found.patch_bytes(@commands)
+  var cuttings = List<Cutting>(), best = 0
   for first_slot in found.first_slots() {
     cuts = found.cuts(first_slot, patch_bytes)
     saving = @best_saving(cuts)
-    if cuts.size >= 3 and saving > encoder.loop_size(2, 1) {
-      @prospects.push(Prospect { origin: Origin { run: @runs.size, first_slot }, cuts, saving })
-    }
+    if cuts.size < 3 or saving <= encoder.loop_size(2, 1) { continue }
+    cuttings.push(Cutting { first_slot, cuts, saving })
+    best = max(best, saving)
   }
 
-  if @prospects.size > prospects_before { @runs.push(found) }
+  if not cuttings.is_empty() {
+    @prospects.push(Prospect { run: found, cuttings, promise: F64(best) / F64(seed.period) })
+  }
 }
 
 fn Search.is_covered(self, seed: Seed, is_weak: Bool) -> Bool {
@@ -202,26 +207,32 @@ fn Search.cover(edit self, found: Run, is_weak: Bool) {
 }
 
 // Turns this round's prospects into offers. Folding a body is the costly part of the search, so
-// those that promise the most for their period go first, in case the work runs out.
-//
-// The price is that of the body near the seed, which may be a few bytes off for the turns that are
-// chosen.
+// those that promise the most go first, in case the work runs out.
 fn Search.price_prospects(edit self) {
   var prospects = replace(edit @prospects, [])
-  prospects.sort_by_int(each => -16 * each.saving / @runs[each.origin.run].pattern.period)
-  work_limit = @work + work_allowance(@commands)
+  prospects.sort_by(each => -each.promise)
+  limit = @work + work_allowance(@commands)
   for prospect in take prospects {
-    if @work >= work_limit { return }
-    Prospect { origin, cuts, saving } = take prospect
-    guess = @runs[origin.run].pattern
-    body = fold(guess.body(origin.first_slot.floor_mod(guess.period)), @levels - 1)
+    if @work < limit { @price(prospect) }
+  }
+}
+
+// The price is that of the body near the seed, which may be a few bytes off for the turns that are
+// chosen.
+fn Search.price(edit self, take prospect: Prospect) {
+  offers_before = @offers.size
+  period = prospect.run.pattern.period
+  for cutting in take prospect.cuttings {
+    body = fold(prospect.run.pattern.body(cutting.first_slot.floor_mod(period)), @levels - 1)
     @work += body.work
-    fixed_bytes = encoder.loop_size(cuts.size - 1, body.bytes.size)
-    if fixed_bytes < saving {
-      @offers.push(Offer { fixed_bytes, cuts })
-      @origins.push(origin)
+    fixed_bytes = encoder.loop_size(cutting.cuts.size - 1, body.bytes.size)
+    if fixed_bytes < cutting.saving {
+      @origins.push(Origin { run: @runs.size, first_slot: cutting.first_slot })
+      @offers.push(Offer { fixed_bytes, cuts: cutting.cuts })
     }
   }
+
+  if @offers.size > offers_before { @runs.push(prospect.run) }
 }
 
 // Returns the most by which any stretch's patches are smaller than its plain commands.
