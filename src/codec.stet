@@ -4,16 +4,30 @@ import ./fold
 import ./listing
 import ./packet { Depth }
 
-pub fn pack(text: [u8], stack_depth: Depth) -> List<u8> {
+pub data TooLarge { size: Size, window: Size }
+
+// The window is the most bytes that the uplink can carry.
+pub fn pack(text: [u8], stack_depth: Depth, window: Size? = none) -> List<u8> {
   // No file is returned until an expander with the stated depth has given back the planner's
   // commands from it.
-  claim expands_to(result, stack_depth, text)
+  claim if succeeds { expands_to(result, stack_depth, text) }
+
+  // No file is returned that wouldn't fit, and without a window no text is refused.
+  claim if window is some(limit) {
+    if succeeds { result.size <= limit }
+  } else {
+    succeeds
+  }
 
   parsed = listing.parse(listing.command_lines(text))
   program = fold.fold(parsed.commands, stack_depth)
   file = packet.seal(program.depth, parsed.forms, program.bytes)
   if not expands_to(file, stack_depth, text) {
     panic("the packed sequence doesn't expand to its input")
+  }
+
+  if window is some(limit) and file.size > limit {
+    fail TooLarge { size: file.size, window: limit }
   }
 
   file

@@ -17,16 +17,17 @@ type Action =
 
 data Pack {
   out: cli.File,                 // write the packed sequence here
-  depth: Depth = default_depth,  // how many loops the expander's stack holds, up to 8
+  depth: Depth = default_depth,  // how many loops the expander's stack holds
+  window: Size?,                 // fail if the packed sequence is larger than this
 }
 
 data Expand {
   out: cli.File?,                // write the commands here, and not to standard output
-  depth: Depth = default_depth,  // how many loops the expander's stack holds, up to 8
+  depth: Depth = default_depth,  // how many loops the expander's stack holds
 }
 
 Options is cli.Cli { action as "COMMAND" }
-Pack is cli.Cli { out as "-o --out FILE" }
+Pack is cli.Cli { out as "-o --out FILE", window as "--window BYTES" }
 Expand is cli.Cli { out as "-o --out FILE" }
 
 type OutputIsInput {}
@@ -40,7 +41,10 @@ fn read_input(file: cli.FileOrDash, out: Path?) -> List<u8> {
 }
 
 fn pack(file: cli.FileOrDash, options: Pack) {
-  packed = codec.pack(read_input(file, options.out.path()), options.depth)
+  // Nothing is written when packing fails.
+  claim before io.save_or_print(_, _) { codec.pack returned _ }
+
+  packed = codec.pack(read_input(file, options.out.path()), options.depth, options.window)
   io.save_or_print(options.out.path(), add => add(packed))
   print_outline(packed)
 }
@@ -73,6 +77,10 @@ fn main() -> u8 {
   run(options.action) catch e {
     return match e {
       packet.Damage(damage) => io.report(1, "roverloop: {damage.message}")
+      codec.TooLarge(over) => io.report(
+        1,
+        "roverloop: it packs into {over.size} bytes, but the window holds {over.window}",
+      )
       OutputIsInput(_) => io.report(2, "roverloop: the output would overwrite the input")
       io.Error(reason) => io.report(2, "roverloop: {reason}")
     }

@@ -51,6 +51,27 @@ test "a damaged file gives no commands" with scenarios {
   })
 }
 
+test "a sequence that doesn't fit the window isn't written" with scenarios {
+  with_tool(() => {
+    expect run_command("pack sweep -o packed --window 47")
+      == refusal(1, "it packs into 48 bytes, but the window holds 47")
+    expect read_file_bytes("packed") is none
+    expect run_command("pack sweep -o packed --window 48").exit_code == 0
+    expect packed_file().size == 48
+  })
+}
+
+test "the stated depth limits packing, and is checked before expanding" with scenarios {
+  with_tool(() => {
+    expect run_command("pack sweep -o packed --depth 0").stdout.contains("with no loops")
+    expect run_command("expand packed --depth 0").stdout == sweep
+    expect run_command("pack sweep -o packed --depth 1").stdout.contains("with loops 1 deep")
+    expect run_command("expand packed --depth 0")
+      == refusal(1, "the loops nest deeper than the expander's stack")
+    expect run_command("pack sweep -o packed --depth 9").exit_code == 2
+  })
+}
+
 test "a mistake on the command line exits with 2, and harms no file" with scenarios {
   with_tool(() => {
     expect run_command("pack x -o packed") == refusal(2, "\"x\": no such file or folder")
