@@ -46,7 +46,9 @@ fn pack(file: cli.FileOrDash, options: Pack) {
 
   packed = codec.pack(read_input(file, options.out.path()), options.depth, options.window)
   io.save_or_print(options.out.path(), add => add(packed))
-  print_outline(packed)
+
+  // An outline in the same stream would spoil the packed sequence.
+  if options.out.text() is not "/dev/stdout" | "/dev/fd/1" { print_outline(packed) }
 }
 
 fn print_outline(packed: [u8]) {

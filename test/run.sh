@@ -21,3 +21,7 @@ cmp commands out
 
 expect_exit 1 "$PROGRAM" expand commands
 expect_exit 2 "$PROGRAM" expand missing
+
+# Standard output carries the packed bytes alone when it's named as the output.
+"$PROGRAM" pack - -o /dev/stdout < commands | "$PROGRAM" expand - > out
+cmp commands out
