@@ -1,3 +1,14 @@
+import crc
+import ./outline
+
+// This has nested loops, decimal places and each kind of patch.
+fn patched_panorama() -> List<u8> {
+  forms = listing.parse(listing.command_lines("STOP\nTILT 1.5\nSHOT 01 t=2")).forms
+  patches: [u8; 10] = [4, 4 + 1, 2, 2, 4, 20, 4 + 3, 6, 0b10, 16]
+  body: [u8; 14] = [5, 5, 1, 49, 0, 3, 7, 7, 2, 0b11, 6, 2, 0, 0]
+  packet.seal(2, forms, concat([[1, 4, 10], patches, [14], body, [2]]))
+}
+
 fn expanded(file: [u8]) -> Text {
   var text = ""
   expand(file, 8, line => text.add("{line.utf8_lossy()}\n"))
@@ -11,6 +22,26 @@ test "a sequence comes back without its comments" {
 }
 
 test "any bytes can be packed" (text: List<u8>) { expect expands_to(pack(text, 4), 4, text) }
+
+expect expanded(patched_panorama()).lines().size == 17
+
+type Enough {}
+
+// A checksum only stops accidents, so this also makes the checksum right.
+test "no change to a file makes expanding or outlining it panic" (position: u16, byte: u8) {
+  var file = patched_panorama()
+  file.truncate(file.size - 4)
+  file[Int(position) % file.size] = byte
+  file.put_le32(crc.crc32(0, file))
+
+  var lines = 0
+  expand(file, 8, _ => {
+    lines += 1
+    if lines > 1000 { fail Enough {} }
+  }) catch _ {}
+
+  _ = outline.describe(file) catch _ { "" }
+}
 
 test "the check notices a changed, missing, extra or misplaced command" {
   file = pack("A 1\nB 2", 0)
