@@ -12,3 +12,14 @@
 4. The expander works in a small fixed space, and no file can crash it.
 5. A file that was damaged on the way is refused before any of its commands is run.
 6. I'm never given a file that's too large for the window that I stated.
+
+## Other rules
+- The window counts the whole file, including the text of the command names and the checksum.
+- Digits in the name that begins a line aren't an argument, so `CAM1` and `CAM2` are different commands.
+- Only the first 32 numbers of a line can step, and only those of up to 18 digits. Others are kept exactly, as text.
+- A `#` after the start of a line is part of the command.
+- A loop that would only break even isn't used.
+- The same input and options always give the same bytes.
+- An output that's the same file as the input is refused.
+- `pack -o /dev/stdout` prints the packed bytes with no outline.
+- A malformed program with a correct checksum, which `pack` never writes, is refused when the expander reaches the fault. Earlier commands may have been printed by then, but a file named by `-o` is left as it was.
