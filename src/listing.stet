@@ -1,5 +1,7 @@
 // Turns a planner's text into commands. Each line is split into its numbers, which are the
 // arguments, and its form, which is everything else. `TURN az=12.5` has the form `TURN az=…`.
+part proofs/listing
+
 import ./numeral { Numeral, Style, Survey }
 import ./sequence { Sequence }
 
@@ -17,10 +19,24 @@ const byte_order_mark: [u8; 3] = [0xef, 0xbb, 0xbf]
 // A line can't contain a newline, so that marks where an argument was taken out.
 const hole: u8 = '\n'
 
+// The commands that a planner's text holds, as README.md defines them.
+pub spec fn commands_in(text: [u8]) -> List<List<u8>> {
+  unmarked = if text.starts_with([0xef, 0xbb, 0xbf]) { text[3..] } else { text }
+  commands_among(unmarked.parts('\n'))
+}
+
+spec fn commands_among(lines: [List<u8>]) -> List<List<u8>> {
+  lines.map(line => line.trim()).filter(line => line.size > 0 and line[0] != '#')
+}
+
 // Returns the lines that hold commands, without the blanks around them.
 pub fn command_lines(text: [u8]) -> List<[u8]> {
+  claim result == commands_in(text)
+
   var lines = List<[u8]>()
   for untrimmed in (text.strip_prefix(byte_order_mark) else text).split('\n') {
+    invariant lines + commands_among(_rest.remaining()) == commands_in(text)
+
     line = untrimmed.trim()
     if not line.is_empty() and line[0] != '#' { lines.push(line) }
   }

@@ -16,6 +16,11 @@ test "comments, blank lines and outer blanks aren't commands" {
   expect lines.map(line => line.utf8_lossy()) == ["TURN  5", "PAUSE # 1"]
 }
 
+test "only a line feed ends a line, and only the text's first byte order mark is dropped" {
+  lines = command_lines("A\rB\n# note\rC\n\u{feff}D\n\u{b}E\u{c}")
+  expect lines.map(line => line.utf8_lossy()) == ["A\rB", "\u{feff}D", "\u{b}E"]
+}
+
 test "the numbers in a line are its arguments" {
   expect arguments_of("TURN az=12.5 el=-3") == [125, -3]
   expect arguments_of("CAM2 L3 tile-007.img") == [3, 7]
