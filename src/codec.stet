@@ -6,11 +6,16 @@ import ./packet { Depth }
 
 pub data TooLarge { size: Size, window: Size }
 
+// The text's commands in order, each on a line of its own.
+pub spec fn script_of(text: [u8]) -> [u8] {
+  listing.commands_in(text).flat_map(line => line + ['\n'])
+}
+
 // The window is the most bytes that the uplink can carry.
 pub fn pack(text: [u8], stack_depth: Depth, window: Size? = none) -> List<u8> {
   // No file is returned until an expander with the stated depth has given back the planner's
   // commands from it.
-  claim if succeeds { expands_to(result, stack_depth, text) }
+  claim if succeeds { expansion(result, stack_depth) == script_of(text) }
 
   // No file is returned that wouldn't fit, and without a window no text is refused.
   claim if window is some(limit) {
@@ -33,7 +38,7 @@ pub fn pack(text: [u8], stack_depth: Depth, window: Size? = none) -> List<u8> {
   file
 }
 
-// Calls `visit` with each command's line, which has no newline.
+// Calls `visit` with each command's line, which ends with a newline.
 pub fn expand<E>(file: [u8], stack_depth: Depth, visit: fn([u8]) fails E) {
   opened = packet.open(file)
   forms = opened.forms()
@@ -45,24 +50,36 @@ pub fn expand<E>(file: [u8], stack_depth: Depth, visit: fn([u8]) fails E) {
       :command => {
         line.clear()
         forms[machine.form].write(machine.arguments, edit line)
+        line.push('\n')
         visit(line)
       }
     }
   }
 }
 
-type Mismatch {}
+// Returns all that `expand` gives.
+pub fn expansion(file: [u8], stack_depth: Depth) -> List<u8> {
+  var lines = List<u8>()
+  expand(file, stack_depth, line => lines.extend(line))
+  lines
+}
 
 // Whether the file expands to all of the text's commands, in order, and to nothing else.
 fn expands_to(file: [u8], stack_depth: Depth, text: [u8]) -> Bool {
-  lines = listing.command_lines(text)
-  var matched = 0
-  expand(file, stack_depth, line => {
-    if matched == lines.size or line != lines[matched] { fail Mismatch {} }
-    matched += 1
-  }) catch _ {
-    return false
+  claim result == (expansion(file, stack_depth) returns lines and lines == script_of(text))
+
+  lines = expansion(file, stack_depth) catch _ { return false }
+  lines == script(listing.command_lines(text))
+}
+
+fn script(commands: [[u8]]) -> List<u8> {
+  claim result == commands.flat_map(line => line + ['\n'])
+
+  var lines = List<u8>()
+  for command in commands {
+    lines.extend(command)
+    lines.push('\n')
   }
 
-  matched == lines.size
+  lines
 }

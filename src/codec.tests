@@ -9,11 +9,7 @@ fn patched_panorama() -> List<u8> {
   packet.seal(2, forms, concat([[1, 4, 10], patches, [14], body, [2]]))
 }
 
-fn expanded(file: [u8]) -> Text {
-  var text = ""
-  expand(file, 8, line => text.add("{line.utf8_lossy()}\n"))
-  text
-}
+fn expanded(file: [u8]) -> Text { expansion(file, 8).utf8_lossy() }
 
 test "a sequence comes back without its comments" {
   expect expanded(pack("# sol 12\nPOWER on\r\n\n  TURN -12.5 3\nPAUSE", 4))

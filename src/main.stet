@@ -58,12 +58,7 @@ fn print_outline(packed: [u8]) {
 
 fn expand(file: cli.FileOrDash, options: Expand) {
   packed = read_input(file, options.out?.path())
-  io.save_or_print(options.out?.path(), add => {
-    codec.expand(packed, options.depth, line => {
-      add(line)
-      add("\n")
-    })
-  })
+  io.save_or_print(options.out?.path(), add => codec.expand(packed, options.depth, add))
 }
 
 fn run(action: Action) {
