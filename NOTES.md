@@ -21,6 +21,6 @@
 - A `#` after the start of a line is part of the command.
 - A loop that would only break even isn't used.
 - The same input and options always give the same bytes.
-- An output that's the same file as the input is refused.
-- `pack -o /dev/stdout` prints the packed bytes with no outline.
+- An output that's the same file as the input is refused, even if that file is given on standard input.
+- `pack -o /dev/stdout` prints the packed bytes with no outline, and so does any other name for standard output.
 - A malformed program with a correct checksum, which `pack` never writes, is refused when the expander reaches the fault. Earlier commands may have been printed by then, but a file named by `-o` is left as it was.

@@ -33,11 +33,16 @@ Expand is cli.Cli { out as "-o --out FILE" }
 type OutputIsInput {}
 
 fn read_input(file: cli.FileOrDash, out: Path?) -> List<u8> {
-  if file.path() is some(from) and out is some(to) and io.is_same_file(from, to) {
+  if out is some(to) and would_overwrite(to, file.path() else "/dev/stdin") {
     fail OutputIsInput {}
   }
 
   io.reader_or_stdin(file.path()).read_all()
+}
+
+// A terminal or a socket can be both the input and the output, with no harm.
+fn would_overwrite(out: Path, input: Path) -> Bool {
+  io.is_same_file(input, out) and io.stat(out)?.kind is :file
 }
 
 fn pack(file: cli.FileOrDash, options: Pack) {
@@ -45,10 +50,16 @@ fn pack(file: cli.FileOrDash, options: Pack) {
   claim before io.save_or_print(_, _) { codec.pack returned _ }
 
   packed = codec.pack(read_input(file, options.out.path()), options.depth, options.window)
+  shares_stream = is_standard_output(options.out)
   io.save_or_print(options.out.path(), add => add(packed))
 
   // An outline in the same stream would spoil the packed sequence.
-  if options.out.text() is not "/dev/stdout" | "/dev/fd/1" { print_outline(packed) }
+  if not shares_stream { print_outline(packed) }
+}
+
+// These two names mean standard output even on a system that has no such files.
+fn is_standard_output(out: cli.File) -> Bool {
+  out.text() is "/dev/stdout" | "/dev/fd/1" or io.is_same_file(out.path(), "/dev/stdout")
 }
 
 fn print_outline(packed: [u8]) {

@@ -25,3 +25,14 @@ expect_exit 2 "$PROGRAM" expand missing
 # Standard output carries the packed bytes alone when it's named as the output.
 "$PROGRAM" pack - -o /dev/stdout < commands | "$PROGRAM" expand - > out
 cmp commands out
+
+# So it does under another name. An outline after those bytes would overrun the window.
+ln -s /dev/stdout uplink
+"$PROGRAM" pack commands -o uplink | cmp - packed
+expect_exit 0 "$PROGRAM" pack commands -o uplink
+cmp packed out
+
+# The input is safe from being overwritten when it's given on standard input too.
+cp commands original
+expect_exit 2 "$PROGRAM" pack - -o commands < commands
+cmp original commands
