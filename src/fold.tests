@@ -2,7 +2,7 @@ import random
 import ./listing
 import ./model
 import ./outline
-import ./samples { panorama }
+import ./samples { counting, panorama }
 
 // Folds the lines, checks the spec's three rules by a plain reading of the bytes, and returns the
 // outline without its heading.
@@ -132,12 +132,6 @@ test "a list of scattered targets that's shot twice is stored once" {
   shown = folded(split("FILTER 1;{targets}FILTER 2;{targets}STOW")).lines()
   expect shown[..2] == ["for i = 0 to 1:", "  FILTER \{1 + i}"]
   expect shown[2..shown.size - 1].all(line => line.starts_with("  "))
-}
-
-fn counting(base: Int, digits: Int) -> List<Text> {
-  List.filled_by(base.pow(digits), n => {
-    "COUNT" + List.filled_by(digits, digit => " {n / base.pow(digit) % base}").join("")
-  })
 }
 
 test "the deepest stack can be filled, and no more" {

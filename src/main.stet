@@ -32,7 +32,56 @@ Expand is cli.Cli { out as "-o --out FILE" }
 
 type OutputIsInput {}
 
+// A packed file goes only where the command line says. At the depth that it states, the file
+// expands to the commands that were read, and it fits the window that it states.
+claim before write_packed(out, packed) {
+  any cli.read<Options>(_, _, _, _, _) returned options {
+    options.action is :pack(_, stated)
+      and identical(out, stated.out.path())
+      and not (stated.window is some(window) and packed.size > window)
+      and any read_input(_, _) returned text {
+        codec.expansion(packed, stated.depth) == codec.script_of(text)
+      }
+  }
+}
+
+// The bytes that were read are expanded with the stack that the command line states.
+claim before write_expanded(_, packed, depth) {
+  any cli.read<Options>(_, _, _, _, _) returned options {
+    options.action is :expand(_, stated)
+      and depth == stated.depth
+      and any read_input(_, _) returned file { packed == file }
+  }
+}
+
+// The outline is that of the file that was written, or else of the one that was read.
+claim before print_outline(packed) {
+  if write_packed called {
+    any write_packed(_, written) returned _ { packed == written }
+  } else {
+    any read_input(_, _) returned file { packed == file }
+  }
+}
+
+// There's one input, and it's the one that the command line names.
+claim before read_input(file, _) {
+  not read_input called and any cli.read<Options>(_, _, _, _, _) returned options {
+    identical(file, match options.action {
+      :pack(named, _) | :expand(named, _) | :outline(named) => named
+    })
+  }
+}
+
+// There's no other way to write a file or to print.
+claim never uses files except [files.read, write_packed, write_expanded]
+claim never uses Stdout except [cli.read, cli.report, write_packed, write_expanded, print_outline]
+
 fn read_input(file: cli.FileOrDash, out: Path?) -> List<u8> {
+  claim before io.reader_or_stdin(path) { identical(path, file.path()) }
+  claim if succeeds {
+    any io.Reader.read_all(_, _) returned bytes { result == bytes }
+  }
+
   if out is some(to) and would_overwrite(to, file.path() else "/dev/stdin") {
     fail OutputIsInput {}
   }
@@ -48,14 +97,17 @@ fn would_overwrite(out: Path, input: Path) -> Bool {
 fn pack(file: cli.FileOrDash, options: Pack) {
   // Nothing is written when packing fails.
   claim before io.save_or_print(_, _) { codec.pack returned _ }
+  claim if succeeds { write_packed returned _ }
 
   packed = codec.pack(read_input(file, options.out.path()), options.depth, options.window)
   shares_stream = is_standard_output(options.out)
-  io.save_or_print(options.out.path(), add => add(packed))
+  write_packed(options.out.path(), packed)
 
   // An outline in the same stream would spoil the packed sequence.
   if not shares_stream { print_outline(packed) }
 }
+
+fn write_packed(out: Path, packed: [u8]) { io.save_or_print(out, add => add(packed)) }
 
 // These two names mean standard output even on a system that has no such files.
 fn is_standard_output(out: cli.File) -> Bool {
@@ -69,7 +121,13 @@ fn print_outline(packed: [u8]) {
 
 fn expand(file: cli.FileOrDash, options: Expand) {
   packed = read_input(file, options.out?.path())
-  io.save_or_print(options.out?.path(), add => codec.expand(packed, options.depth, add))
+  write_expanded(options.out?.path(), packed, options.depth)
+}
+
+fn write_expanded(out: Path?, packed: [u8], depth: Depth) {
+  claim before codec.expand(file, stack_depth, _) { file == packed and stack_depth == depth }
+
+  io.save_or_print(out, add => codec.expand(packed, depth, add))
 }
 
 fn run(action: Action) {

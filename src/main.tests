@@ -2,6 +2,8 @@
 import server/scenarios {
   CommandResult, check_all_or_nothing, read_file, read_file_bytes, run_command, write_file,
 }
+import ./listing
+import ./samples { counting }
 
 const sweep = "POWER on\nTURN 0\nTURN 7.5\nTURN 15\nTURN 22.5\nTURN 30\nTURN 37.5\nPOWER off\n"
 
@@ -69,6 +71,28 @@ test "the stated depth limits packing, and is checked before expanding" with sce
     expect run_command("expand packed --depth 0")
       == refusal(1, "the loops nest deeper than the expander's stack")
     expect run_command("pack sweep -o packed --depth 9").exit_code == 2
+  })
+}
+
+test "the depth is 4 unless another is stated" with scenarios {
+  with_tool(() => {
+    write_file("grid", counting(base: 3, digits: 5).join("\n"))
+    expect run_command("pack grid -o packed").stdout.contains("with loops 4 deep")
+    expect run_command("expand packed").exit_code == 0
+    expect run_command("pack grid -o packed --depth 5").stdout.contains("with loops 5 deep")
+    expect run_command("expand packed")
+      == refusal(1, "the loops nest deeper than the expander's stack")
+  })
+}
+
+test "a refusal leaves an earlier output as it was" with scenarios {
+  with_tool(() => {
+    // The fault comes after a command, and the checksum is right.
+    write_file("forged", packet.seal(0, listing.parse(["STOP".bytes]).forms, [2, 4]))
+    write_file("out", "earlier")
+    command = each("pack sweep --window 0", "expand sweep", "expand forged")
+    expect run_command("{command} -o out").exit_code == 1
+    expect read_file("out") == "earlier"
   })
 }
 

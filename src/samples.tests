@@ -21,6 +21,13 @@ pub fn panorama(rows: Int, columns: Int, filters: Int) -> List<Text> {
   lines
 }
 
+// Counts through every number of this many digits, with an argument for each digit.
+pub fn counting(base: Int, digits: Int) -> List<Text> {
+  List.filled_by(base.pow(digits), n => {
+    "COUNT" + List.filled_by(digits, digit => " {n / base.pow(digit) % base}").join("")
+  })
+}
+
 // Reads commands that are separated by semicolons.
 pub fn commands(text: Str) -> Sequence {
   listing.parse(listing.command_lines(text.replace(";", "\n"))).commands
