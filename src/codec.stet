@@ -1,4 +1,5 @@
 // Packs a planner's text, and expands it again.
+import crc
 import ./expander { Expander }
 import ./fold
 import ./listing
@@ -40,6 +41,14 @@ pub fn pack(text: [u8], stack_depth: Depth, window: Size? = none) -> List<u8> {
 
 // Calls `visit` with each command's line, which ends with a newline.
 pub fn expand<E>(file: [u8], stack_depth: Depth, visit: fn([u8]) fails E) {
+  // The expander takes no step through a damaged file, or one that says it needs a deeper stack.
+  claim before Expander.step(machine) {
+    file.size >= 6
+      and file.le32(file.size - 4) == crc.crc32(0, file[..file.size - 4])
+      and Int(file[1]) <= stack_depth
+      and machine.stack_depth == stack_depth
+  }
+
   opened = packet.open(file)
   forms = opened.forms()
   var machine = Expander.new(opened, stack_depth), line = List<u8>()

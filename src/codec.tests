@@ -1,4 +1,3 @@
-import crc
 import ./outline
 
 // This has nested loops, decimal places and each kind of patch.

@@ -59,6 +59,11 @@ pub fn open(file: [u8]) -> Packet fails Damage {
     file.size >= 4 and file.le32(file.size - 4) == crc.crc32(0, file[..file.size - 4])
   }
 
+  // The depth and the program come from the bytes that the checksum covers.
+  claim if succeeds {
+    file.size >= 6 and result.depth == file[1] and file[..file.size - 4].ends_with(result.program)
+  }
+
   if file.size < 2 + checksum_size or file[0] != marker { fail Damage.not_packed }
   contents = file[..file.size - checksum_size]
   if file.load_le32(contents.size) != crc.crc32(0, contents) { fail Damage.bad_checksum }
