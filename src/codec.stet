@@ -68,6 +68,9 @@ pub fn expand<E>(file: [u8], stack_depth: Depth, visit: fn([u8]) fails E) {
 
 // Returns all that `expand` gives.
 pub fn expansion(file: [u8], stack_depth: Depth) -> List<u8> {
+  // This runs all of `expand`, so no file can crash the printing of its commands either.
+  claim never panics
+
   var lines = List<u8>()
   expand(file, stack_depth, line => lines.extend(line))
   lines

@@ -11,7 +11,7 @@ pub const first_command_tag = 2
 pub data Head { form: Size, arity: Size, has_steps: Bool } where arity <= max_arguments
 
 // A loop takes its turns from 0 to `last_turn`.
-pub data Loop { last_turn: u64, patches: Reader, body: Reader }
+pub data Loop { last_turn: u64, patches: Reader, body: Reader } where last_turn < u64.max_value()
 
 // A kind's position in this list is its code.
 pub type PatchKind = skip | insert | replace | amend

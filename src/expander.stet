@@ -28,7 +28,7 @@ fn Frame.resume(edit self, rest: Reader) {
 fn Frame.is_due_to_insert(self) -> Bool { @next_patch == Patch { gap: 0, kind: :insert } }
 
 pub type Expander {
-  opened: Packet,
+  pub readonly opened: Packet,
   code: Reader,  // What's left of the innermost loop's body, or else of the program.
   frames: [Frame; max_depth] = [Frame {}; max_depth],
   pub readonly frames_in_use: Depth = 0,
@@ -59,7 +59,8 @@ pub fn Expander.step(edit self) -> Progress fails Damage {
   claim never panics
   claim never allocates
   claim terminates
-  claim @stack_depth == old @stack_depth
+  claim @stack_depth == old @stack_depth and identical(@opened, old @opened)
+  claim if succeeds and result is :command { @form < @opened.arities.size }
 
   if @code.is_done() {
     if @frames_in_use == 0 { return :finished }

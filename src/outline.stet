@@ -2,13 +2,16 @@
 // is what the rover will get.
 import printf
 import ./decoder { Argument, Head, Loop, Reader }
-import ./listing { Form }
+import ./listing { Form, max_arguments }
 import ./numeral { Style }
 import ./packet { Damage, Depth, Packet }
 
 const counters = "ijklmnpq"  // One for each level of loop.
 
 pub fn describe(file: [u8]) -> Text {
+  // It recurses once for each level of loop, and there are at most eight.
+  claim never panics except ["deep recursion"]
+
   opened = packet.open(file)
   var outline = Outline { opened, forms: opened.forms() }
   count = outline.add_items(Reader { rest: opened.program }, 0)
@@ -18,9 +21,13 @@ pub fn describe(file: [u8]) -> Text {
 }
 
 type Outline { opened: Packet, forms: List<Form>, text: Text = "" }
+  claim @forms.size == @opened.arities.size
+  claim every form in @forms { form.styles.size <= max_arguments }
 
 // Returns how many commands the items expand to.
 fn Outline.add_items(edit self, items: Reader, level: Depth) -> Int {
+  claim if succeeds { result >= 0 }
+
   var rest = items, count = 0
   while not rest.is_done() {
     if rest.next_loop() is some(next) {
@@ -35,6 +42,8 @@ fn Outline.add_items(edit self, items: Reader, level: Depth) -> Int {
 }
 
 fn Outline.add_loop(edit self, shown: Loop, level: Depth) -> Int {
+  claim if succeeds { result >= 0 }
+
   if level >= @opened.depth { fail Damage.bad_program }
   counter = Char(counters[level])
   @add_line(level, "for {counter} = 0 to {shown.last_turn}:")
@@ -44,6 +53,8 @@ fn Outline.add_loop(edit self, shown: Loop, level: Depth) -> Int {
 
   var rest = shown.patches, position = 0, count = unpatched
   while rest.next_patch() is some(patch) {
+    invariant 0 <= position <= unpatched and count >= unpatched - position
+
     position = add_counts(position, Int(patch.gap))
     (used, added, effect) = match patch.kind {
       :skip => {
@@ -94,6 +105,8 @@ fn Outline.amendment_text(self, edit rest: Reader, level: Depth) -> Text {
 
 // Reads the arguments whose bits are set in `given`, and shows a star for each of the others.
 fn Outline.form_text(self, edit rest: Reader, head: Head, level: Depth, given: u64) -> Text {
+  proved require head.form < @forms.size
+
   form = @forms[head.form]
   var line = copy form.pieces[0]
   for i, style in form.styles {

@@ -85,6 +85,10 @@ fn split_sized(bytes: [u8]) -> ([u8], [u8]) {
 
 // Reads the text of the forms, which is only needed to print commands.
 pub fn Packet.forms(self) -> List<Form> {
+  claim if succeeds {
+    result.size == @arities.size and every form in result { form.styles.size <= max_arguments }
+  }
+
   var forms = List<Form>(), at = 0
   for arity in @arities {
     var pieces = List<List<u8>>(), styles = List<Style>()
