@@ -1,5 +1,6 @@
 // Packs a planner's text, and expands it again.
 import crc
+import ./audit
 import ./expander { Expander }
 import ./fold
 import ./listing
@@ -18,6 +19,11 @@ pub fn pack(text: [u8], stack_depth: Depth, window: Size? = none) -> List<u8> {
   // commands from it.
   claim if succeeds { expansion(result, stack_depth) == script_of(text) }
 
+  // No file is returned unless each of its loops is smaller than the commands that it gives.
+  claim if succeeds {
+    every saving in audit.savings(result) { saving > 0 }
+  }
+
   // No file is returned that wouldn't fit, and without a window no text is refused.
   claim if window is some(limit) {
     if succeeds { result.size <= limit }
@@ -31,6 +37,8 @@ pub fn pack(text: [u8], stack_depth: Depth, window: Size? = none) -> List<u8> {
   if not expands_to(file, stack_depth, text) {
     panic("the packed sequence doesn't expand to its input")
   }
+
+  if not every_loop_pays(file) { panic("a loop is no smaller than what it replaces") }
 
   if window is some(limit) and file.size > limit {
     fail TooLarge { size: file.size, window: limit }
@@ -82,6 +90,11 @@ fn expands_to(file: [u8], stack_depth: Depth, text: [u8]) -> Bool {
 
   lines = expansion(file, stack_depth) catch _ { return false }
   lines == script(listing.command_lines(text))
+}
+
+fn every_loop_pays(file: [u8]) -> Bool {
+  savings = audit.savings(file) catch _ { return false }
+  savings.all(saving => saving > 0)
 }
 
 fn script(commands: [[u8]]) -> List<u8> {

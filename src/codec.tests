@@ -48,3 +48,10 @@ test "the check notices a changed, missing, extra or misplaced command" {
   )
   expect not expands_to(file[1..], 0, "A 1\nB 2")
 }
+
+test "the check notices a loop that only breaks even, wherever it is" {
+  forms = listing.parse(["STOP".bytes]).forms
+  expect every_loop_pays(packet.seal(2, forms, [0, 5, 1, 2, 0, 9, 4, 0, 5, 1, 2]))
+  expect not every_loop_pays(packet.seal(2, forms, [0, 4, 1, 2, 0, 9, 4, 0, 5, 1, 2]))
+  expect not every_loop_pays(packet.seal(2, forms, [0, 5, 1, 2, 0, 9, 4, 0, 4, 1, 2]))
+}
