@@ -47,6 +47,13 @@ pub fn pack(text: [u8], stack_depth: Depth, window: Size? = none) -> List<u8> {
   file
 }
 
+// Loops never cost the uplink anything: no depth gives a larger file than having no loops does.
+pub proof fn loops_never_cost_bytes(text: [u8], stack_depth: Depth) {
+  claim if pack(text, stack_depth) returns folded and pack(text, 0) returns flat {
+    folded.size <= flat.size
+  }
+}
+
 // Calls `visit` with each command's line, which ends with a newline.
 pub fn expand<E>(file: [u8], stack_depth: Depth, visit: fn([u8]) fails E) {
   // The expander takes no step through a damaged file, or one that says it needs a deeper stack.

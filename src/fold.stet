@@ -8,6 +8,7 @@ import ./choose { Choice, Cut, Offer }
 import ./encoder
 import ./packet { Depth }
 import ./pattern
+import ./plain { Plain }
 import ./run { Run }
 import ./seeds { Folded, Landmark, Seed }
 import ./sequence { Sequence }
@@ -37,6 +38,10 @@ fn work_allowance(commands: Sequence) -> Int {
 pub fn fold(commands: Sequence, levels: Depth) -> Program {
   claim result.depth <= levels
 
+  // A program with loops is smaller than the plain commands, and one with none is no larger.
+  claim result.bytes.size + min(result.depth, 1) <= Plain.new(commands).bytes.size
+  claim if levels == 0 { result.bytes == Plain.new(commands).bytes }
+
   var search = Search.new(commands, levels)
   search.write(if levels == 0 { [] } else { search.find_loops() })
 }
@@ -56,8 +61,7 @@ data Loop { run: Size, first_slot: Int, end_slot: Int, place: Folded }
 type Search {
   commands: read Sequence,
   levels: Depth,
-  plain: List<u8>,         // The commands, written with no loops.
-  plain_bytes: List<Int>,  // Where each of them begins there, and then the end.
+  plain: Plain,
   runs: List<Run> = [],
   prospects: List<Prospect> = [],
   offers: List<Offer> = [],
@@ -70,18 +74,12 @@ type Search {
 }
 
 fn Search.new(commands: Sequence, levels: Depth) -> Search {
-  var plain = List<u8>(), plain_bytes: List<Int> = [0]
-  for at in 0..commands.size() {
-    encoder.put_command(edit plain, commands.at(at), commands.level)
-    plain_bytes.push(plain.size)
-  }
-
-  Search { commands, levels, plain, plain_bytes, work: commands.size() }
+  Search { commands, levels, plain: Plain.new(commands), work: commands.size() }
 }
 
 fn Search.find_loops(edit self) -> List<Loop> {
   commands = @commands
-  var loops = List<Loop>(), bytes = @plain.size, items = seeds.landmarks(commands, [])
+  var loops = List<Loop>(), bytes = @plain.bytes.size, items = seeds.landmarks(commands, [])
   var first_lag = 1, last_lag = lag_growth
 
   // That's enough rounds to reach the longest lag, and then one for each level.
@@ -95,7 +93,7 @@ fn Search.find_loops(edit self) -> List<Loop> {
     last_lag = min(last_lag * lag_growth, commands.size())
     if @offers.size == offers_before { continue }
 
-    plan = choose.cheapest(@plain_bytes, @offers)
+    plan = choose.cheapest(@plain.offsets, @offers)
     if plan.bytes < bytes {
       // The items are new, so the short lags are worth another look.
       (loops, bytes) = (plan.loops.map(choice => @loop_of(choice)), plan.bytes)
@@ -240,7 +238,7 @@ fn Search.best_saving(self, cuts: [Cut]) -> Int {
   var best = 0, ending_here = 0
   for turn in 1..cuts.size {
     (from, to) = (cuts[turn - 1], cuts[turn])
-    saved = @plain_bytes[to.at] - @plain_bytes[from.at] - (to.patch_bytes - from.patch_bytes)
+    saved = @plain.offsets[to.at] - @plain.offsets[from.at] - (to.patch_bytes - from.patch_bytes)
     ending_here = max(ending_here, 0) + saved
     best = max(best, ending_here)
   }
@@ -250,12 +248,19 @@ fn Search.best_saving(self, cuts: [Cut]) -> Int {
 
 // Each loop is judged again here by its real bytes, and left out unless it's smaller.
 fn Search.write(self, loops: [Loop]) -> Program {
+  proved require @plain.offsets.size == @commands.size() + 1
+
   claim result.depth <= @levels
+  claim result.bytes.size + min(result.depth, 1) <= @plain.bytes.size
+  claim if loops.is_empty() { result.bytes == @plain.bytes }
 
   var program = Program { bytes: [], depth: 0, work: @work }, written = 0
   for chosen in loops {
+    invariant 0 <= written < @plain.offsets.size
+    invariant program.bytes.size + min(program.depth, 1) <= @plain.offsets[written]
+
     Folded { start, end, period } = chosen.place
-    program.bytes.extend(@plain_between(written, start))
+    program.bytes.extend(@plain.between(written, start))
     written = start
 
     found = @runs[chosen.run]
@@ -263,17 +268,13 @@ fn Search.write(self, loops: [Loop]) -> Program {
     patches = found.patches(@commands, chosen.first_slot, chosen.end_slot)
     body = fold(found.pattern.body(chosen.first_slot), @levels - 1)
     program.work += body.work
-    replaced = @plain_between(start, end)
+    replaced = @plain.between(start, end)
     if encoder.put_loop_if_smaller(edit program.bytes, count, patches, body.bytes, replaced) {
       program.depth = max(program.depth, body.depth + 1)
       written = end
     }
   }
 
-  program.bytes.extend(@plain_between(written, @commands.size()))
+  program.bytes.extend(@plain.between(written, @commands.size()))
   program
-}
-
-fn Search.plain_between(self, start: Int, end: Int) -> [u8] {
-  @plain[@plain_bytes[start]..@plain_bytes[end]]
 }

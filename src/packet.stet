@@ -31,6 +31,17 @@ pub type Packet {
   claim every arity in @arities { arity <= max_arguments }
 
 pub fn seal(depth: Depth, forms: [Form], program: [u8]) -> List<u8> {
+  claim result.size == 2 + dictionary(forms).size + program.size + checksum_size
+
+  var out: List<u8> = [marker, u8(depth)]
+  out.extend(dictionary(forms))
+  out.extend(program)
+  out.put_le32(crc.crc32(0, out))
+  out
+}
+
+// The part of a file that describes its forms.
+fn dictionary(forms: [Form]) -> List<u8> {
   var spellings = List<u8>()
   for form in forms {
     for i, piece in form.pieces {
@@ -40,13 +51,11 @@ pub fn seal(depth: Depth, forms: [Form], program: [u8]) -> List<u8> {
     }
   }
 
-  var out: List<u8> = [marker, u8(depth)]
+  var out = List<u8>()
   leb128.put(edit out, u64(forms.size))
   for form in forms { out.push(u8(form.styles.size)) }
   leb128.put(edit out, u64(spellings.size))
   out.extend(spellings)
-  out.extend(program)
-  out.put_le32(crc.crc32(0, out))
   out
 }
 
