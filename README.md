@@ -48,7 +48,8 @@ with `#`, and blanks at either end of a line are dropped.
 
 **The outline.** Braces hold a stepping argument. An `except` line belongs to the `for` at the same
 indent, and counts the commands that one turn of that loop gives, from 1. A `*` is an argument that
-the patch leaves alone.
+the patch leaves alone. A formula that leaves 64 bits ends with `wrapping at N`, which means that its
+value goes round from N to -N.
 
 [FORMAT.md](FORMAT.md) describes the packed bytes. The onboard side is `packet.open`,
 src/decoder.stet and src/expander.stet. Its whole state is eight stack frames and one command.

@@ -4,7 +4,7 @@ import printf
 import ./decoder { Argument, Head, Loop, Reader }
 import ./listing { Form, max_arguments }
 import ./numeral { Style }
-import ./packet { Damage, Depth, Packet }
+import ./packet { Damage, Depth, Packet, max_depth }
 
 const counters = "ijklmnpq"  // One for each level of loop.
 
@@ -20,7 +20,12 @@ pub fn describe(file: [u8]) -> Text {
   "# {commands} in {file.size.with_commas()} bytes, with {nesting}\n{outline.text}"
 }
 
-type Outline { opened: Packet, forms: List<Form>, text: Text = "" }
+type Outline {
+  opened: Packet,
+  forms: List<Form>,
+  text: Text = "",
+  last_turns: [u64; max_depth] = [0; max_depth],  // Those of the loops around the current line.
+}
   claim @forms.size == @opened.arities.size
   claim every form in @forms { form.styles.size <= max_arguments }
 
@@ -47,6 +52,7 @@ fn Outline.add_loop(edit self, shown: Loop, level: Depth) -> Int {
   if level >= @opened.depth { fail Damage.bad_program }
   counter = Char(counters[level])
   @add_line(level, "for {counter} = 0 to {shown.last_turn}:")
+  @last_turns[level] = shown.last_turn
   per_turn = @add_items(shown.body, level + 1)
   turns = Int.of(shown.last_turn + 1) else fail Damage.bad_program
   unpatched = per_turn.checked_mul(turns) else fail Damage.bad_program
@@ -111,7 +117,7 @@ fn Outline.form_text(self, edit rest: Reader, head: Head, level: Depth, given: u
   var line = copy form.pieces[0]
   for i, style in form.styles {
     if (given >> i) & 1 == 1 {
-      write_argument(rest.argument(head, level), style, edit line)
+      @write_argument(rest.argument(head, level), style, edit line)
     } else {
       line.push('*')
     }
@@ -123,20 +129,42 @@ fn Outline.form_text(self, edit rest: Reader, head: Head, level: Depth, given: u
 }
 
 // Writes a number, or a formula such as {-30 + 7.5i}.
-fn write_argument(argument: Argument, style: Style, edit line: List<u8>) {
+fn Outline.write_argument(self, argument: Argument, style: Style, edit line: List<u8>) {
   if argument.steps.all(step => step == 0) { return style.write(argument.base, edit line) }
 
   line.push('{')
   style.write(argument.base, edit line)
   for level, step in argument.steps {
     if step == 0 { continue }
-    var spelled = List<u8>()
-    Style { places: style.places }.write(step, edit spelled)
-    size = spelled.strip_prefix("-") else spelled
+    size = magnitude(step, style)
     line.extend(if step < 0 { " - " } else { " + " })
     if size != "1".bytes { line.extend(size) }
     line.push(counters[level])
   }
 
+  if @can_wrap(argument) {
+    line.extend(concat([", wrapping at ", magnitude(Int.min_value(), style)]))
+  }
+
   line.push('}')
+}
+
+// Spells a number with no sign and no needless zeros.
+fn magnitude(value: Int, style: Style) -> List<u8> {
+  var spelled = List<u8>()
+  Style { places: style.places }.write(value, edit spelled)
+  copy (spelled.strip_prefix("-") else spelled)
+}
+
+// Whether the formula leaves 64 bits on some turn. The expander's arithmetic then wraps, so plain
+// arithmetic would give a reader the wrong number.
+fn Outline.can_wrap(self, argument: Argument) -> Bool {
+  var lowest = argument.base, highest = argument.base
+  for level, step in argument.steps {
+    reach = i128(step) * i128(@last_turns[level])
+    lowest = Int.of(lowest + min(reach, 0)) else return true
+    highest = Int.of(highest + max(reach, 0)) else return true
+  }
+
+  false
 }

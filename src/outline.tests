@@ -1,3 +1,10 @@
+import random
+import ./codec
+import ./model
+import ./planner
+import ./programs { arities, random_program }
+import ./samples { panorama }
+
 fn outline_of(program: [u8], depth: Depth = 2) -> Text {
   forms = listing.parse(listing.command_lines("STOP\nTILT 1.5\nSHOT 01 t=2\nSAY\t\u{1b}[m")).forms
   describe(packet.seal(depth, forms, program))
@@ -43,4 +50,74 @@ test "a malformed program is refused" {
 
 test "no program makes it panic" (program: List<u8>) {
   _ = outline_of(program.map(byte => byte % 10)) catch _ { "" }
+}
+
+// Expects that a planner who follows the outline gets the commands that the expander gives.
+fn expect_truthful(file: [u8], depth: Depth) {
+  commands = planner.read_commands(codec.expansion(file, depth).utf8_lossy())
+  shown = describe(file)
+  lines = shown.lines()
+  expect planner.read_outline(lines[1..]) == commands
+
+  numbers = lines[0].replace(",", "").words().filter_map(word => word.to_int())
+  expect numbers[..2] == [commands.size, file.size] and (numbers.get(2) else 0) == depth
+}
+
+test "the outline of any program says what the expander does" (seed: u64) {
+  program = random_program(seed)
+  depth = model.unroll(program, arities).depth
+  forms = listing.parse(listing.command_lines("STOP\nTILT 1.0\nSHOT 01 t=0.25")).forms
+  expect_truthful(packet.seal(depth, forms, program), depth)
+}
+
+test "a formula says so if it wraps, and only then" {
+  // Two turns of TILT, which steps by 0.1 or -0.1 from a base of ten bytes.
+  (start, top) = ([u8(0), 2, 13, 5], concat([[u8(0xff); 8], [1]]))
+  expect outline_of(concat([start, [0xfc], top, [1, 2]])).contains("\{922337203685477580.6 + 0.1i}")
+  expect outline_of(concat([start, [0xfe], top, [1, 2]]))
+    .contains("\{922337203685477580.7 + 0.1i, wrapping at 922337203685477580.8}")
+  expect outline_of(concat([start, [0xfd], top, [1, 1]]))
+    .contains("\{-922337203685477580.7 - 0.1i}")
+  expect outline_of(concat([start, [0xff], top, [1, 1]]))
+    .contains("\{-922337203685477580.8 - 0.1i, wrapping at 922337203685477580.8}")
+}
+
+test "a packed step that wraps isn't shown as a small one" {
+  huge = "922337203685477580"
+  file = codec.pack("A 0.5\nA {huge}\nB 100000000\nA -{huge}\nB 100000000", 1)
+  expect describe(file).contains("A \{{huge} + 1.6i, wrapping at {huge}.8}")
+  expect_truthful(file, 1)
+}
+
+test "the outline of a panorama with exceptions says what the planner wrote" (seed: u64) {
+  var rng = random.new(seed)
+  var lines = panorama(rng.between(1, 5), rng.between(1, 12), rng.below(4))
+  for _ in 0..rng.below(5) {
+    at = rng.below(lines.size)
+    odd = "{["TURN", "EXPOSE", "CALIBRATE"][rng.below(3)]} {F64(rng.between(-40, 40)) / 8.0}"
+    match rng.below(3) {
+      0 => lines[at] = odd
+      1 => lines.insert(at, odd)
+      else => lines.remove_range(at, min(at + rng.between(1, 4), lines.size - 1))
+    }
+  }
+
+  file = codec.pack(lines.join("\n"), 4)
+  expect codec.expansion(file, 4) == "{lines.join("\n")}\n".bytes
+  expect_truthful(file, packet.open(file).depth)
+}
+
+test "each of the eight levels has a counter of its own" {
+  // Each loop has two turns, and the argument steps by a different power of two with each.
+  var program: List<u8> = [5, 0, 0xff, 2, 4, 8, 16, 32, 64, 128, 1, 128, 2]
+  for _ in 0..8 { program = concat([[0, 2, u8(program.size)], program]) }
+  expect_truthful(packet.seal(8, listing.parse(["STOP".bytes, "GO 1".bytes]).forms, program), 8)
+}
+
+test "a count of commands that doesn't fit in 63 bits is refused" {
+  // Each of these has 2^62 turns.
+  turns = concat([[0], [u8(0x80); 8], [0x40]])
+  expect outline_of(concat([turns, [1, 2]])).starts_with("# 4,611,686,018,427,387,904 commands")
+  expect outline_of(concat([turns, [2, 2, 2]])) fails :bad_program
+  expect outline_of(concat([turns, [1, 2], turns, [1, 2]])) fails :bad_program
 }

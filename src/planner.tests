@@ -1,0 +1,142 @@
+// Reads an outline as README.md tells a planner to, and works out the commands that it stands for.
+// It shares no code with the program.
+
+// A command is a list of characters and numbers. A number is in thousandths, however it's spelled.
+pub type Token = character(u8) | number(i128)
+pub data Line { tokens: List<Token> }
+
+const counters = "ijklmnpq"
+const number_bytes = ascii_set("-.0123456789")
+
+// Reads the text of some commands.
+pub fn read_commands(text: Str) -> List<Line> { text.lines().map(line => read_line(line, [])) }
+
+// Reads an outline without its heading.
+pub fn read_outline(lines: [Str]) -> List<Line> { read_block(lines, []) }
+
+// `turns` has the counter of each loop around these lines.
+fn read_block(lines: [Str], turns: [Int]) -> List<Line> {
+  indent = "  ".repeat(turns.size)
+  var commands = List<Line>(), rest = lines
+  while rest.first() is some(first) {
+    rest = rest[1..]
+    text = first.strip_prefix(indent) else panic("a line is indented too little")
+    counter = Char(counters.get(turns.size) else '?')
+    last_turn = text.strip_prefix("for {counter} = 0 to ") else {
+      commands.push(read_line(text, turns))
+      continue
+    }
+
+    body = leading(rest, "{indent}  ")
+    patches = leading(rest[body.size..], "{indent}except at {counter} = ")
+    rest = rest[body.size + patches.size..]
+    count = whole(last_turn.trim_suffix(":")) + 1
+    given = List.filled_by(count, turn => read_block(body, concat_turn(turns, turn)))
+    commands.append(patched(given, patches, turns))
+  }
+
+  commands
+}
+
+fn concat_turn(turns: [Int], turn: Int) -> List<Int> {
+  var longer = copy turns
+  longer.push(turn)
+  longer
+}
+
+fn leading(lines: [Str], prefix: Str) -> [Str] {
+  from lines
+
+  lines[..lines.find_where(line => not line.starts_with(prefix)) else lines.size]
+}
+
+// Applies a loop's `except` lines to the commands that each of its turns gives.
+fn patched(given: [List<Line>], patches: [Str], turns: [Int]) -> List<Line> {
+  per_turn = given[0].size
+  var kept: List<Line?> = given.flat_map(turn => turn.map(line => some(line)))
+  var extras = List.filled(kept.size, List<Line>())
+  for patch in patches {
+    (place, some(effect)) = after(patch, " = ").cut_text(": ") else panic("a patch has no effect")
+    (turn, command) = place.cut_text(", command ")
+    expect (command is none) == (per_turn == 1)
+    expect 1 <= whole(command else "1") <= per_turn
+    at = whole(turn) * per_turn + whole(command else "1") - 1
+
+    if effect.strip_prefix("first run ") is some(extra) {
+      extras[at].push(read_line(extra, turns))
+    } else if effect.strip_prefix("use ") is some(other) {
+      usual = kept[at] else panic("a skipped command is changed")
+      var line = read_line(other, turns)
+      for i, edit token in line.tokens {
+        if token == :character('*') { token = usual.tokens[i] }
+      }
+
+      kept[at] = line
+    } else {
+      for skipped in at..at + whole(after(effect, "skip ").cut(' ').0) { kept[skipped] = none }
+    }
+  }
+
+  var commands = List<Line>()
+  for at, line in kept {
+    commands.extend(extras[at])
+    if line is some(command) { commands.push(command) }
+  }
+
+  commands
+}
+
+fn read_line(text: Str, turns: [Int]) -> Line {
+  var tokens = List<Token>(), rest = text
+  while not rest.is_empty() {
+    if rest.strip_prefix("\{") is some(opened) {
+      tokens.push(:number(evaluate(opened.cut('}').0, turns)))
+      rest = after(opened, "}")
+    } else if number_bytes.has(rest[0]) {
+      end = rest.skip(0, number_bytes)
+      tokens.push(:number(thousandths(rest[..end])))
+      rest = rest[end..]
+    } else {
+      tokens.push(:character(rest[0]))
+      rest = rest[1..]
+    }
+  }
+
+  Line { tokens }
+}
+
+// Works out a formula such as `-30 + 7.5i - j`, in exact arithmetic.
+fn evaluate(formula: Str, turns: [Int]) -> i128 {
+  (sum, limit) = formula.cut_text(", wrapping at ")
+  words = sum.words().list()
+  var value = thousandths(words[0])
+  for pair in words[1..].chunks(2) {
+    term = pair[1]
+    step = if term.size == 1 { 1000 } else { thousandths(term[..term.size - 1]) }
+    turn = turns[counters.find(term[term.size - 1]) else panic("there's no such counter")]
+    expect pair[0] is "+" | "-"
+    value += if pair[0] == "+" { step * turn } else { -step * turn }
+  }
+
+  half = limit.map(thousandths) else return value
+  wrapped = (value + half) % (2 * half)
+  if wrapped < 0 { wrapped + half } else { wrapped - half }
+}
+
+fn thousandths(number: Str) -> i128 {
+  (units, fraction) = number.trim_prefix("-").cut('.')
+  var value = i128(0)
+  for digit in "{units}{(fraction else "").pad_end(3, '0')}".bytes {
+    value = 10 * value + i128(digit.to_digit(10) else panic("that isn't a digit"))
+  }
+
+  if number.starts_with("-") { -value } else { value }
+}
+
+fn whole(number: Str) -> Int { number.to_int() else panic("that isn't a whole number") }
+
+fn after(text: Str, marker: Str) -> Str {
+  from text
+
+  text.cut_text(marker).1 else panic("a line is missing a part")
+}
