@@ -1,0 +1,169 @@
+// Bounds the packed size of ordinary panoramas, so that the search can't get worse unnoticed.
+// The search is a heuristic, and isn't promised to do well on every input, so the seeds are fixed.
+import leb128
+import random
+import ./codec
+import ./listing
+import ./packet
+import ./samples { panorama }
+
+// An argument is its base, and then its step in each loop around it.
+fn command(form: Int, arguments: [List<Int>]) -> List<u8> {
+  has_steps = arguments.any(terms => terms[1..].any(step => step != 0))
+  var out: List<u8> = [u8(2 + 2 * form + Int(has_steps))]
+  for terms in arguments {
+    leb128.put_zigzag(edit out, terms[0])
+    if not has_steps { continue }
+    steps = terms[1..]
+    var mask = u8(0)
+    for level, step in steps { mask |= u8(step != 0) << level }
+    out.push(mask)
+    for step in steps.filter(step => step != 0) { leb128.put_zigzag(edit out, step) }
+  }
+
+  out
+}
+
+fn repeated(count: Int, body: [u8]) -> List<u8> { concat([[0, u8(count), u8(body.size)], body]) }
+
+// A panorama as someone would fold it by hand, with at least four turns in each loop.
+fn folded_by_hand(edit rng: random.Rng) -> List<u8> {
+  forms = listing.parse(
+    listing.command_lines("HOME\nTILT 1\nPOINT 1 1\nFILTER 1\nEXPOSE 1\nSAVE 1")
+  ).forms
+  (rows, columns, filters) = (rng.between(4, 8), rng.between(4, 24), rng.between(4, 5))
+  (tilt, tilt_step) = (rng.between(-60, 0), rng.between(1, 12))
+  (turn, turn_step) = (rng.between(-180, 180), rng.between(1, 15))
+  shot = if rng.chance(0.5) {
+    command(4, [[rng.between(20, 500)]])
+  } else {
+    exposure = command(4, [[rng.between(20, 500), 0, 0, 10 * rng.below(3)]])
+    repeated(filters, command(3, [[1, 0, 0, 1]]) + exposure)
+  }
+
+  point = command(2, [[turn, rng.below(3), turn_step], [tilt, tilt_step, 0]])
+  save = command(5, [[rng.below(1000), columns, 1]])
+  row = command(1, [[tilt, tilt_step]]) + repeated(columns, point + shot + save)
+  packet.seal(3, forms, command(0, []) + repeated(rows, row) + command(0, []))
+}
+
+fn program_size(file: [u8]) -> Int { packet.open(file).program.size }
+
+fn lines_of(file: [u8]) -> List<Text> {
+  codec.expansion(file, 3).utf8_lossy().lines().map(line => copy line)
+}
+
+fn packed_size(lines: [Text]) -> Int { program_size(codec.pack(lines.join("\n"), 4)) }
+
+// The size is the most that the patch for one takes in these panoramas.
+table Exception | patch_size: Int {
+  changed       | 5
+  extra         | 3
+  missing       | 2
+}
+
+fn add_exception(edit lines: List<Text>, edit rng: random.Rng, kind: Exception) {
+  at = rng.between(1, lines.size - 2)
+  match kind {
+    :changed => lines[at] = "EXPOSE {rng.between(600, 900)}"
+    :extra => lines.insert(at, "HOME")
+    :missing => _ = lines.remove(at)
+  }
+}
+
+test "a panorama packs as small as it can be folded by hand" {
+  var rng = random.new(u64(each(0..40)))
+  file = folded_by_hand(edit rng)
+  expect codec.pack(codec.expansion(file, 3), 3).size <= file.size
+}
+
+test "one exception costs no more than its patch" {
+  set_time_limit(120s)
+  var rng = random.new(u64(each(40..60)))
+  kind = each(Exception.all)
+  file = folded_by_hand(edit rng)
+  var lines = lines_of(file)
+  add_exception(edit lines, edit rng, kind)
+
+  // The loop's patches begin with their size, which takes a byte.
+  expect packed_size(lines) <= program_size(file) + 1 + kind.patch_size
+}
+
+// Returns the total size of twenty panoramas' programs, which each have this many exceptions.
+fn total_size(kind: Exception, exceptions: Int) -> Int {
+  var total = 0
+  for seed in 60..80 {
+    var rng = random.new(u64(seed))
+    var lines = lines_of(folded_by_hand(edit rng))
+    for _ in 0..exceptions { add_exception(edit lines, edit rng, kind) }
+    total += packed_size(lines)
+  }
+
+  total
+}
+
+// The limits from here on are the sizes that the search reaches today. Lower one when it improves.
+test "several exceptions cost no more than they did" {
+  set_time_limit(120s)
+  expect total_size(:changed, 4) <= 1_071 and total_size(:changed, 12) <= 1_758
+  expect total_size(:extra, 2) <= 981 and total_size(:extra, 4) <= 1_723
+  expect total_size(:missing, 2) <= 909 and total_size(:missing, 4) <= 1_742
+}
+
+fn grid(rows: Int, columns: Int, frame: fn(Int, Int) -> Text) -> List<Text> {
+  var lines = List<Text>()
+  for row in 0..rows {
+    lines.push("TILT {5 * row - 30}")
+    for column in 0..columns { lines.push(frame(row, column)) }
+  }
+
+  lines
+}
+
+table Plan           | max_size: Int {
+  in_the_readme      | 72
+  back_and_forth     | 81
+  narrowing          | 144
+  measured_exposures | 699
+  regular_checks     | 70
+  two_panoramas      | 135
+  numbered_files     | 67
+  lost_frames        | 75
+}
+
+fn written_out(plan: Plan) -> List<Text> {
+  var rng = random.new(1)
+  match plan {
+    :in_the_readme => grid(12, 60, (row, column) => {
+      "TURN {6 * column}\nEXPOSE {if (row, column) == (3, 17) { 450 } else { 120 }}\nPAUSE 2.5"
+    })
+    :back_and_forth => grid(9, 40, (row, column) => {
+      "TURN {9 * if row % 2 == 0 { column } else { 39 - column }}\nEXPOSE 120"
+    })
+    :narrowing => List.filled_by(8, row => {
+      points = List.filled_by(48 - 5 * row, column => "POINT {(7 + row) * column} {10 * row}\n")
+      "FOCUS\n" + points.join("EXPOSE 120\n") + "EXPOSE 120"
+    })
+    :measured_exposures => {
+      exposures = List.filled_by(6 * 30, _ => rng.between(80, 400))
+      grid(6, 30, (row, column) => {
+        "TURN {12 * column}\nEXPOSE {exposures[30 * row + column]}\nPAUSE 2"
+      })
+    }
+    :regular_checks => grid(8, 48, (_, column) => {
+      "TURN {F64(column) * 7.5}\nEXPOSE 120{if column % 12 == 11 { "\nFOCUS" } else { "" }}"
+    })
+    :two_panoramas => panorama(6, 20, 4) + panorama(10, 36, 1)
+    :numbered_files => grid(10, 36, (row, column) => {
+      "TURN az={(F64(column) * 9.75).to_fixed(2)}\nSAVE img_{(36 * row + column).zero_pad(4)}.raw"
+    })
+    :lost_frames => grid(16, 30, (row, column) => {
+      if row % 6 == 4 and column == row { "" } else { "TURN {12 * column}\nEXPOSE 120\nPAUSE 2" }
+    })
+  }
+}
+
+test "ordinary plans take no more of the window than they did" {
+  plan = each(Plan.all)
+  expect codec.pack(written_out(plan).join("\n"), 4).size <= plan.max_size
+}
