@@ -129,6 +129,7 @@ table Plan           | max_size: Int {
   two_panoramas      | 135
   numbered_files     | 67
   lost_frames        | 75
+  blocked_view       | 86
 }
 
 fn written_out(plan: Plan) -> List<Text> {
@@ -159,6 +160,9 @@ fn written_out(plan: Plan) -> List<Text> {
     })
     :lost_frames => grid(16, 30, (row, column) => {
       if row % 6 == 4 and column == row { "" } else { "TURN {12 * column}\nEXPOSE 120\nPAUSE 2" }
+    })
+    :blocked_view => grid(10, 30, (row, column) => {
+      if row == 3 and 10 <= column < 16 { "" } else { "TURN {12 * column}\nEXPOSE 120\nPAUSE 2" }
     })
   }
 }

@@ -2,12 +2,14 @@
 # Packs large inputs with the built program, $PROGRAM, and checks what comes back and its size.
 set -eu
 
-# Packs the file `commands`, which has to come back the same and fit a window of $1 bytes.
+# Packs the file `commands`, which has to come back the same, fit a window of $1 bytes, and be
+# counted rightly by the outline.
 round_trip() {
   "$PROGRAM" pack commands -o packed --window "$1" > outline
   "$PROGRAM" expand packed -o expanded
   cmp commands expanded
   head -n 1 outline
+  [ "$(head -n 1 outline | tr -d , | cut -d ' ' -f 2)" -eq "$(wc -l < commands)" ]
 }
 
 # A million commands, with an exception in every 997th frame and an extra command in every 50th row.
