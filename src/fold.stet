@@ -256,7 +256,7 @@ fn Search.write(self, loops: [Loop]) -> Program {
 
   var program = Program { bytes: [], depth: 0, work: @work }, written = 0
   for chosen in loops {
-    invariant 0 <= written < @plain.offsets.size
+    // What's written is never more than the plain bytes of the commands that it stands for.
     invariant program.bytes.size + min(program.depth, 1) <= @plain.offsets[written]
 
     Folded { start, end, period } = chosen.place

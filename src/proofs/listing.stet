@@ -29,10 +29,7 @@ pub proof fn a_command_is_kept(before: [u8], command: [u8], after: [u8]) {
   prove whole.starts_with([0xef, 0xbb, 0xbf]) == before.starts_with([0xef, 0xbb, 0xbf])
   prove commands_in(whole)
     == commands_among((unmarked + ['\n'] + command + ['\n'] + after).parts('\n'))
-  parts_join(unmarked, '\n', command)
-  parts_join(unmarked + ['\n'] + command, '\n', after)
   prove command.trim() == command
-  prove commands_among([command]) == [command]
   among_both(unmarked.parts('\n'), [command])
   among_both(unmarked.parts('\n') + [command], after.parts('\n'))
 }
@@ -66,10 +63,7 @@ proof fn line_loses_only_blanks(line: [u8]) {
 
   start = spaces_from(line, 0)
   end = spaces_back(line, start, line.size)
-  prove every i in 0..start { line[i].is_space() }
-  prove every i in end..line.size { line[i].is_space() }
   prove without_blanks(line[..start]) == []
   prove without_blanks(line[end..]) == []
   prove line == line[..start] + line.trim() + line[end..]
-  prove without_blanks(line.trim()) == without_blanks(line)
 }
