@@ -107,7 +107,12 @@ fn pack(file: cli.FileOrDash, options: Pack) {
   if not shares_stream { print_outline(packed) }
 }
 
-fn write_packed(out: Path, packed: [u8]) { io.save_or_print(out, add => add(packed)) }
+fn write_packed(out: Path, packed: [u8]) {
+  claim before io.save_or_print(path, _) { identical(path, some(out)) }
+  claim if succeeds { io.save_or_print returned _ }
+
+  io.save_or_print(out, add => add(packed))
+}
 
 // These two names mean standard output even on a system that has no such files.
 fn is_standard_output(out: cli.File) -> Bool {

@@ -34,6 +34,14 @@ test "packing prints the outline of the file that it wrote" with scenarios {
   })
 }
 
+test "the file holds exactly the bytes that were checked" with scenarios {
+  with_tool(() => {
+    depth = each(0..=2)
+    expect run_command("pack sweep -o packed --depth {depth}").exit_code == 0
+    expect packed_file() == codec.pack(sweep, depth)
+  })
+}
+
 test "a dash stands for standard input" with scenarios {
   with_tool(() => {
     expect run_command("pack - -o packed", input: sweep).exit_code == 0
