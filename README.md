@@ -44,7 +44,7 @@ the window, and 2 for a bad command line or a file that can't be read or written
 
 **Input.** Each line is one command, and its decimal numbers are its arguments, as in
 `POINT az=12.5 el=-3` or `SAVE img_0042`. Numbers keep their spelling. Blank lines, lines that begin
-with `#`, and blanks at either end of a line are dropped.
+with `#`, blanks at either end of a line, and a byte order mark at the start are dropped.
 
 **The outline.** Braces hold a stepping argument. An `except` line belongs to the `for` at the same
 indent, and counts the commands that one turn of that loop gives, from 1. A `*` is an argument that
@@ -61,29 +61,49 @@ them through the list, noting exceptions (walk, run). Each run's body is folded 
 price it (fold), and dynamic programming picks the cheapest mix of runs and plain commands (choose).
 
 The search is a heuristic with a limit on its work, so the result isn't always the smallest
-possible. It's weakest on nests of two or three turns, and where most rows have an extra or missing
-command. A panorama of thousands of commands packs in a fraction of a second, and one of a million
-in about two. The slowest noisy input that we tried took 45 seconds for a million.
+possible. It's weakest on nests of two or three turns, and where several rows have an extra or
+missing command. With four to eight rows, two of those make the program about 30% larger on average
+than one that's folded by hand, and four make it about twice as large. A panorama of thousands of
+commands packs in a fraction of a second, and one of a million in about two. The slowest noisy
+input that we tried took 45 seconds for a million.
 
 ## What's proved, checked and tested
 
 Proved:
+- The commands that are read from a text are exactly its lines, less what **Input** above says is
+  dropped. From a text with no `#` and no byte order mark, nothing but blanks is lost.
 - No file can make the onboard side panic, use the heap, or use more frames than the stated depth,
-  and each of its steps ends. Printing commands and outlines as text is only tested.
-- The onboard side opens no file whose CRC-32 is wrong.
-- Packing never gives a file that's larger than the window, and the output isn't touched unless
-  packing has succeeded.
+  and each of its steps ends. A forged file can still ask for more steps than anyone could wait for.
+- No file can make expanding or outlining it panic, unless memory runs out. This leaves out the
+  stack that the outline needs, which recurses once for each of at most eight levels of loop.
+- The expander takes no step through a file whose CRC-32 is wrong, or whose header says that it
+  needs a deeper stack than the stated one.
+- Packing never gives a file that's larger than the window, or larger than `--depth 0` would give.
+  The output isn't touched unless packing has succeeded.
+- `pack` and `expand` use the input, the depth and the window that the command line states. The
+  bytes that `pack` hands over to be saved have passed the checks below, and the outline that it
+  prints is made from those same bytes. Parsing the command line, and the one line that saves the
+  bytes, are only tested.
 
-Checked on every `pack`, with a proof that the check can't be skipped:
-- The packed bytes are expanded at the stated depth, and have to give exactly the original command
-  lines, in order. Otherwise the program panics and writes nothing.
-- The function that writes a loop measures it with its patches, and refuses unless it's smaller than
-  the bytes that it would replace. That it's handed the right bytes is only tested.
+Checked on every `pack`, with a proof that the check can't be skipped. If either fails, the program
+panics and writes nothing:
+- The finished file is expanded at the stated depth, and has to give exactly the input's commands,
+  in order. The comparison is proved, and the expansion is by the code that `expand` runs.
+- Each loop in the finished file, with its patches, has to be smaller than the commands that it gives
+  would be without it. An inner loop is measured once, as part of the body around it. The measuring
+  (src/audit.stet) uses nothing of the search or the encoder, and is only tested.
 
 Only tested:
-- The expander follows FORMAT.md, by comparison with a separate plain reading of random programs.
-  That reading also confirms, for random nests and noise, that the commands come back, that each
-  loop saves bytes and that the depth is kept.
+- That those checks pass, so that any text can be packed, and that a sound file is accepted.
+- The expander follows FORMAT.md, and loops are measured rightly, by comparison with a separate plain
+  reading of random programs. That reading also confirms, for random nests and noise, that the
+  commands come back, that each loop saves bytes and that the depth is kept.
+- The outline says what the rover will do. A separate reader follows its formulas and `except` lines
+  as a planner would, for random programs and panoramas, and has to get the expander's commands and
+  the heading's counts. It compares numbers by value, and leaves out commands whose own text looks
+  like the outline's notation (see NOTES.md).
 - Dynamic programming finds the cheapest plan at the prices that it's given, by comparison with
   trying every plan.
-- Which lines count as commands, which loops are found, and what the outline says.
+- How small the result is (src/sizes.tests). A fixed set of panoramas packs as small as when folded
+  by hand, and one exception costs no more than its patch. Those with several exceptions, and nine
+  other ordinary plans, may not grow beyond today's sizes.
