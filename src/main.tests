@@ -49,6 +49,14 @@ test "a dash stands for standard input" with scenarios {
   })
 }
 
+test "a plan packs the same, whichever line ends it was saved with" with scenarios {
+  with_tool(() => {
+    write_file("plan", "# sol 12\n{sweep}".replace("\n", each("\n", "\r\n", "\r")))
+    expect run_command("pack plan -o packed").exit_code == 0
+    expect run_command("expand packed").stdout == sweep
+  })
+}
+
 test "a damaged file gives no commands" with scenarios {
   with_tool(() => {
     expect run_command("pack sweep -o packed").exit_code == 0
