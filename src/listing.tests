@@ -21,6 +21,25 @@ test "only a line feed ends a line, and only the text's first byte order mark is
   expect lines.map(line => line.utf8_lossy()) == ["A\rB", "\u{feff}D", "\u{b}E"]
 }
 
+table PlanLine | text: Str     | command: Str {
+  turn         | "TURN 5"      | "TURN 5"
+  indented     | "  STOW # 1 " | "STOW # 1"
+  comment      | " # TURN 6"   | ""
+  empty        | ""            | ""
+}
+
+table LineEnd | text: Str {
+  lf          | "\n"
+  cr_lf       | "\r\n"
+  cr          | "\r"
+}
+
+test "no mix of line ends hides a command or joins two" (lines: List<(PlanLine, LineEnd)>) {
+  text = lines.map(((line, end)) => line.text + end.text).join("")
+  commands = lines.map(((line, _)) => line.command.bytes).filter(command => command.size > 0)
+  expect command_lines(text) == commands
+}
+
 test "the numbers in a line are its arguments" {
   expect arguments_of("TURN az=12.5 el=-3") == [125, -3]
   expect arguments_of("CAM2 L3 tile-007.img") == [3, 7]
