@@ -19,7 +19,7 @@
 - The window counts the whole file, including the text of the command names and the checksum.
 - Digits in the name that begins a line aren't an argument, so `CAM1` and `CAM2` are different commands.
 - Only the first 32 numbers of a line can step, and only those of up to 18 digits. Others are kept exactly, as text.
-- Only a line feed ends a line. A carriage return in the middle of a line is part of that command or comment.
+- A line ends at LF, CR LF or a lone CR, even in a comment. `expand` always ends its lines with LF.
 - A `#` after the start of a line is part of the command.
 - A loop that would only break even isn't used.
 - The same input and options always give the same bytes.

@@ -22,8 +22,11 @@ const hole: u8 = '\n'
 // The commands that a planner's text holds, as README.md defines them.
 pub spec fn commands_in(text: [u8]) -> List<List<u8>> {
   unmarked = if text.starts_with([0xef, 0xbb, 0xbf]) { text[3..] } else { text }
-  commands_among(unmarked.parts('\n'))
+  commands_among(lines_in(unmarked))
 }
+
+// CR LF counts as two line ends, but the empty line between them is no command.
+spec fn lines_in(text: [u8]) -> List<List<u8>> { text.split_where(byte => byte is '\n' | '\r') }
 
 spec fn commands_among(lines: [List<u8>]) -> List<List<u8>> {
   lines.map(line => line.trim()).filter(line => line.size > 0 and line[0] != '#')
@@ -33,9 +36,11 @@ spec fn commands_among(lines: [List<u8>]) -> List<List<u8>> {
 pub fn command_lines(text: [u8]) -> List<[u8]> {
   claim result == commands_in(text)
 
+  unmarked = text.strip_prefix(byte_order_mark) else text
+  parts = unmarked.split_where(byte => byte is '\n' | '\r')
   var lines = List<[u8]>()
-  for untrimmed in (text.strip_prefix(byte_order_mark) else text).split('\n') {
-    invariant lines + commands_among(_rest.remaining()) == commands_in(text)
+  for at, untrimmed in parts {
+    invariant lines == commands_among(parts[..at])
 
     line = untrimmed.trim()
     if not line.is_empty() and line[0] != '#' { lines.push(line) }

@@ -16,9 +16,9 @@ test "comments, blank lines and outer blanks aren't commands" {
   expect lines.map(line => line.utf8_lossy()) == ["TURN  5", "PAUSE # 1"]
 }
 
-test "only a line feed ends a line, and only the text's first byte order mark is dropped" {
+test "only a CR or an LF ends a line, and only the text's first byte order mark is dropped" {
   lines = command_lines("A\rB\n# note\rC\n\u{feff}D\n\u{b}E\u{c}")
-  expect lines.map(line => line.utf8_lossy()) == ["A\rB", "\u{feff}D", "\u{b}E"]
+  expect lines.map(line => line.utf8_lossy()) == ["A", "B", "C", "\u{feff}D", "\u{b}E"]
 }
 
 table PlanLine | text: Str     | command: Str {

@@ -17,21 +17,41 @@ pub proof fn only_blanks_are_dropped(text: [u8]) {
 
 // A line that begins with neither a blank nor a `#`, and doesn't end with a blank, is always kept
 // whole and in its place, whatever is on the lines around it.
-pub proof fn a_command_is_kept(before: [u8], command: [u8], after: [u8]) {
-  require command.size > 0, not command.has('\n'), command[0] != '#'
+pub proof fn a_command_is_kept(before: [u8], opening: u8, command: [u8], closing: u8, after: [u8]) {
+  require opening is '\n' | '\r', closing is '\n' | '\r'
+  require command.size > 0, not command.has('\n'), not command.has('\r'), command[0] != '#'
   require not command[0].is_space(), not command[command.size - 1].is_space()
 
-  claim commands_in(before + ['\n'] + command + ['\n'] + after)
-    == commands_in(before) + [command] + commands_among(after.parts('\n'))
+  claim commands_in(before + [opening] + command + [closing] + after)
+    == commands_in(before) + [command] + commands_among(lines_in(after))
 
   unmarked = if before.starts_with([0xef, 0xbb, 0xbf]) { before[3..] } else { before }
-  whole = before + ['\n'] + command + ['\n'] + after
+  whole = before + [opening] + command + [closing] + after
   prove whole.starts_with([0xef, 0xbb, 0xbf]) == before.starts_with([0xef, 0xbb, 0xbf])
   prove commands_in(whole)
-    == commands_among((unmarked + ['\n'] + command + ['\n'] + after).parts('\n'))
+    == commands_among(lines_in(unmarked + [opening] + command + [closing] + after))
   prove command.trim() == command
-  among_both(unmarked.parts('\n'), [command])
-  among_both(unmarked.parts('\n') + [command], after.parts('\n'))
+  prove lines_in(command) == [command]
+  lines_around(unmarked, opening, command)
+  lines_around(unmarked + [opening] + command, closing, after)
+  among_both(lines_in(unmarked), [command])
+  among_both(lines_in(unmarked) + [command], lines_in(after))
+}
+
+proof fn lines_around(before: [u8], line_end: u8, after: [u8]) {
+  require line_end is '\n' | '\r'
+  decreases before.size
+
+  claim lines_in(before + [line_end] + after) == lines_in(before) + lines_in(after)
+
+  whole = before + [line_end] + after
+  if before.find_where(byte => byte is '\n' | '\r') is some(end) {
+    prove whole.find_where(byte => byte is '\n' | '\r') == end
+    prove whole[end + 1..] == before[end + 1..] + [line_end] + after
+    lines_around(before[end + 1..], line_end, after)
+  } else {
+    prove whole.find_where(byte => byte is '\n' | '\r') == before.size
+  }
 }
 
 proof fn among_both(first: [List<u8>], second: [List<u8>]) {
@@ -42,16 +62,16 @@ proof fn lines_lose_only_blanks(text: [u8]) {
   require not text.has('#')
   decreases text.size
 
-  claim commands_among(text.parts('\n')).flat_map(line => without_blanks(line))
+  claim commands_among(lines_in(text)).flat_map(line => without_blanks(line))
     == without_blanks(text)
 
-  end = text.find_or_end('\n')
+  end = text.find_where(byte => byte is '\n' | '\r') else text.size
   line_loses_only_blanks(text[..end])
   if end < text.size {
     rest = text[end + 1..]
     lines_lose_only_blanks(rest)
-    among_both([text[..end]], rest.parts('\n'))
-    prove text == text[..end] + ['\n'] + rest
+    among_both([text[..end]], lines_in(rest))
+    prove text == text[..end] + [text[end]] + rest
     prove without_blanks(text) == without_blanks(text[..end]) + without_blanks(rest)
   }
 }
