@@ -41,6 +41,19 @@ test "control characters don't reach the terminal" {
   expect outline_of([8], depth: 0) == "# 1 command in 48 bytes, with no loops\nSAY \u{fffd}[m\n"
 }
 
+// The outline of a packed text, without its heading.
+fn shown(text: [u8]) -> Text { describe(codec.pack(text, 4)).lines()[1..].join("\n") }
+
+test "a command's own text isn't shown as notation, or as another command" {
+  shots = "SHOT 100\n".repeat(9)
+  expect shown("{shots}STOW\n{shots}") != shown("{shots}SHOT 100\n{shots}except at i = 9: use STOW")
+  expect shown(concat(["MOVE 5", [0xb0]])) != shown(concat(["MOVE 5", [0xb5]]))
+
+  // The first of these deletes everything, and the second only file 1000.
+  deletes = "DELETE 1000 1\n".repeat(9)
+  expect shown("{deletes}DELETE * 2\n{deletes}") != shown("{deletes}DELETE 1000 2\n{deletes}")
+}
+
 test "a malformed program is refused" {
   expect outline_of([0, 2, 1, 2], depth: 0) fails :bad_program
   expect outline_of([1, 2, 1, 2 * 4, 1, 2]) fails :bad_program
@@ -55,8 +68,8 @@ test "no program makes it panic" (program: List<u8>) {
 // Expects that a planner who follows the outline gets the commands that the expander gives.
 fn expect_truthful(file: [u8], depth: Depth) {
   commands = planner.read_commands(codec.expansion(file, depth).utf8_lossy())
-  shown = describe(file)
-  lines = shown.lines()
+  text = describe(file)
+  lines = text.lines()
   expect planner.read_outline(lines[1..]) == commands
 
   numbers = lines[0].replace(",", "").words().filter_map(word => word.to_int())
