@@ -67,10 +67,11 @@ test "no program makes it panic" (program: List<u8>) {
 
 // Expects that a planner who follows the outline gets the commands that the expander gives.
 fn expect_truthful(file: [u8], depth: Depth) {
-  commands = planner.read_commands(codec.expansion(file, depth).utf8_lossy())
+  commands = planner.read_commands(codec.expansion(file, depth))
   text = describe(file)
   lines = text.lines()
   expect planner.read_outline(lines[1..]) == commands
+  expect lines.all(line => not line.char_list().any(c => c.is_unsafe_to_print()))
 
   numbers = lines[0].replace(",", "").words().filter_map(word => word.to_int())
   expect numbers[..2] == [commands.size, file.size] and (numbers.get(2) else 0) == depth
@@ -80,6 +81,34 @@ test "the outline of any program says what the expander does" (seed: u64) {
   program = random_program(seed)
   depth = model.unroll(program, arities).depth
   forms = listing.parse(listing.command_lines("STOP\nTILT 1.0\nSHOT 01 t=0.25")).forms
+  expect_truthful(packet.seal(depth, forms, program), depth)
+}
+
+// Text that could be taken for notation or an indent, or that a terminal can't show.
+fn random_piece(edit rng: random.Rng) -> List<u8> {
+  words = "for i = |for\tj = |except at i = | to |:|\{|}|*|\\|xff|A| |\t|\u{a0}|é|\u{202e}|\u{1b}"
+  choices = words.split('|').list()
+  var piece = List<u8>()
+  for _ in 0..rng.between(1, 3) {
+    piece.extend(choices[rng.below(choices.size)])
+    if rng.chance(0.1) { piece.push(u8(rng.between(128, 255))) }
+  }
+
+  piece
+}
+
+fn random_form(edit rng: random.Rng, arity: Int) -> Form {
+  Form {
+    pieces: List.filled_by(arity + 1, _ => random_piece(edit rng)),
+    styles: List.filled(arity, Style {}),
+  }
+}
+
+test "the outline says what the expander does, however the commands are spelled" (seed: u64) {
+  var rng = random.new(seed)
+  program = random_program(rng.next())
+  depth = model.unroll(program, arities).depth
+  forms = arities.map(arity => random_form(edit rng, arity))
   expect_truthful(packet.seal(depth, forms, program), depth)
 }
 

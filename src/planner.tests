@@ -2,14 +2,33 @@
 // It shares no code with the program.
 
 // A command is a list of characters and numbers. A number is in thousandths, however it's spelled.
-pub type Token = character(u8) | number(i128)
+pub type Token = character(u8) | number(i128) | left_alone
 pub data Line { tokens: List<Token> }
 
 const counters = "ijklmnpq"
 const number_bytes = ascii_set("-.0123456789")
 
-// Reads the text of some commands.
-pub fn read_commands(text: Str) -> List<Line> { text.lines().map(line => read_line(line, [])) }
+// Reads the text of some commands, each of which ends with a newline. A tab counts as a space.
+pub fn read_commands(text: [u8]) -> List<Line> {
+  var lines = List<Line>(), tokens = List<Token>(), rest = text
+  while not rest.is_empty() {
+    (token, size) = first_token(rest)
+    rest = rest[size..]
+    match token {
+      :character('\n') => lines.push(Line { tokens: replace(edit tokens, []) })
+      :character('\t') => tokens.push(:character(' '))
+      else => tokens.push(token)
+    }
+  }
+
+  lines
+}
+
+// Reads a number, or else one byte, and returns it with its size.
+fn first_token(text: [u8]) -> (Token, Size) {
+  end = text.skip(0, number_bytes)
+  if end == 0 { (:character(text[0]), 1) } else { (:number(thousandths(text[..end].utf8_lossy())), end) }
+}
 
 // Reads an outline without its heading.
 pub fn read_outline(lines: [Str]) -> List<Line> { read_block(lines, []) }
@@ -68,7 +87,7 @@ fn patched(given: [List<Line>], patches: [Str], turns: [Int]) -> List<Line> {
       usual = kept[at] else panic("a skipped command is changed")
       var line = read_line(other, turns)
       for i, edit token in line.tokens {
-        if token == :character('*') { token = usual.tokens[i] }
+        if token is :left_alone { token = usual.tokens[i] }
       }
 
       kept[at] = line
@@ -87,18 +106,27 @@ fn patched(given: [List<Line>], patches: [Str], turns: [Int]) -> List<Line> {
 }
 
 fn read_line(text: Str, turns: [Int]) -> Line {
-  var tokens = List<Token>(), rest = text
+  expect not (text.bytes.decode_char(0) is some((first, _)) and first.is_space())
+
+  var tokens = List<Token>(), rest = text.bytes
   while not rest.is_empty() {
-    if rest.strip_prefix("\{") is some(opened) {
-      tokens.push(:number(evaluate(opened.cut('}').0, turns)))
-      rest = after(opened, "}")
-    } else if number_bytes.has(rest[0]) {
-      end = rest.skip(0, number_bytes)
-      tokens.push(:number(thousandths(rest[..end])))
-      rest = rest[end..]
-    } else {
-      tokens.push(:character(rest[0]))
+    if rest.starts_with(`\x`) {
+      tokens.push(:character(u8(rest[2..4].parse_digits(16) else panic("that isn't a byte"))))
+      rest = rest[4..]
+    } else if rest[0] == '\\' {
+      tokens.push(:character(rest[1]))
+      rest = rest[2..]
+    } else if rest[0] == '*' {
+      tokens.push(:left_alone)
       rest = rest[1..]
+    } else if rest[0] == '{' {
+      end = rest.find('}') else panic("a formula has no end")
+      tokens.push(:number(evaluate(rest[1..end].utf8_lossy(), turns)))
+      rest = rest[end + 1..]
+    } else {
+      (token, size) = first_token(rest)
+      tokens.push(token)
+      rest = rest[size..]
     }
   }
 
