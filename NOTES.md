@@ -4,7 +4,6 @@
 - SPEC.md names no command language. Any line of text is taken as one command, and the decimal numbers in it as its arguments. Is there a real command dictionary to follow?
 - It gives no uplink format, so this program defines one. Does a flight expander already exist that it has to match?
 - It gives no figure for the expander's depth or for the window. The depth is 4 unless `--depth` states another, up to 8, and a window is only enforced if `--window` states one.
-- The outline prints a command's text as it is, with tabs as spaces. So a command that holds `{` or `*`, or begins with `for` or `except at`, can look like the outline's own notation. Does the real command language have any of those, so that they need escaping?
 
 ## Rules that must always hold
 1. The rover runs exactly the commands that I wrote, with the same arguments, in the same order.

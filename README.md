@@ -51,6 +51,9 @@ indent, and counts the commands that one turn of that loop gives, from 1. A `*` 
 the patch leaves alone. A formula that leaves 64 bits ends with `wrapping at N`, which means that its
 value goes round from N to -N.
 
+A backslash marks a command's own `{`, `*` or `\`, and a `for` or `except` that begins it. A byte that
+can't be shown is written in hex, as in `\xb0`, and a tab is shown as a space.
+
 [FORMAT.md](FORMAT.md) describes the packed bytes. The onboard side is `packet.open`,
 src/decoder.stet and src/expander.stet. Its whole state is eight stack frames and one command.
 
@@ -100,8 +103,7 @@ Only tested:
   commands come back, that each loop saves bytes and that the depth is kept.
 - The outline says what the rover will do. A separate reader follows its formulas and `except` lines
   as a planner would, for random programs and panoramas, and has to get the expander's commands and
-  the heading's counts. It compares numbers by value, and leaves out commands whose own text looks
-  like the outline's notation (see NOTES.md).
+  the heading's counts. It compares numbers by value.
 - Dynamic programming finds the cheapest plan at the prices that it's given, by comparison with
   trying every plan.
 - How small the result is (src/sizes.tests). A fixed set of panoramas packs as small as when folded

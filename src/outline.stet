@@ -1,6 +1,5 @@
 // Shows a packed sequence to the people who review it. It reads the packed bytes, so what it shows
 // is what the rover will get.
-import printf
 import ./decoder { Argument, Head, Loop, Reader }
 import ./listing { Form, max_arguments }
 import ./numeral { Style }
@@ -114,7 +113,7 @@ fn Outline.form_text(self, edit rest: Reader, head: Head, level: Depth, given: u
   proved require head.form < @forms.size
 
   form = @forms[head.form]
-  var line = copy form.pieces[0]
+  var line = escaped(form.pieces[0], begins_command: true)
   for i, style in form.styles {
     if (given >> i) & 1 == 1 {
       @write_argument(rest.argument(head, level), style, edit line)
@@ -122,10 +121,32 @@ fn Outline.form_text(self, edit rest: Reader, head: Head, level: Depth, given: u
       line.push('*')
     }
 
-    line.extend(form.pieces[i + 1])
+    line.extend(escaped(form.pieces[i + 1], begins_command: false))
   }
 
-  printf.replace_control_chars(line.replace("\t", " ").utf8_lossy())
+  line.utf8_lossy()
+}
+
+// Spells a piece of a command so that it's safe to print, and can't pass for the outline's notation
+// or for an indent.
+fn escaped(piece: [u8], begins_command: Bool) -> List<u8> {
+  text = piece.replace("\t", " ")
+  var out = List<u8>(), at = 0
+  if begins_command and (text.starts_with("for ") or text.starts_with("except ")) { out.push('\\') }
+  while at < text.size {
+    if text.decode_char(at) is some((char, size))
+        and not char.is_unsafe_to_print()
+        and not (begins_command and at == 0 and char.is_space()) {
+      if char is '\\' | '{' | '*' { out.push('\\') }
+      out.extend(text[at..at + size])
+      at += size
+    } else {
+      out.extend("\\x{Int(text[at]).hex(2)}")
+      at += 1
+    }
+  }
+
+  out
 }
 
 // Writes a number, or a formula such as {-30 + 7.5i}.

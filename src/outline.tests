@@ -38,7 +38,7 @@ test "patches say where they apply" {
 }
 
 test "control characters don't reach the terminal" {
-  expect outline_of([8], depth: 0) == "# 1 command in 48 bytes, with no loops\nSAY \u{fffd}[m\n"
+  expect outline_of([8], depth: 0) == "# 1 command in 48 bytes, with no loops\nSAY \\x1b[m\n"
 }
 
 // The outline of a packed text, without its heading.

@@ -27,7 +27,11 @@ pub fn read_commands(text: [u8]) -> List<Line> {
 // Reads a number, or else one byte, and returns it with its size.
 fn first_token(text: [u8]) -> (Token, Size) {
   end = text.skip(0, number_bytes)
-  if end == 0 { (:character(text[0]), 1) } else { (:number(thousandths(text[..end].utf8_lossy())), end) }
+  if end == 0 {
+    (:character(text[0]), 1)
+  } else {
+    (:number(thousandths(text[..end].utf8_lossy())), end)
+  }
 }
 
 // Reads an outline without its heading.
