@@ -54,6 +54,12 @@ test "a command's own text isn't shown as notation, or as another command" {
   expect shown("{deletes}DELETE * 2\n{deletes}") != shown("{deletes}DELETE 1000 2\n{deletes}")
 }
 
+test "a formula shows padding that its first number doesn't need" {
+  // The fourth pause is .09 in one plan, and .9 in the other.
+  padded = List.filled_by(10, i => "PAUSE .{(12 - i).zero_pad(2)}\n").join("")
+  expect shown(padded) != shown(padded.replace(".0", "."))
+}
+
 test "a malformed program is refused" {
   expect outline_of([0, 2, 1, 2], depth: 0) fails :bad_program
   expect outline_of([1, 2, 1, 2 * 4, 1, 2]) fails :bad_program
