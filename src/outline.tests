@@ -106,7 +106,10 @@ fn random_piece(edit rng: random.Rng) -> List<u8> {
 fn random_form(edit rng: random.Rng, arity: Int) -> Form {
   Form {
     pieces: List.filled_by(arity + 1, _ => random_piece(edit rng)),
-    styles: List.filled(arity, Style {}),
+    styles: List.filled_by(arity, _ => {
+      places = rng.below(4)
+      Style { places, min_places: rng.below(places + 1), width: rng.below(5) }
+    }),
   }
 }
 

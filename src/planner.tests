@@ -1,8 +1,8 @@
 // Reads an outline as README.md tells a planner to, and works out the commands that it stands for.
 // It shares no code with the program.
 
-// A command is a list of characters and numbers. A number is in thousandths, however it's spelled.
-pub type Token = character(u8) | number(i128) | left_alone
+// A command is a list of characters and numbers. A number keeps its spelling.
+pub type Token = character(u8) | number(Text) | left_alone
 pub data Line { tokens: List<Token> }
 
 const counters = "ijklmnpq"
@@ -27,11 +27,7 @@ pub fn read_commands(text: [u8]) -> List<Line> {
 // Reads a number, or else one byte, and returns it with its size.
 fn first_token(text: [u8]) -> (Token, Size) {
   end = text.skip(0, number_bytes)
-  if end == 0 {
-    (:character(text[0]), 1)
-  } else {
-    (:number(thousandths(text[..end].utf8_lossy())), end)
-  }
+  if end == 0 { (:character(text[0]), 1) } else { (:number(text[..end].utf8_lossy()), end) }
 }
 
 // Reads an outline without its heading.
@@ -91,7 +87,7 @@ fn patched(given: [List<Line>], patches: [Str], turns: [Int]) -> List<Line> {
       usual = kept[at] else panic("a skipped command is changed")
       var line = read_line(other, turns)
       for i, edit token in line.tokens {
-        if token is :left_alone { token = usual.tokens[i] }
+        if token is :left_alone { token = copy usual.tokens[i] }
       }
 
       kept[at] = line
@@ -125,7 +121,7 @@ fn read_line(text: Str, turns: [Int]) -> Line {
       rest = rest[1..]
     } else if rest[0] == '{' {
       end = rest.find('}') else panic("a formula has no end")
-      tokens.push(:number(evaluate(rest[1..end].utf8_lossy(), turns)))
+      tokens.push(:number(spell(rest[1..end].utf8_lossy(), turns)))
       rest = rest[end + 1..]
     } else {
       (token, size) = first_token(rest)
@@ -137,7 +133,23 @@ fn read_line(text: Str, turns: [Int]) -> Line {
   Line { tokens }
 }
 
-// Works out a formula such as `-30 + 7.5i - j`, in exact arithmetic.
+// Spells a formula's value, with the padding that its example shows, or else its first number.
+fn spell(formula: Str, turns: [Int]) -> Text {
+  (sum, example) = formula.cut_text(", padded like ")
+  (units, fraction) = (example else sum.cut(' ').0).trim_prefix("-").cut('.')
+  width = if units.starts_with("0") { units.size } else { 0 }
+  places = if fraction is some(shown) and shown.ends_with("0") { shown.size } else { 0 }
+
+  value = evaluate(sum, turns)
+  digits = "{value}".trim_prefix("-").pad_start(max(width, 1) + 3, '0')
+  var decimals = digits[digits.size - 3..]
+  while decimals.size > places and decimals.ends_with("0") { decimals = decimals.trim_suffix("0") }
+
+  sign = if value < 0 { "-" } else { "" }
+  copy "{sign}{digits[..digits.size - 3]}.{decimals}".trim_suffix(".")
+}
+
+// Works out a formula such as `-30 + 7.5i - j` in thousandths, in exact arithmetic.
 fn evaluate(formula: Str, turns: [Int]) -> i128 {
   (sum, limit) = formula.cut_text(", wrapping at ")
   words = sum.words().list()
