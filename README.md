@@ -48,8 +48,10 @@ with `#`, blanks at either end of a line, and a byte order mark at the start are
 
 **The outline.** Braces hold a stepping argument. An `except` line belongs to the `for` at the same
 indent, and counts the commands that one turn of that loop gives, from 1. A `*` is an argument that
-the patch leaves alone. A formula that leaves 64 bits ends with `wrapping at N`, which means that its
-value goes round from N to -N.
+the patch leaves alone. A formula that leaves 64 bits says `wrapping at N`, which means that its
+value goes round from N to -N. A formula's values are padded with zeros as its first number is. If
+that number is too long to show the padding, the formula ends with an example, as in
+`{12 - i, padded like 00}`.
 
 A backslash marks a command's own `{`, `*` or `\`, and a `for` or `except` that begins it. A byte that
 can't be shown is written in hex, as in `\xb0`, and a tab is shown as a space.
@@ -103,7 +105,7 @@ Only tested:
   commands come back, that each loop saves bytes and that the depth is kept.
 - The outline says what the rover will do. A separate reader follows its formulas and `except` lines
   as a planner would, for random programs and panoramas, and has to get the expander's commands and
-  the heading's counts. It compares numbers by value.
+  the heading's counts. Every byte has to match, except that a tab counts as a space.
 - Dynamic programming finds the cheapest plan at the prices that it's given, by comparison with
   trying every plan.
 - How small the result is (src/sizes.tests). A fixed set of panoramas packs as small as when folded

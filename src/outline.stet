@@ -167,14 +167,30 @@ fn Outline.write_argument(self, argument: Argument, style: Style, edit line: Lis
     line.extend(concat([", wrapping at ", magnitude(Int.min_value(), style)]))
   }
 
+  if hides_padding(argument.base, style) {
+    line.extend(concat([", padded like ", spelled(0, style)]))
+  }
+
   line.push('}')
+}
+
+// Whether the style pads with zeros at either end, and this value doesn't show it.
+fn hides_padding(value: Int, style: Style) -> Bool {
+  text = spelled(value, style)
+  (style.width > 1 and text == spelled(value, Style { ..style, width: 0 }))
+    or (style.min_places > 0 and text == spelled(value, Style { ..style, min_places: 0 }))
+}
+
+fn spelled(value: Int, style: Style) -> List<u8> {
+  var text = List<u8>()
+  style.write(value, edit text)
+  text
 }
 
 // Spells a number with no sign and no needless zeros.
 fn magnitude(value: Int, style: Style) -> List<u8> {
-  var spelled = List<u8>()
-  Style { places: style.places }.write(value, edit spelled)
-  copy (spelled.strip_prefix("-") else spelled)
+  text = spelled(value, Style { places: style.places })
+  copy (text.strip_prefix("-") else text)
 }
 
 // Whether the formula leaves 64 bits on some turn. The expander's arithmetic then wraps, so plain

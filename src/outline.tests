@@ -14,7 +14,7 @@ test "loops are indented, and steps are shown as formulas" {
   expect outline_of([0, 2, 14, 5, 5, 1, 49, 0, 3, 7, 7, 2, 0b11, 6, 2, 0, 0, 2]) == """
     # 9 commands in 65 bytes, with loops 2 deep
     for i = 0 to 1:
-      TILT \{-0.3 - 2.5i}
+      TILT \{-0.3 - 2.5i, padded like 0.0}
       for j = 0 to 2:
         SHOT \{01 + 3i + j} t=0
     STOP
@@ -124,13 +124,14 @@ test "the outline says what the expander does, however the commands are spelled"
 test "a formula says so if it wraps, and only then" {
   // Two turns of TILT, which steps by 0.1 or -0.1 from a base of ten bytes.
   (start, top) = ([u8(0), 2, 13, 5], concat([[u8(0xff); 8], [1]]))
-  expect outline_of(concat([start, [0xfc], top, [1, 2]])).contains("\{922337203685477580.6 + 0.1i}")
+  expect outline_of(concat([start, [0xfc], top, [1, 2]]))
+    .contains("\{922337203685477580.6 + 0.1i, padded like 0.0}")
   expect outline_of(concat([start, [0xfe], top, [1, 2]]))
-    .contains("\{922337203685477580.7 + 0.1i, wrapping at 922337203685477580.8}")
+    .contains("\{922337203685477580.7 + 0.1i, wrapping at 922337203685477580.8, padded like 0.0}")
   expect outline_of(concat([start, [0xfd], top, [1, 1]]))
-    .contains("\{-922337203685477580.7 - 0.1i}")
+    .contains("\{-922337203685477580.7 - 0.1i, padded like 0.0}")
   expect outline_of(concat([start, [0xff], top, [1, 1]]))
-    .contains("\{-922337203685477580.8 - 0.1i, wrapping at 922337203685477580.8}")
+    .contains("\{-922337203685477580.8 - 0.1i, wrapping at 922337203685477580.8, padded like 0.0}")
 }
 
 test "a packed step that wraps isn't shown as a small one" {
