@@ -4,6 +4,7 @@ import leb128
 import random
 import ./codec
 import ./listing
+import ./outline
 import ./packet
 import ./samples { panorama }
 
@@ -170,4 +171,16 @@ fn written_out(plan: Plan) -> List<Text> {
 test "ordinary plans take no more of the window than they did" {
   plan = each(Plan.all)
   expect codec.pack(written_out(plan).join("\n"), 4).size <= plan.max_size
+}
+
+// Returns how many TURN commands the packed program holds.
+fn stored_turns(lines: [Text]) -> Int {
+  outline.describe(codec.pack(lines.join("\n"), 4)).count("TURN ")
+}
+
+test "a panorama that follows a long noisy stretch is still folded" {
+  set_time_limit(120s)
+  var rng = random.new(1)
+  noise = List.filled_by(4_000, _ => "HEATER 7 7 {rng.below(3)}")
+  expect stored_turns(noise + panorama(12, 60, 0)) == 1
 }
