@@ -184,3 +184,22 @@ test "a panorama that follows a long noisy stretch is still folded" {
   noise = List.filled_by(4_000, _ => "HEATER 7 7 {rng.below(3)}")
   expect stored_turns(noise + panorama(12, 60, 0)) == 1
 }
+
+// Each of these is nearly regular at every period, and so takes all the work that it's allowed.
+type Noise = switches | levels | readings
+
+fn noise_of(kind: Noise, size: Size) -> List<Text> {
+  var rng = random.new(2)
+  List.filled_by(size, i => match kind {
+    :switches => "SET {rng.below(2)}"
+    :levels => "HEATER 7 {rng.below(4)}"
+    :readings => "LOG {i} 5 {rng.below(1000)}"
+  })
+}
+
+test "noise doesn't stop a panorama from being folded, wherever each of them is" {
+  set_time_limit(120s)
+  noise = noise_of(each(Noise.all), 6_000)
+  at = each(0, 4_000, 6_000)
+  expect stored_turns(noise[..at] + panorama(12, 60, 0) + noise[at..]) == 1
+}
