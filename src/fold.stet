@@ -4,6 +4,7 @@
 // mix of all the runs so far. Pricing a run folds its body, which is how loops come to nest. The
 // body comes from the run's pattern and not from the input, so an exception in one row doesn't stop
 // the inner loop from being found.
+import ./budget { Budget }
 import ./choose { Choice, Cut, Offer }
 import ./encoder
 import ./packet { Depth }
@@ -130,15 +131,17 @@ fn Search.is_tidy(self, chosen: Loop) -> Bool {
 
 fn Search.follow_lags(edit self, items: [Landmark], first_lag: Size, last_lag: Size) {
   commands = @commands
-  round_limit = @work + work_allowance(commands)
+  allowance = work_allowance(commands)
+  var budget = Budget.new(allowance, commands.size()), probed = 0
   for lag in first_lag..=last_lag {
-    if @work >= round_limit { return }
+    if budget.is_spent() or probed >= allowance { break }
 
     // Each lag gets only a share, so that false leads at short lags can't starve the longer ones.
-    limit = @work + (round_limit - @work).ceil_div(min(last_lag + 1 - lag, lags_that_share))
-    probed = seeds.each_at_lag(commands, items, lag, seed => if @work < limit { @follow(seed) })
-    @work += probed
+    budget.ration(min(last_lag + 1 - lag, lags_that_share))
+    probed += seeds.each_at_lag(commands, items, lag, seed => @follow_within(edit budget, seed))
   }
+
+  @work += probed
 }
 
 fn Search.follow_patches(edit self, loops: [Loop]) {
@@ -148,22 +151,28 @@ fn Search.follow_patches(edit self, loops: [Loop]) {
     seeds.each_among_patches(@commands, edits, each.end_slot, seed => found.push(seed))
   }
 
-  limit = @work + work_allowance(@commands) / 4
-  for seed in found {
-    if @work < limit { @follow(seed) }
-  }
+  var budget = Budget.new(work_allowance(@commands) / 4, @commands.size())
+  for seed in found { @follow_within(edit budget, seed) }
+}
+
+fn Search.follow_within(edit self, edit budget: Budget, seed: Seed) {
+  if not budget.allows(seed.start) { return }
+  work_before = @work
+  (start, end) = @follow(seed) else (seed.start, seed.start)
+  budget.charge(@work - work_before, start, max(end, seed.start + 2 * seed.period))
 }
 
 // Grows a seed into a run, and lists it as a prospect, unless an earlier run has covered it.
-fn Search.follow(edit self, seed: Seed) {
-  if @is_covered(seed, is_weak: false) { return }
+// Returns where the run begins and ends, if there is one.
+fn Search.follow(edit self, seed: Seed) -> (Int, Int)? {
+  if @is_covered(seed, is_weak: false) { return none }
   turns = pattern.similar_turns(@commands, seed.start, seed.period)
   @work += turns * seed.period
-  if turns < 2 { return }
+  if turns < 2 { return none }
 
   guess = pattern.fit(@commands, seed.start, seed.period, turns)
   is_weak = turns == 2 or guess.has_loose_terms()
-  if is_weak and @is_covered(seed, is_weak) { return }
+  if is_weak and @is_covered(seed, is_weak) { return none }
 
   var found = run.follow(@commands, guess, seed.start)
   @work += found.work
@@ -184,9 +193,12 @@ fn Search.follow(edit self, seed: Seed) {
     best = max(best, saving)
   }
 
+  extent = (found.whole.start.at, found.whole.end.at)
   if not cuttings.is_empty() {
     @prospects.push(Prospect { run: found, cuttings, promise: F64(best) / F64(seed.period) })
   }
+
+  extent
 }
 
 fn Search.is_covered(self, seed: Seed, is_weak: Bool) -> Bool {
@@ -209,9 +221,13 @@ fn Search.cover(edit self, found: Run, is_weak: Bool) {
 fn Search.price_prospects(edit self) {
   var prospects = replace(edit @prospects, [])
   prospects.sort_by(each => -each.promise)
-  limit = @work + work_allowance(@commands)
+  var budget = Budget.new(work_allowance(@commands), @commands.size())
   for prospect in take prospects {
-    if @work < limit { @price(prospect) }
+    (start, end) = (prospect.run.whole.start.at, prospect.run.whole.end.at)
+    if not budget.allows((start + end) / 2) { continue }
+    work_before = @work
+    @price(prospect)
+    budget.charge(@work - work_before, start, end)
   }
 }
 
