@@ -203,3 +203,15 @@ test "noise doesn't stop a panorama from being folded, wherever each of them is"
   at = each(0, 4_000, 6_000)
   expect stored_turns(noise[..at] + panorama(12, 60, 0) + noise[at..]) == 1
 }
+
+// Expects that one TURN with this angle costs no more than an unrelated command would in its place.
+fn expect_one_patch(take lines: List<Text>, at: Int, angle: Str) {
+  lines[at] = "SLEW {angle}"
+  unrelated = codec.pack(lines.join("\n"), 4)
+  lines[at] = "TURN {angle}"
+  expect codec.pack(lines.join("\n"), 4).size <= unrelated.size
+}
+
+test "an angle that's typed with a leading zero costs one patch" {
+  expect_one_patch(panorama(6, 40, 0), 14, "045")
+}
