@@ -215,3 +215,18 @@ fn expect_one_patch(take lines: List<Text>, at: Int, angle: Str) {
 test "an angle that's typed with a leading zero costs one patch" {
   expect_one_patch(panorama(6, 40, 0), 14, "045")
 }
+
+type Notation = shortest | three_places | three_digits
+
+test "one number's spelling costs no more than a patch, however the others are spelled" {
+  notation = each(Notation.all)
+  lines = grid(6, 40, (_, column) => match notation {
+    :shortest => "TURN {F64(column) * 5.625}"
+    :three_places => "TURN {(F64(column) * 7.5).to_fixed(3)}"
+    :three_digits => "TURN {(6 * column).zero_pad(3)}"
+  })
+
+  whole = each("5", "05", "0045", "-120")
+  fraction = each("", ".0", ".5", ".25000", ".30000000000004")
+  expect_one_patch(lines, each(9, 100), "{whole}{fraction}")
+}
