@@ -74,26 +74,70 @@ pub fn Numeral.in_style(self, style: Style) -> Int? {
   if spelled == respelled { scaled } else { none }
 }
 
-// Looks at the numbers in one argument of many commands, to find a style that suits them all. Then
-// 12.5, 15 and 17.5 can be steps of one loop.
-pub type Survey {
-  most_places: DigitCount = 0,
-  fewest_places: DigitCount = max_digits,
-  padded_places: DigitCount = 0,  // The most places of any number that ends in a needless zero.
-  width: DigitCount = 0,
+// All that decides which styles can spell a number.
+data Spelling { style: Style, whole_digits: Int, ends_in_zero: Bool }
+
+fn Numeral.spelling(self) -> Spelling {
+  var whole_digits = 1, rest = @value / 10.pow(@style.places) / 10
+  while rest != 0 {
+    whole_digits += 1
+    rest /= 10
+  }
+
+  Spelling { style: @style, whole_digits, ends_in_zero: @value % 10 == 0 }
 }
+
+fn Spelling.suits_width(self, width: DigitCount) -> Bool {
+  if @style.width > 0 { width == @style.width } else { width <= @whole_digits }
+}
+
+fn Spelling.suits_min_places(self, min_places: DigitCount) -> Bool {
+  if @ends_in_zero { min_places == @style.places } else { min_places <= @style.places }
+}
+
+// Each place makes every stored number longer. So a style takes only a few more places for the sake
+// of rare numbers, which are at most one in `rarity`.
+const spare_places = 3
+const rarity = 16
+
+data Tally { spelling: Spelling, count: Int }
+
+// Looks at the numbers in one argument of many commands, to find a style that suits most of them.
+// Then 12.5, 15 and 17.5 can be steps of one loop, even if another is written as 020.00.
+pub type Survey { tallies: List<Tally> = [] }
 
 pub fn Survey.new() -> Survey { Survey {} }
 
 pub fn Survey.add(edit self, numeral: Numeral) {
-  places = numeral.style.places
-  @most_places = max(@most_places, places)
-  @fewest_places = min(@fewest_places, places)
-  if numeral.value % 10 == 0 { @padded_places = max(@padded_places, places) }
-  @width = max(@width, numeral.style.width)
+  spelling = numeral.spelling()
+  if edit @tallies.first_where(each => each.spelling == spelling) is some(tally) {
+    tally.count += 1
+  } else {
+    @tallies.push(Tally { spelling, count: 1 })
+  }
 }
 
 // Requires that a number has been added.
 pub fn Survey.style(self) -> Style {
-  Style { places: @most_places, min_places: max(@fewest_places, @padded_places), width: @width }
+  seen = @tallies.map(tally => tally.spelling)
+  (widths, all_places) = (seen.map(each => each.style.width), seen.map(each => each.style.places))
+  width = widths.max_by(n => (@count(each => each.suits_width(n)), n)) else panic("no numbers")
+  min_places =
+    all_places.max_by(n => (@count(each => each.suits_min_places(n)), n)) else panic("no numbers")
+
+  total = @tallies.sum(tally => tally.count)
+  var places = min_places
+  for spelling in seen {
+    nearly_as_fine = @count(each => each.style.places + spare_places >= spelling.style.places)
+    is_rare = rarity * nearly_as_fine <= total
+    if spelling.suits_width(width) and spelling.suits_min_places(min_places) and not is_rare {
+      places = max(places, spelling.style.places)
+    }
+  }
+
+  Style { places, min_places, width }
+}
+
+fn Survey.count(self, is_counted: fn(Spelling) -> Bool) -> Int {
+  @tallies.sum(tally => if is_counted(tally.spelling) { tally.count } else { 0 })
 }

@@ -34,6 +34,11 @@ test "a survey finds the style that the planner used" {
   expect common_style(["098", "099", "100"]) == Style { width: 3 }
 }
 
+test "a survey goes by most of the numbers" {
+  expect common_style(["5", "7.5", "010", "12.50", "15"]) == Style { places: 1 }
+  expect common_style(["05.0", "07.5", "9", "12.5"]) == Style { places: 1, min_places: 1, width: 2 }
+}
+
 test "a number only takes a style that keeps its spelling" {
   fifteen = try read("15")
   expect fifteen.in_style(Style { places: 2 }) == 1500
