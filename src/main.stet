@@ -1,6 +1,7 @@
 // The roverloop command. This is the only module that touches files.
 import cli
 import io
+import ./audit
 import ./codec
 import ./outline
 import ./packet { Depth }
@@ -33,22 +34,24 @@ Expand is cli.Cli { out as "-o --out FILE" }
 type OutputIsInput {}
 
 // A packed file goes only where the command line says. At the depth that it states, the file
-// expands to the commands that were read, and it fits the window that it states.
+// expands to the commands that were read. It fits the stated window, and each loop saves bytes.
 claim before write_packed(out, packed) {
   any cli.read<Options>(_, _, _, _, _) returned options {
     options.action is :pack(_, stated)
       and identical(out, stated.out.path())
       and not (stated.window is some(window) and packed.size > window)
+      and audit.savings(packed).all(saving => saving > 0)
       and any read_input(_, _) returned text {
         codec.expansion(packed, stated.depth) == codec.script_of(text)
       }
   }
 }
 
-// The bytes that were read are expanded with the stack that the command line states.
-claim before write_expanded(_, packed, depth) {
+// The bytes that were read are expanded with the stack and the output that the command line states.
+claim before write_expanded(out, packed, depth) {
   any cli.read<Options>(_, _, _, _, _) returned options {
     options.action is :expand(_, stated)
+      and identical(out, stated.out?.path())
       and depth == stated.depth
       and any read_input(_, _) returned file { packed == file }
   }
@@ -120,6 +123,9 @@ fn is_standard_output(out: cli.File) -> Bool {
 }
 
 fn print_outline(packed: [u8]) {
+  claim before outline.describe(file) { file == packed }
+  claim if succeeds { outline.describe returned _ and io.with_stdout returned _ }
+
   text = outline.describe(packed)
   io.with_stdout(add => add(text))
 }
@@ -131,6 +137,7 @@ fn expand(file: cli.FileOrDash, options: Expand) {
 
 fn write_expanded(out: Path?, packed: [u8], depth: Depth) {
   claim before codec.expand(file, stack_depth, _) { file == packed and stack_depth == depth }
+  claim before io.save_or_print(path, _) { identical(path, out) }
 
   io.save_or_print(out, add => codec.expand(packed, depth, add))
 }
