@@ -131,17 +131,16 @@ fn Search.is_tidy(self, chosen: Loop) -> Bool {
 
 fn Search.follow_lags(edit self, items: [Landmark], first_lag: Size, last_lag: Size) {
   commands = @commands
-  allowance = work_allowance(commands)
-  var budget = Budget.new(allowance, commands.size()), probed = 0
+  var budget = Budget.new(work_allowance(commands), commands.size())
   for lag in first_lag..=last_lag {
-    if budget.is_spent() or probed >= allowance { break }
+    if budget.is_spent() { return }
 
     // Each lag gets only a share, so that false leads at short lags can't starve the longer ones.
     budget.ration(min(last_lag + 1 - lag, lags_that_share))
-    probed += seeds.each_at_lag(commands, items, lag, seed => @follow_within(edit budget, seed))
+    probed = seeds.each_at_lag(commands, items, lag, seed => @follow_within(edit budget, seed))
+    budget.charge(probed, 0, commands.size())
+    @work += probed
   }
-
-  @work += probed
 }
 
 fn Search.follow_patches(edit self, loops: [Loop]) {
