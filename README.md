@@ -65,12 +65,13 @@ It guesses a period (src/seeds.stet), fits steps to a few turns by majority (pat
 them through the list, noting exceptions (walk, run). Each run's body is folded in the same way, to
 price it (fold), and dynamic programming picks the cheapest mix of runs and plain commands (choose).
 
-The search is a heuristic with a limit on its work, so the result isn't always the smallest
+The search is a heuristic with a limit on its work (budget), so the result isn't always the smallest
 possible. It's weakest on nests of two or three turns, and where several rows have an extra or
 missing command. With four to eight rows, two of those make the program about 30% larger on average
 than one that's folded by hand, and four make it about twice as large. A panorama of thousands of
-commands packs in a fraction of a second, and one of a million in about two. The slowest noisy
-input that we tried took 45 seconds for a million.
+commands packs in a fraction of a second, and one of a million in about two. Noise is slower: of
+those that we tried, 5,000 noisy commands took up to about 10 seconds, and a million took up to 80
+seconds and 1.5 GB.
 
 ## What's proved, checked and tested
 
@@ -85,10 +86,10 @@ Proved:
   needs a deeper stack than the stated one.
 - Packing never gives a file that's larger than the window, or larger than `--depth 0` would give.
   The output isn't touched unless packing has succeeded.
-- `pack` and `expand` use the input, the depth and the window that the command line states. The
-  bytes that `pack` hands over to be saved have passed the checks below, and the outline that it
-  prints is made from those same bytes. Parsing the command line, and the one line that saves the
-  bytes, are only tested.
+- `pack` and `expand` use the input, the output, the depth and the window that the command line
+  states. The bytes that `pack` hands over to be saved have passed the checks below, and the outline
+  is made from those same bytes. Parsing the command line, and the lines that save the bytes and
+  print the outline, are only tested.
 
 Checked on every `pack`, with a proof that the check can't be skipped. If either fails, the program
 panics and writes nothing:
@@ -110,4 +111,5 @@ Only tested:
   trying every plan.
 - How small the result is (src/sizes.tests). A fixed set of panoramas packs as small as when folded
   by hand, and one exception costs no more than its patch. Those with several exceptions, and nine
-  other ordinary plans, may not grow beyond today's sizes.
+  other ordinary plans, may not grow beyond today's sizes. Noise around a panorama doesn't stop it
+  from being folded, and one oddly spelled number in it costs no more than a patch.
