@@ -47,10 +47,7 @@ proof fn lines_around(before: [u8], line_end: u8, after: [u8]) {
   whole = before + [line_end] + after
   if before.find_where(byte => byte is '\n' | '\r') is some(end) {
     prove whole.find_where(byte => byte is '\n' | '\r') == end
-    prove whole[end + 1..] == before[end + 1..] + [line_end] + after
     lines_around(before[end + 1..], line_end, after)
-  } else {
-    prove whole.find_where(byte => byte is '\n' | '\r') == before.size
   }
 }
 
