@@ -57,6 +57,20 @@ test "a plan packs the same, whichever line ends it was saved with" with scenari
   })
 }
 
+const zero_byte_message = "the plan has a zero byte, so it may be UTF-16: save it as UTF-8"
+
+test "a plan that's saved as UTF-16 is refused, and the output is left alone" with scenarios {
+  with_tool(() => {
+    var wide = List<u8>()
+    if each(true, false) { wide.put_le16(0xfeff) }
+    for byte in "# DRIVE 5\r\nTURN 1\r\n".bytes { wide.put_le16(byte) }
+    write_file("wide", wide)
+    earlier = run_command("pack sweep -o packed")
+    expect run_command("pack wide -o packed") == refusal(2, zero_byte_message)
+    expect run_command("outline packed") == earlier
+  })
+}
+
 test "a damaged file gives no commands" with scenarios {
   with_tool(() => {
     expect run_command("pack sweep -o packed").exit_code == 0
