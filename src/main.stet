@@ -47,6 +47,11 @@ claim before write_packed(out, packed) {
   }
 }
 
+// Nothing is written for a plan that has a zero byte anywhere.
+claim before write_packed(_, _) {
+  any read_input(_, _) returned text { not text.has(0) }
+}
+
 // The bytes that were read are expanded with the stack and the output that the command line states.
 claim before write_expanded(out, packed, depth) {
   any cli.read<Options>(_, _, _, _, _) returned options {
