@@ -4,7 +4,6 @@
 - SPEC.md names no command language. Any line of text is taken as one command, and the decimal numbers in it as its arguments. Is there a real command dictionary to follow?
 - It gives no uplink format, so this program defines one. Does a flight expander already exist that it has to match?
 - It gives no figure for the expander's depth or for the window. The depth is 4 unless `--depth` states another, up to 8, and a window is only enforced if `--window` states one.
-- A plan is read as bytes, so one that's saved as UTF-16 is packed with its zero bytes and its comments, and the outline shows `\x00`. Should anything but UTF-8 be refused?
 - Will anything but `pack` write packed files? If so, should a whole program be checked before it's run or outlined? That takes a dry run. Today `outline` accepts a patch that amends the wrong form, which the expander refuses partway. And the expander accepts an insertion that's followed only by skipped commands, which `outline` and FORMAT.md refuse.
 - The search is a heuristic, and a few extra or missing commands can make a panorama's program twice as large as it need be. Is the window tight enough to need a slower, better search?
 
@@ -16,12 +15,14 @@
 5. A file that was damaged on the way is refused before any of its commands is run.
 6. I'm never given a file that's too large for the window that I stated.
 7. The outline that I sign off says what the rover will do.
+8. A plan with a zero byte is refused, and nothing is written.
 
 ## Other rules
 - The window counts the whole file, including the text of the command names and the checksum.
 - Digits in the name that begins a line aren't an argument, so `CAM1` and `CAM2` are different commands.
 - Only the first 32 numbers of a line can step, and only those of up to 18 digits. Others are kept exactly, as text.
 - A line ends at LF, CR LF or a lone CR, even in a comment. `expand` always ends its lines with LF.
+- Only `pack` refuses a zero byte. An older packed file whose commands have one expands and outlines.
 - A `#` after the start of a line is part of the command.
 - A number that's padded unlike most in the same argument, or has far more places, is stored as a different command, so it takes a patch.
 - If `pack` can't print the outline, it fails, but the packed file has been written by then.

@@ -40,11 +40,15 @@ Packing it writes the bytes for the uplink, and prints their outline:
 
 `--depth` is how many loops the expander's stack holds, from 0 to 8, and is 4 by default. FILE may
 be `-` for standard input. The exit code is 1 if a packed file is damaged, too deep or too large for
-the window, and 2 for a bad command line or a file that can't be read or written.
+the window, and 2 for a bad command line, a plan with a zero byte, or a file that can't be read or
+written.
 
 **Input.** Each line is one command, and its decimal numbers are its arguments, as in
 `POINT az=12.5 el=-3` or `SAVE img_0042`. Numbers keep their spelling. Blank lines, lines that begin
 with `#`, blanks at either end of a line, and a byte order mark at the start are dropped.
+
+A plan can't have a zero byte, even in a comment, so one that's saved as UTF-16 is refused: save it
+as UTF-8. Every other byte is taken as it is, such as a Latin-1 degree sign.
 
 **The outline.** Braces hold a stepping argument. An `except` line belongs to the `for` at the same
 indent, and counts the commands that one turn of that loop gives, from 1. A `*` is an argument that
@@ -78,6 +82,8 @@ seconds and 1.5 GB.
 Proved:
 - The commands that are read from a text are exactly its lines, less what **Input** above says is
   dropped. From a text with no `#` and no byte order mark, nothing but blanks is lost.
+- A plan with a zero byte is refused, and no packed file is written. Without a window, packing
+  refuses no other plan.
 - No file can make the onboard side panic, use the heap, or use more frames than the stated depth,
   and each of its steps ends. A forged file can still ask for more steps than anyone could wait for.
 - No file can make expanding or outlining it panic, unless memory runs out. This leaves out the
@@ -100,7 +106,8 @@ panics and writes nothing:
   (src/audit.stet) uses nothing of the search or the encoder, and is only tested.
 
 Only tested:
-- That those checks pass, so that any text can be packed, and that a sound file is accepted.
+- That those checks pass, so that any text with no zero byte can be packed, and that a sound file is
+  accepted.
 - The expander follows FORMAT.md, and loops are measured rightly, by comparison with a separate plain
   reading of random programs. That reading also confirms, for random nests and noise, that the
   commands come back, that each loop saves bytes and that the depth is kept.

@@ -8,6 +8,9 @@ import ./packet { Depth }
 
 pub data TooLarge { size: Size, window: Size }
 
+// A plan with a zero byte is probably UTF-16, whose comments would be taken for commands.
+pub data ZeroByte {}
+
 // The text's commands in order, each on a line of its own.
 pub spec fn script_of(text: [u8]) -> [u8] {
   listing.commands_in(text).flat_map(line => line + ['\n'])
@@ -24,12 +27,17 @@ pub fn pack(text: [u8], stack_depth: Depth, window: Size? = none) -> List<u8> {
     every saving in audit.savings(result) { saving > 0 }
   }
 
-  // No file is returned that wouldn't fit, and without a window no text is refused.
+  // A text is refused for a zero byte exactly when it has one, even in a comment.
+  claim (fails ZeroByte) == text.has(0)
+
+  // No file is returned that wouldn't fit, and without a window no other text is refused.
   claim if window is some(limit) {
     if succeeds { result.size <= limit }
   } else {
-    succeeds
+    succeeds or text.has(0)
   }
+
+  if text.has(0) { fail ZeroByte {} }
 
   parsed = listing.parse(listing.command_lines(text))
   program = fold.fold(parsed.commands, stack_depth)

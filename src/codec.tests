@@ -16,7 +16,23 @@ test "a sequence comes back without its comments" {
   expect expanded(pack("", 4)) == ""
 }
 
-test "any bytes can be packed" (text: List<u8>) { expect expands_to(pack(text, 4), 4, text) }
+test "any bytes but zero can be packed" (bytes: List<u8>) {
+  text = bytes.filter(byte => byte != 0)
+  expect expands_to(pack(text, 4), 4, text)
+}
+
+test "a degree sign is kept, in UTF-8 or in Latin-1" {
+  expect outline.describe(pack("\u{feff}# sol 12\r\nTURN 45°\r\n", 4))
+    == "# 1 command in 21 bytes, with no loops\nTURN 45°\n"
+  latin = concat(["TURN 45", [0xb0], "\n"])
+  expect expansion(pack(latin, 4), 4) == latin
+}
+
+test "a file that an earlier release packed with a zero byte still expands and outlines" {
+  file: [u8; 17] = [0xb1, 0, 1, 1, 6, 0x41, 0, 0x20, 0xa, 0, 0xa, 2, 2, 0xd7, 0xc3, 0x23, 0x51]
+  expect expanded(file) == "A\u{0} 1\n"
+  expect outline.describe(file) == "# 1 command in 17 bytes, with no loops\nA\\x00 1\n"
+}
 
 expect expanded(patched_panorama()).lines().size == 17
 

@@ -164,6 +164,8 @@ fn main() -> u8 {
         1,
         "roverloop: it packs into {over.size} bytes, but the window holds {over.window}",
       )
+      codec.ZeroByte(_) =>
+        io.report(2, "roverloop: the plan has a zero byte, so it may be UTF-16: save it as UTF-8")
       OutputIsInput(_) => io.report(2, "roverloop: the output would overwrite the input")
       io.Error(reason) => io.report(2, "roverloop: {reason}")
     }

@@ -71,6 +71,15 @@ test "a plan that's saved as UTF-16 is refused, and the output is left alone" wi
   })
 }
 
+test "a zero byte is refused on standard input too, even in a comment" with scenarios {
+  with_tool(() => {
+    options = each("-o packed", "-o packed --window 0", "-o /dev/stdout")
+    expect run_command("pack - {options}", input: "TURN 1\n# sol\u{0} 12\nTURN 2\n")
+      == refusal(2, zero_byte_message)
+    expect read_file_bytes("packed") is none
+  })
+}
+
 test "a damaged file gives no commands" with scenarios {
   with_tool(() => {
     expect run_command("pack sweep -o packed").exit_code == 0
