@@ -230,3 +230,65 @@ test "one number's spelling costs no more than a patch, however the others are s
   fraction = each("", ".0", ".5", ".25000", ".30000000000004")
   expect_one_patch(lines, each(9, 100), "{whole}{fraction}")
 }
+
+// One panorama of a day's plan. Its elevation rises by 5 with each row.
+data Mosaic { rows: Int, frames: Int, azimuth: Int, step: Int, elevation: Int, exposure: Int }
+
+fn mosaic(
+  rows: Int,
+  frames: Int,
+  azimuth: Int,
+  step: Int,
+  elevation: Int,
+  exposure: Int,
+) -> Mosaic {
+  Mosaic { rows, frames, azimuth, step, elevation, exposure }
+}
+
+const frame_forms = "POINT az=1 el=1\nEXPOSE 1\nSAVE img_00001\nPAUSE 1"
+
+fn Mosaic.frame(self, first_image: Int) -> List<List<u8>> {
+  [
+    command(0, [[@azimuth, 0, @step], [@elevation, 5, 0]]),
+    command(1, [[@exposure]]),
+    command(2, [[first_image, @frames, 1]]),
+    command(3, [[2]]),
+  ]
+}
+
+// Returns the file that has one nest of two loops for each panorama.
+fn one_nest_each(mosaics: [Mosaic]) -> List<u8> {
+  var program = List<u8>(), images = 0
+  for each in mosaics {
+    program.extend(repeated(each.rows, repeated(each.frames, each.frame(images).join([]))))
+    images += each.rows * each.frames
+  }
+
+  packet.seal(2, listing.parse(listing.command_lines(frame_forms)).forms, program)
+}
+
+test "three panoramas in one plan become three nests, with no exceptions" {
+  (size, mosaics) = each(
+    (
+      133,
+      [mosaic(6, 8, 109, 9, 6, 53), mosaic(3, 35, 125, 6, -20, 58), mosaic(6, 37, 83, 3, -15, 293)],
+    ),
+    (
+      132,
+      [mosaic(4, 8, 0, 10, -10, 120), mosaic(2, 6, 100, 5, 0, 200), mosaic(5, 10, 40, 3, -20, 90)],
+    ),
+  )
+
+  nests = one_nest_each(mosaics)
+  packed = codec.pack(codec.expansion(nests, 2), each(4, 2))
+  expect packed.size == size
+  expect outline.describe(packed) == outline.describe(nests)
+}
+
+test "sixteen panoramas take no more than sixteen nests" {
+  set_time_limit(120s)
+  nests =
+    one_nest_each(List.filled_by(16, p => mosaic(2 + 3 * p % 7, 10 + p, 10 * p, 5, -p, 100 + p)))
+  expect nests.size == 453
+  expect codec.pack(codec.expansion(nests, 2), 4).size <= 453
+}
