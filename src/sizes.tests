@@ -292,3 +292,93 @@ test "sixteen panoramas take no more than sixteen nests" {
   expect nests.size == 453
   expect codec.pack(codec.expansion(nests, 2), 4).size <= 453
 }
+
+// How a plan's panoramas are related. The more they share, the harder it is to see where one ends.
+type Day = unrelated | one_shape | stepping | adjoining | tiny
+
+fn random_day(edit rng: random.Rng, day: Day, count: Size) -> List<Mosaic> {
+  var mosaics = List<Mosaic>()
+  for _ in 0..count {
+    drawn = Mosaic {
+      rows: rng.between(2, if day is :unrelated { 8 } else { 4 }),
+      frames: match day {
+        :unrelated => rng.between(6, 40)
+        :one_shape | :stepping | :adjoining => rng.between(6, 10)
+        :tiny => rng.between(2, 5)
+      },
+      azimuth: rng.below(180),
+      step: rng.between(1, 12),
+      elevation: rng.between(-30, 50),
+      exposure: rng.between(20, 400),
+    }
+
+    last = mosaics.last() else drawn
+    next = match day {
+      :unrelated | :tiny => drawn
+      :one_shape => Mosaic { ..drawn, rows: last.rows, frames: last.frames }
+      :stepping => Mosaic { ..last, rows: drawn.rows, azimuth: last.azimuth + 10 }
+
+      // It lines up with either side of the last one, or carries on from that one's last frame.
+      :adjoining => Mosaic {
+        ..last,
+        rows: drawn.rows,
+        frames: drawn.frames,
+        azimuth: last.azimuth
+          + last.step * [0, last.frames - drawn.frames, last.frames][rng.below(3)],
+        elevation: last.elevation + 5 * (last.rows - rng.below(2)),
+      }
+    }
+
+    mosaics.push(next)
+  }
+
+  mosaics
+}
+
+// A few commands for between two panoramas. Most of them could pass for part of a frame.
+fn random_interlude(edit rng: random.Rng) -> List<u8> {
+  choices = [
+    command(0, [[0], [0]]),
+    command(1, [[100]]),
+    command(3, [[2]]),
+    command(3, [[30]]),
+    command(4, [[rng.below(200)]]),
+  ]
+
+  List.filled_by(rng.below(5), _ => choices[rng.below(choices.size)]).join([])
+}
+
+test "any panoramas in one plan take no more than one nest for each" (seed: u64, day: Day) {
+  set_time_limit(120s)
+  var rng = random.new(seed), program = List<u8>(), images = 0, order = [0, 1, 2, 3]
+  (has_interludes, has_tilts) = (rng.chance(0.5), rng.chance(0.25))
+  if rng.chance(0.25) { rng.shuffle(edit order) }
+  count = rng.between(2, 6)
+  for each in random_day(edit rng, day, count) {
+    frame = each.frame(images)
+    var row = List<u8>()
+    if has_tilts { row.extend(command(5, [[each.elevation, 5]])) }
+    row.extend(repeated(each.frames, order.flat_map(i => frame[i])))
+    program.extend(repeated(each.rows, row))
+    if has_interludes { program.extend(random_interlude(edit rng)) }
+    images += each.rows * each.frames
+  }
+
+  forms = listing.parse(listing.command_lines("{frame_forms}\nDRIVE 1\nTILT 1")).forms
+  text = codec.expansion(packet.seal(2, forms, program), 2)
+  expect program_size(codec.pack(text, rng.between(2, 4))) <= program.size
+}
+
+test "so do panoramas whose frames each hold a loop of filters" (seed: u64) {
+  set_time_limit(120s)
+  var rng = random.new(seed), program = List<u8>()
+  for _ in 0..rng.between(2, 4) {
+    shot = command(2, [[1, 0, 0, 1]]) + command(3, [[rng.between(20, 400)]])
+    turn = command(1, [[rng.below(180), 0, rng.between(1, 12)]])
+    frames = repeated(rng.between(3, 8), turn + repeated(rng.between(2, 20), shot))
+    program.extend(repeated(rng.between(2, 3), command(0, [[rng.between(-30, 50), 5]]) + frames))
+  }
+
+  forms = listing.parse(listing.command_lines("TILT 1\nTURN 1\nFILTER 1\nEXPOSE 1")).forms
+  expect packed_size(lines_of(packet.seal(3, forms, program))) <= program.size
+}

@@ -29,6 +29,33 @@ awk 'BEGIN {
 }' > commands
 round_trip 800
 
+# Writes a hundred panoramas. $1 to $3 are formulas in p for the rows, the frames in a row and the
+# azimuth's step, and $4 follows each panorama.
+hundred_panoramas() {
+  awk -v between="$4" 'BEGIN {
+    for (p = 0; p < 100; p++) {
+      for (row = 0; row < '"$1"'; row++) {
+        for (frame = 0; frame < '"$2"'; frame++) {
+          printf "POINT az=%d el=%d\n", p * p % 181 + frame * ('"$3"'), p * p % 61 - 30 + 5 * row
+          printf "EXPOSE %d\nSAVE img_%05d\nPAUSE 2\n", 20 + p * p % 379, images++
+        }
+      }
+      printf "%s", between
+    }
+  }' > commands
+}
+
+# Each window is the size of the file that has one nest for each panorama. The last two are the kinds
+# that come nearest to the limit on the search's work.
+hundred_panoramas '2 + 3 * p % 7' '6 + 11 * p % 35' '1 + 5 * p % 12' ''
+round_trip 2534
+hundred_panoramas '2 + 3 * p % 7' '6 + 11 * p % 35' '1 + 5 * p % 12' 'POINT az=0 el=0\nPAUSE 2\n'
+round_trip 3034
+hundred_panoramas 8 40 '1 + 5 * p % 12' ''
+round_trip 2582
+hundred_panoramas '2 + p % 7' 7 5 ''
+round_trip 2505
+
 # These are nearly regular at every period, and would each take about a minute if the search had no limit.
 awk 'BEGIN { for (i = 0; i < 100000; i++) printf "SEEK %.0f 7\n", i * i }' > commands
 round_trip 700000
