@@ -1,11 +1,7 @@
 # Notes
 
 ## Open questions
-- SPEC.md names no command language. Any line of text is taken as one command, and the decimal numbers in it as its arguments. Is there a real command dictionary to follow?
-- It gives no uplink format, so this program defines one. Does a flight expander already exist that it has to match?
-- It gives no figure for the expander's depth or for the window. The depth is 4 unless `--depth` states another, up to 8, and a window is only enforced if `--window` states one.
-- Will anything but `pack` write packed files? If so, should a whole program be checked before it's run or outlined? That takes a dry run. Today `outline` accepts a patch that amends the wrong form, which the expander refuses partway. And the expander accepts an insertion that's followed only by skipped commands, which `outline` and FORMAT.md refuse.
-- The search is a heuristic, and a few extra or missing commands can make a panorama's program twice as large as it need be. Is the window tight enough to need a slower, better search?
+None.
 
 ## Rules that must always hold
 1. The rover runs exactly the commands that I wrote, with the same arguments, in the same order.
@@ -16,8 +12,12 @@
 6. I'm never given a file that's too large for the window that I stated.
 7. The outline that I sign off says what the rover will do.
 8. A plan with a zero byte is refused, and nothing is written.
+9. Panoramas with no exceptions, put in one plan, pack no larger than one nest for each.
 
 ## Other rules
+- There's no command dictionary, so any line is a command, and no flight expander that FORMAT.md has to match.
+- There's no window unless `--window` states one.
+- Panoramas may share a loop, or get an `except` line, where that makes the file smaller than one nest for each.
 - The window counts the whole file, including the text of the command names and the checksum.
 - Digits in the name that begins a line aren't an argument, so `CAM1` and `CAM2` are different commands.
 - Only the first 32 numbers of a line can step, and only those of up to 18 digits. Others are kept exactly, as text.
@@ -30,4 +30,4 @@
 - The same input and options always give the same bytes.
 - An output that's the same file as the input is refused, even if that file is given on standard input.
 - `pack -o /dev/stdout` prints the packed bytes with no outline, and so does any other name for standard output.
-- A malformed program with a correct checksum, which `pack` never writes, is refused when the expander reaches the fault. Earlier commands may have been printed by then, but a file named by `-o` is left as it was.
+- Only `pack` writes packed files, so there's no dry run. A malformed program with a correct checksum is refused when the expander reaches the fault. Earlier commands may have been printed by then, but a file named by `-o` is left as it was.

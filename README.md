@@ -69,6 +69,13 @@ It guesses a period (src/seeds.stet), fits steps to a few turns by majority (pat
 them through the list, noting exceptions (walk, run). Each run's body is folded in the same way, to
 price it (fold), and dynamic programming picks the cheapest mix of runs and plain commands (choose).
 
+A second pass allows no exceptions. It goes from the first command to the last, and looks for a nest
+just after each one that it has found (src/nests.stet, repeats). The file is the best mix of the two
+passes, by their real bytes (layout). So panoramas with no exceptions, put in one plan, pack no larger
+than one nest for each, even with a few other commands between them. A hundred panoramas of up to 8
+rows of 40 frames take up to about three seconds. That pass needs each frame and each row to have at
+most 32 commands besides one inner loop. Other shapes are left to the first pass.
+
 The search is a heuristic with a limit on its work (budget), so the result isn't always the smallest
 possible. It's weakest on nests of two or three turns, and where several rows have an extra or
 missing command. With four to eight rows, two of those make the program about 30% larger on average
@@ -119,4 +126,5 @@ Only tested:
 - How small the result is (src/sizes.tests). A fixed set of panoramas packs as small as when folded
   by hand, and one exception costs no more than its patch. Those with several exceptions, and nine
   other ordinary plans, may not grow beyond today's sizes. Noise around a panorama doesn't stop it
-  from being folded, and one oddly spelled number in it costs no more than a patch.
+  from being folded, and one oddly spelled number in it costs no more than a patch. Random plans of
+  several panoramas, and four plans of a hundred (test/large.sh), take no more than one nest for each.

@@ -38,9 +38,9 @@ pub fn put_loop_if_smaller(
   true
 }
 
-// The size of a loop that has no patches.
-pub fn loop_size(count: Size, body_size: Size) -> Int {
-  1 + varint_size(count) + varint_size(body_size) + body_size
+pub fn loop_size(count: Size, body_size: Size, patches_size: Size = 0) -> Int {
+  patch_part = if patches_size == 0 { 0 } else { varint_size(patches_size) + patches_size }
+  1 + varint_size(count) + patch_part + varint_size(body_size) + body_size
 }
 
 fn varint_size(n: Size) -> Int { max(u64(n).bit_width(), 1).ceil_div(7) }

@@ -4,21 +4,21 @@
 // mix of all the runs so far. Pricing a run folds its body, which is how loops come to nest. The
 // body comes from the run's pattern and not from the input, so an exception in one row doesn't stop
 // the inner loop from being found.
+//
+// That search can take the edge between two panoramas for a few exceptions. So the whole plan also
+// goes to `nests`, which allows none, and the result is the best mix of the two by their real
+// bytes.
 import ./budget { Budget }
 import ./choose { Choice, Cut, Offer }
 import ./encoder
+import ./layout { Piece, Program }
+import ./nests
 import ./packet { Depth }
 import ./pattern
 import ./plain { Plain }
 import ./run { Run }
 import ./seeds { Folded, Landmark, Seed }
 import ./sequence { Sequence }
-
-pub data Program {
-  bytes: List<u8>,
-  depth: Depth,  // How deep its loops nest.
-  work: Int,     // Roughly how many commands were looked at to find it.
-}
 
 // Each round tries lags up to this many times longer than the last round's.
 const lag_growth = 4
@@ -44,7 +44,21 @@ pub fn fold(commands: Sequence, levels: Depth) -> Program {
   claim if levels == 0 { result.bytes == Plain.new(commands).bytes }
 
   var search = Search.new(commands, levels)
-  search.write(if levels == 0 { [] } else { search.find_loops() })
+  if levels == 0 { return layout.write(search.plain, [], search.work) }
+
+  var pieces = List<Piece>()
+  for chosen in search.find_loops() {
+    invariant every piece in pieces { piece.body.depth < levels }
+
+    pieces.push(search.piece_of(chosen))
+  }
+
+  if commands.level == 0 {
+    exact = nests.find(commands, search.plain, levels, edit search.work)
+    pieces = layout.best_of(search.plain, pieces, exact)
+  }
+
+  layout.write(search.plain, pieces, search.work)
 }
 
 // An offer is one run, cut into turns from one slot.
@@ -261,35 +275,13 @@ fn Search.best_saving(self, cuts: [Cut]) -> Int {
   best
 }
 
-// Each loop is judged again here by its real bytes, and left out unless it's smaller.
-fn Search.write(self, loops: [Loop]) -> Program {
-  proved require @plain.offsets.size == @commands.size() + 1
+fn Search.piece_of(edit self, chosen: Loop) -> Piece {
+  claim result.body.depth < @levels
 
-  claim result.depth <= @levels
-  claim result.bytes.size + min(result.depth, 1) <= @plain.bytes.size
-  claim if loops.is_empty() { result.bytes == @plain.bytes }
-
-  var program = Program { bytes: [], depth: 0, work: @work }, written = 0
-  for chosen in loops {
-    // What's written is never more than the plain bytes of the commands that it stands for.
-    invariant program.bytes.size + min(program.depth, 1) <= @plain.offsets[written]
-
-    Folded { start, end, period } = chosen.place
-    program.bytes.extend(@plain.between(written, start))
-    written = start
-
-    found = @runs[chosen.run]
-    count = (chosen.end_slot - chosen.first_slot) / period
-    patches = found.patches(@commands, chosen.first_slot, chosen.end_slot)
-    body = fold(found.pattern.body(chosen.first_slot), @levels - 1)
-    program.work += body.work
-    replaced = @plain.between(start, end)
-    if encoder.put_loop_if_smaller(edit program.bytes, count, patches, body.bytes, replaced) {
-      program.depth = max(program.depth, body.depth + 1)
-      written = end
-    }
-  }
-
-  program.bytes.extend(@plain.between(written, @commands.size()))
-  program
+  Folded { start, end, period } = chosen.place
+  found = @runs[chosen.run]
+  patches = found.patches(@commands, chosen.first_slot, chosen.end_slot)
+  body = fold(found.pattern.body(chosen.first_slot), @levels - 1)
+  @work += body.work
+  Piece { start, end, count: (chosen.end_slot - chosen.first_slot) / period, patches, body }
 }

@@ -111,7 +111,7 @@ fn recurs(edits: [Edit], interval: Int, end_slot: Int) -> Bool {
 
 // Whether a few commands have the same forms one period later, and at least half of their arguments
 // are predictable.
-fn looks_regular(commands: Sequence, start: Size, period: Size) -> Bool {
+pub fn looks_regular(commands: Sequence, start: Size, period: Size) -> Bool {
   var balance = 0
   for at in start..min(start + min(period, commands_to_probe), commands.size() - period) {
     balance += regularity(commands, at, period) else return false

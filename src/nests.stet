@@ -1,0 +1,118 @@
+// Folds a sequence into nests that have no exceptions, working from its first command to its last.
+//
+// When panoramas follow one another, a guess that's made in the middle can't tell where one of them
+// begins. But it begins where the last one ended, or a few commands later. So this looks for
+// repeats just after each loop that it has found, and prices them by their real bytes.
+import ./budget { Budget }
+import ./layout { Piece, Program }
+import ./packet { Depth }
+import ./pattern
+import ./plain { Plain }
+import ./repeats { Finder, Repeat }
+import ./sequence { Sequence }
+
+// Plans of panoramas stay within this much work. The limit is there for noise.
+const least_work = 2_000_000
+const work_per_command = 256
+
+// Returns the loops in order, and adds how many commands it looked at to `work`.
+pub fn find(commands: Sequence, plain: Plain, levels: Depth, edit work: Int) -> List<Piece> {
+  claim every piece in result { piece.body.depth < levels }
+
+  var sweep = Sweep { commands, levels, finder: Finder.new(commands) }
+  var budget = Budget.new(least_work + work_per_command * commands.size(), commands.size())
+  for at in 0..commands.size() {
+    if sweep.is_worth_a_look() and budget.allows(at) {
+      work_before = sweep.work()
+      sweep.look_at(at)
+      budget.charge(sweep.work() - work_before, at, at + 1)
+    }
+
+    sweep.advance_to(at + 1, plain.between(at, at + 1).size)
+  }
+
+  work += sweep.work()
+  layout.cheapest(plain, sweep.pieces)
+}
+
+fn fold(commands: Sequence, levels: Depth) -> Program {
+  claim result.depth <= levels
+
+  plain = Plain.new(commands)
+  var work: Int = commands.size()
+  pieces = find(commands, plain, levels, edit work)
+  layout.write(plain, pieces, work)
+}
+
+// A piece that the sweep is partway through. `total` is the size of the program up to its end.
+data Pending { repeat: Repeat, is_nest: Bool, size: Int, total: Int }
+
+type Sweep {
+  commands: read Sequence,
+  levels: Depth,
+  finder: Finder,
+  total: Int = 0,      // The size of the smallest program for the commands so far.
+  nest_end: Size = 0,  // Where such a program last ended with a loop that holds another.
+  pending: List<Pending> = [],
+  pieces: List<Piece> = [],
+  work_in_bodies: Int = 0,
+}
+  claim every piece in @pieces { piece.body.depth < @levels }
+
+fn Sweep.work(self) -> Int { @finder.work + @work_in_bodies }
+
+// A nest from here is no use if a piece gets further for fewer bytes, unless that piece has taken
+// the start of a panorama by chance. A short one may well have, so it doesn't count. One that runs
+// across the end of a nest counts double, since the rest of that panorama would need a loop too.
+fn Sweep.is_worth_a_look(self) -> Bool {
+  @pending.all(piece => {
+    margin = if piece.repeat.start < @nest_end { piece.size } else { 0 }
+    piece.repeat.size() <= repeats.max_group or @total <= piece.total + margin
+  })
+}
+
+// Moves past one command, whose plain bytes have this size.
+fn Sweep.advance_to(edit self, at: Size, plain_size: Size) {
+  @total += plain_size
+  for piece in @pending {
+    if piece.repeat.end() == at and piece.total <= @total {
+      @total = piece.total
+      if piece.is_nest { @nest_end = at }
+    }
+  }
+
+  @pending.retain(piece => piece.repeat.end() > at)
+}
+
+fn Sweep.look_at(edit self, start: Size) {
+  for rank in 1..=@levels {
+    found = @finder.starting_at(start, rank)
+    if found.last() is some(last) and @is_out_of_step(last) { return }
+
+    // Noise is full of chance pairs, and the search for exceptions is left to judge those.
+    for repeat in found {
+      if @commands.level > 0 or not repeat.may_be_chance() { @price(repeat) }
+    }
+  }
+}
+
+// Whether it's only a loop that has been priced, begun partway through a turn and so cut short.
+fn Sweep.is_out_of_step(self, repeat: Repeat) -> Bool {
+  @pending.any(piece => {
+    earlier = piece.repeat
+    earlier.start >= @nest_end and earlier.period == repeat.period and earlier.end() > repeat.end()
+  })
+}
+
+// The last turn may belong to the next panorama, so the loop is also offered without it.
+fn Sweep.price(edit self, longest: Repeat) {
+  body = fold(pattern.fit(@commands, longest.start, longest.period, 2).body(0), @levels - 1)
+  @work_in_bodies += body.work
+  for turns in max(longest.turns - 1, 2)..=longest.turns {
+    repeat = Repeat { ..longest, turns }
+    piece = Piece { start: repeat.start, end: repeat.end(), count: turns, body }
+    size = piece.size()
+    @pending.push(Pending { repeat, is_nest: body.depth > 0, size, total: @total + size })
+    @pieces.push(piece)
+  }
+}

@@ -1,0 +1,179 @@
+// Finds the loops with no exceptions that begin at a given command.
+//
+// An innermost loop has a short period, so each of those is tried. The period of an outer loop is
+// the distance from its inner loop to the next copy of that, which is only a few commands further
+// on.
+import ./packet { Depth, max_depth }
+import ./seeds
+import ./sequence { Sequence }
+
+// The most commands that a turn may have besides its inner loop.
+pub const max_group = 32
+
+// Turns that each step from the last by the same amounts. One command alone is a repeat of rank 0,
+// and a repeat that was found around another has the next rank.
+pub data Repeat { start: Size, period: Size = 1, turns: Size = 1, rank: Depth = 0 }
+
+pub fn Repeat.end(self) -> Size { @start + @size() }
+
+pub fn Repeat.size(self) -> Size { @turns * @period }
+
+// Any two groups with the same forms make two turns, so that alone is little evidence.
+pub fn Repeat.may_be_chance(self) -> Bool { @rank == 1 and @turns == 2 }
+
+// The repeats that begin at one command, up to some rank.
+type Known { rank: Depth = 0, repeats: List<Repeat> = [] }
+
+pub type Finder {
+  commands: read Sequence,
+  known: List<Known>,
+  pub readonly work: Int = 0,  // How many commands have been looked at.
+}
+
+pub fn Finder.new(commands: Sequence) -> Finder {
+  Finder { commands, known: List.filled(commands.size(), Known {}) }
+}
+
+// Returns the repeats of this rank that begin at `start`.
+pub fn Finder.starting_at(edit self, start: Size, rank: Depth) -> List<Repeat> {
+  @find_up_to(start, rank)
+  @known[start].repeats.filter(repeat => repeat.rank == rank)
+}
+
+// Returns the last repeat from `start` whose rank is no higher than this.
+fn Finder.outermost(edit self, start: Size, rank: Depth) -> Repeat {
+  @find_up_to(start, rank)
+  @known[start].repeats.last_where(repeat => repeat.rank <= rank) else Repeat { start }
+}
+
+fn Finder.find_up_to(edit self, start: Size, rank: Depth) {
+  if @known[start].rank == 0 {
+    @find_innermost(start)
+    @known[start].rank = 1
+  }
+
+  while @known[start].rank < rank {
+    // With no inner loop nearby, there's no use in trying the higher ranks.
+    inner_rank = @known[start].rank
+    has_inner = @find_outer(start, inner_rank)
+    @known[start].rank = if has_inner { inner_rank + 1 } else { max_depth }
+  }
+}
+
+// Lists each period that reaches further than the shorter ones do. Of those that give only two
+// turns, just the shortest is considered.
+fn Finder.find_innermost(edit self, start: Size) {
+  commands = @commands
+  form = commands.at(start).form
+  var best = Repeat { start }, has_paired = false
+  for period in 1..=min(max_group, (commands.size() - start) / 2) {
+    if commands.at(start + period).form != form { continue }
+    if period < best.size() and period % best.period == 0 { continue }
+
+    repeat = Repeat { start, period, turns: 2 + @further_turns(start, period), rank: 1 }
+    if repeat.size() <= best.size() { continue }
+    if repeat.may_be_chance() {
+      if best.rank > 0 or has_paired or not @can_step(start, period) { continue }
+      has_paired = true
+      if not seeds.looks_regular(commands, start, period) { continue }
+    }
+
+    best = repeat
+    @known[start].repeats.push(repeat)
+  }
+}
+
+// Tries nearby loops of this rank as the inner one, and returns whether there were any.
+fn Finder.find_outer(edit self, start: Size, inner_rank: Depth) -> Bool {
+  var at = start, tried: Repeat? = none
+  while at < min(start + max_group, @commands.size()) {
+    inner = @outermost(at, inner_rank)
+    @work += 1
+
+    // A chance pair may hide the real inner loop, so look inside it for one that's shorter.
+    at = if inner.may_be_chance() { at + 1 } else { inner.end() }
+    if inner.may_be_chance() and tried is some(last) and last.size() <= inner.size() { continue }
+    if inner.rank != inner_rank { continue }
+
+    tried = inner
+    outer = @around(start, inner) else continue
+    if outer.turns > 2 or @is_worth_pairing(inner, outer.period) {
+      @known[start].repeats.push_unique(outer)
+    }
+
+    if not inner.may_be_chance() { break }
+  }
+
+  tried is not none
+}
+
+// Returns the repeat from `start` whose period is the distance to the next copy of `inner`.
+fn Finder.around(edit self, start: Size, inner: Repeat) -> Repeat? {
+  form = @commands.at(start).form
+  longest = min(inner.size() + max_group, (@commands.size() - start) / 2)
+  for period in inner.end() - start..=longest {
+    if @commands.at(start + period).form != form { continue }
+    if @comes_again(inner, period) and @can_step(start, period) {
+      turns = 2 + @further_turns(start, period)
+      return Repeat { start, period, turns, rank: inner.rank + 1 }
+    }
+  }
+
+  none
+}
+
+// Two panoramas of one width would pair up from any of their rows, and pricing all of those would
+// use up the work. So unless it's innermost, a loop is only paired with one of the same length.
+fn Finder.is_worth_pairing(edit self, inner: Repeat, distance: Size) -> Bool {
+  is_innermost = inner == @known[inner.start].repeats[0] and inner.rank == 1
+  is_innermost or 2 + @further_turns(inner.start + distance, inner.period) == inner.turns
+}
+
+// Whether there's a loop like this one, with the same steps, `distance` commands later.
+fn Finder.comes_again(edit self, repeat: Repeat, distance: Size) -> Bool {
+  @steps_match(repeat.start, repeat.end() - repeat.period, repeat.period, distance)
+}
+
+// Whether a group and the next can be two turns of a loop.
+fn Finder.can_step(edit self, start: Size, period: Size) -> Bool {
+  @steps_match(start, start + period, period, 0)
+}
+
+// Counts the turns after the second that take the same steps as it does.
+fn Finder.further_turns(edit self, start: Size, period: Size) -> Size {
+  var at = start
+  while at + 3 * period <= @commands.size() and @steps_match(at, at + period, period, period) {
+    at += period
+  }
+
+  (at - start) / period
+}
+
+// Whether each command from `start` up to `end` can step to the one a period later, and the command
+// `distance` further on takes the same step. A wrong guess tends to show at the end, so that's
+// first.
+fn Finder.steps_match(edit self, start: Size, end: Size, period: Size, distance: Size) -> Bool {
+  for at in reverse start..end {
+    @work += 1
+    if not step_matches(@commands, at, period, distance) { return false }
+  }
+
+  true
+}
+
+fn step_matches(commands: Sequence, at: Size, period: Size, distance: Size) -> Bool {
+  (from, to) = (commands.at(at), commands.at(at + period))
+  if to.form != from.form { return false }
+  (later_from, later_to) = (commands.at(at + distance), commands.at(at + distance + period))
+  if later_from.form != from.form or later_to.form != from.form { return false }
+
+  for i, term in from.terms {
+    step = to.terms[i] -% term
+    if later_to.terms[i] -% later_from.terms[i] != step { return false }
+
+    // Only an argument's base can step. Its steps in the outer loops have to stay the same.
+    if step != 0 and i % (commands.level + 1) != 0 { return false }
+  }
+
+  true
+}
