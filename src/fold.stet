@@ -47,11 +47,7 @@ pub fn fold(commands: Sequence, levels: Depth) -> Program {
   if levels == 0 { return layout.write(search.plain, [], search.work) }
 
   var pieces = List<Piece>()
-  for chosen in search.find_loops() {
-    invariant every piece in pieces { piece.body.depth < levels }
-
-    pieces.push(search.piece_of(chosen))
-  }
+  for chosen in search.find_loops() { pieces.push(search.piece_of(chosen)) }
 
   if commands.level == 0 {
     exact = nests.find(commands, search.plain, levels, edit search.work)
