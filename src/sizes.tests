@@ -256,11 +256,23 @@ fn Mosaic.frame(self, first_image: Int) -> List<List<u8>> {
   ]
 }
 
-// Returns the file that has one nest of two loops for each panorama.
-fn one_nest_each(mosaics: [Mosaic]) -> List<u8> {
+// A panorama of one row needs only one loop.
+fn Mosaic.nest(self, first_image: Int) -> List<u8> {
+  if @rows > 1 {
+    return repeated(@rows, repeated(@frames, @frame(first_image).join([])))
+  }
+
+  point = command(0, [[@azimuth, @step], [@elevation, 0]])
+  save = command(2, [[first_image, 1]])
+  repeated(@frames, point + command(1, [[@exposure]]) + save + command(3, [[2]]))
+}
+
+// Returns the file that has one nest for each panorama, and the same other commands after each.
+fn one_nest_each(mosaics: [Mosaic], interlude: [u8] = []) -> List<u8> {
   var program = List<u8>(), images = 0
   for each in mosaics {
-    program.extend(repeated(each.rows, repeated(each.frames, each.frame(images).join([]))))
+    program.extend(each.nest(images))
+    program.extend(interlude)
     images += each.rows * each.frames
   }
 
@@ -291,6 +303,18 @@ test "sixteen panoramas take no more than sixteen nests" {
     one_nest_each(List.filled_by(16, p => mosaic(2 + 3 * p % 7, 10 + p, 10 * p, 5, -p, 100 + p)))
   expect nests.size == 453
   expect codec.pack(codec.expansion(nests, 2), 4).size <= 453
+}
+
+test "a panorama of one row doesn't hide where the next begins" {
+  mosaics = [
+    mosaic(1, 15, 0, 10, -24, 106),
+    mosaic(1, 19, 150, 10, 8, 106),
+    mosaic(3, 26, 127, 10, -24, 106),
+  ]
+
+  stow = command(0, [[0], [0]])
+  nests = one_nest_each(mosaics, stow + command(1, [[106]]) + command(3, [[30]]) + stow)
+  expect codec.pack(codec.expansion(nests, 2), 4).size <= nests.size
 }
 
 // How a plan's panoramas are related. The more they share, the harder it is to see where one ends.
