@@ -276,7 +276,8 @@ fn one_nest_each(mosaics: [Mosaic], interlude: [u8] = []) -> List<u8> {
     images += each.rows * each.frames
   }
 
-  packet.seal(2, listing.parse(listing.command_lines(frame_forms)).forms, program)
+  lines = if interlude.is_empty() { "{frame_forms}" } else { "{frame_forms}\nDRIVE 1" }
+  packet.seal(2, listing.parse(listing.command_lines(lines)).forms, program)
 }
 
 test "three panoramas in one plan become three nests, with no exceptions" {
@@ -314,7 +315,7 @@ test "a panorama of one row doesn't hide where the next begins" {
 
   stow = command(0, [[0], [0]])
   nests = one_nest_each(mosaics, stow + command(1, [[106]]) + command(3, [[30]]) + stow)
-  expect codec.pack(codec.expansion(nests, 2), 4).size <= nests.size
+  expect packed_size(lines_of(nests)) <= program_size(nests)
 }
 
 // How a plan's panoramas are related. The more they share, the harder it is to see where one ends.
@@ -391,6 +392,24 @@ test "any panoramas in one plan take no more than one nest for each" (seed: u64,
   forms = listing.parse(listing.command_lines("{frame_forms}\nDRIVE 1\nTILT 1")).forms
   text = codec.expansion(packet.seal(2, forms, program), 2)
   expect program_size(codec.pack(text, rng.between(2, 4))) <= program.size
+}
+
+// With the same step and the same commands after each, a loop can run from one into the next.
+test "so do panoramas of any number of rows that are all taken alike" (seed: u64) {
+  set_time_limit(120s)
+  var rng = random.new(seed)
+  (step, exposure) = (rng.between(1, 12), rng.between(20, 400))
+  mosaics = List.filled_by(rng.between(2, 6), _ => Mosaic {
+    rows: if rng.chance(0.5) { 1 } else { rng.between(2, 3) },
+    frames: rng.between(3, 12),
+    azimuth: rng.below(180),
+    step,
+    elevation: rng.between(-30, 50),
+    exposure,
+  })
+
+  nests = one_nest_each(mosaics, random_interlude(edit rng) + random_interlude(edit rng))
+  expect packed_size(lines_of(nests)) <= program_size(nests)
 }
 
 test "so do panoramas whose frames each hold a loop of filters" (seed: u64) {
