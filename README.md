@@ -74,7 +74,8 @@ just after each one that it has found (src/nests.stet, repeats). The file is the
 passes, by their real bytes (layout). So panoramas with no exceptions, put in one plan, pack no larger
 than one nest for each, even with a few other commands between them. A hundred panoramas of up to 8
 rows of 40 frames take up to about three seconds. That pass needs each frame and each row to have at
-most 32 commands besides one inner loop. Other shapes are left to the first pass.
+most 32 commands besides one inner loop, and a panorama of one row to have at least three frames.
+Other shapes are left to the first pass.
 
 The search is a heuristic with a limit on its work (budget), so the result isn't always the smallest
 possible. It's weakest on nests of two or three turns, and where several rows have an extra or

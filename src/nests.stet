@@ -45,14 +45,14 @@ fn fold(commands: Sequence, levels: Depth) -> Program {
 }
 
 // A piece that the sweep is partway through. `total` is the size of the program up to its end.
-data Pending { repeat: Repeat, is_nest: Bool, size: Int, total: Int }
+data Pending { repeat: Repeat, size: Int, total: Int }
 
 type Sweep {
   commands: read Sequence,
   levels: Depth,
   finder: Finder,
   total: Int = 0,      // The size of the smallest program for the commands so far.
-  nest_end: Size = 0,  // Where such a program last ended with a loop that holds another.
+  loop_end: Size = 0,  // Where such a program last ended with a loop.
   pending: List<Pending> = [],
   pieces: List<Piece> = [],
   work_in_bodies: Int = 0,
@@ -63,10 +63,10 @@ fn Sweep.work(self) -> Int { @finder.work + @work_in_bodies }
 
 // A nest from here is no use if a piece gets further for fewer bytes, unless that piece has taken
 // the start of a panorama by chance. A short one may well have, so it doesn't count. One that runs
-// across the end of a nest counts double, since the rest of that panorama would need a loop too.
+// across the end of a loop counts double, since the rest of that panorama would need a loop too.
 fn Sweep.is_worth_a_look(self) -> Bool {
   @pending.all(piece => {
-    margin = if piece.repeat.start < @nest_end { piece.size } else { 0 }
+    margin = if piece.repeat.start < @loop_end { piece.size } else { 0 }
     piece.repeat.size() <= repeats.max_group or @total <= piece.total + margin
   })
 }
@@ -77,7 +77,7 @@ fn Sweep.advance_to(edit self, at: Size, plain_size: Size) {
   for piece in @pending {
     if piece.repeat.end() == at and piece.total <= @total {
       @total = piece.total
-      if piece.is_nest { @nest_end = at }
+      @loop_end = at
     }
   }
 
@@ -100,7 +100,7 @@ fn Sweep.look_at(edit self, start: Size) {
 fn Sweep.is_out_of_step(self, repeat: Repeat) -> Bool {
   @pending.any(piece => {
     earlier = piece.repeat
-    earlier.start >= @nest_end and earlier.period == repeat.period and earlier.end() > repeat.end()
+    earlier.start >= @loop_end and earlier.period == repeat.period and earlier.end() > repeat.end()
   })
 }
 
@@ -112,7 +112,7 @@ fn Sweep.price(edit self, longest: Repeat) {
     repeat = Repeat { ..longest, turns }
     piece = Piece { start: repeat.start, end: repeat.end(), count: turns, body }
     size = piece.size()
-    @pending.push(Pending { repeat, is_nest: body.depth > 0, size, total: @total + size })
+    @pending.push(Pending { repeat, size, total: @total + size })
     @pieces.push(piece)
   }
 }
