@@ -195,3 +195,18 @@ type Tiny = Int where 0 <= it <= 2
 test "the rules hold for noise" (commands: List<(Tiny, Tiny)>, levels: Depth) {
   _ = folded(commands.map(((form, value)) => "C{form} {63 + value}"), levels)
 }
+
+// Expects that both passes together look at no more than twice the commands that the first does.
+fn expect_cheap_second_pass(lines: [Text]) {
+  commands = listing.parse(lines.map(line => line.bytes)).commands
+  var first_pass = Search.new(commands, 4)
+  _ = first_pass.find_loops()
+  expect fold(commands, 4).work <= 2 * first_pass.work
+}
+
+test "a panorama with many exceptions isn't searched all over again for nests with none" {
+  var rng = random.new(1)
+  expect_cheap_second_pass(panorama(60, 60, 1).map(line => {
+    if line == "PAUSE 2" and rng.chance(0.05) { "PAUSE 7" } else { line }
+  }))
+}
