@@ -210,3 +210,20 @@ test "a panorama with many exceptions isn't searched all over again for nests wi
     if line == "PAUSE 2" and rng.chance(0.05) { "PAUSE 7" } else { line }
   }))
 }
+
+// Each of these suits the first pass. The angles are many, so that what the second pass spends on
+// its first few loops is small beside what it spends on each command.
+type Flaw = changed_commands | lost_commands | rounded_angles | wrapped_angles
+
+test "nor is any other plan that the first pass folds well" {
+  set_time_limit(120s)
+  var rng = random.new(u64(each(0..3)))
+  (rate, step) = (F64(rng.between(2, 50)) / 1000.0, rng.between(3, 17))
+  expect_cheap_second_pass(match each(Flaw.all) {
+    :changed_commands =>
+      panorama(40, 60, 1).map(line => if rng.chance(rate) { "PAUSE 7" } else { line })
+    :lost_commands => panorama(40, 60, 1).filter(_ => not rng.chance(rate))
+    :rounded_angles => List.filled_by(60_000, i => "TURN {i * step / 37}")
+    :wrapped_angles => List.filled_by(60_000, i => "TURN {i * step % 360}")
+  })
+}
