@@ -50,7 +50,7 @@ pub fn fold(commands: Sequence, levels: Depth) -> Program {
   for chosen in search.find_loops() { pieces.push(search.piece_of(chosen)) }
 
   if commands.level == 0 {
-    exact = nests.find(commands, search.plain, levels, edit search.work)
+    exact = nests.find(commands, search.plain, levels, pieces, edit search.work)
     pieces = layout.best_of(search.plain, pieces, exact)
   }
 

@@ -15,14 +15,32 @@ import ./sequence { Sequence }
 const least_work = 2_000_000
 const work_per_command = 256
 
-// Returns the loops in order, and adds how many commands it looked at to `work`.
-pub fn find(commands: Sequence, plain: Plain, levels: Depth, edit work: Int) -> List<Piece> {
+// A rival may begin and end partway through a panorama, which leaves up to two loops at each edge.
+const loops_at_edges = 4
+
+// Returns the loops in order, and adds how many commands it looked at to `work`. The rivals are the
+// loops that another search has found, in order. This skips the rest of one that it can't beat.
+pub fn find(
+  commands: Sequence,
+  plain: Plain,
+  levels: Depth,
+  rivals: [Piece],
+  edit work: Int,
+) -> List<Piece> {
   claim every piece in result { piece.body.depth < levels }
 
   var sweep = Sweep { commands, levels, finder: Finder.new(commands) }
   var budget = Budget.new(least_work + work_per_command * commands.size(), commands.size())
+  var later_rivals = rivals, rival_end = 0, total_to_beat = 0
   for at in 0..commands.size() {
-    if sweep.is_worth_a_look() and budget.allows(at) {
+    if later_rivals.first() is some(rival) and rival.start == at {
+      rival_end = rival.end
+      total_to_beat = sweep.total + rival.size() + loops_at_edges * rival.body.bytes.size
+      later_rivals = later_rivals[1..]
+    }
+
+    is_beaten = at < rival_end and sweep.total > total_to_beat
+    if not is_beaten and sweep.is_worth_a_look() and budget.allows(at) {
       work_before = sweep.work()
       sweep.look_at(at)
       budget.charge(sweep.work() - work_before, at, at + 1)
@@ -40,7 +58,7 @@ fn fold(commands: Sequence, levels: Depth) -> Program {
 
   plain = Plain.new(commands)
   var work: Int = commands.size()
-  pieces = find(commands, plain, levels, edit work)
+  pieces = find(commands, plain, levels, [], edit work)
   layout.write(plain, pieces, work)
 }
 
@@ -51,9 +69,9 @@ type Sweep {
   commands: read Sequence,
   levels: Depth,
   finder: Finder,
-  total: Int = 0,      // The size of the smallest program for the commands so far.
-  loop_end: Size = 0,  // Where such a program last ended with a loop.
-  pending: List<Pending> = [],
+  total: Int = 0,               // The size of the smallest program for the commands so far.
+  loop_end: Size = 0,           // Where such a program last ended with a loop.
+  pending: List<Pending> = [],  // The one that ends soonest is last.
   pieces: List<Piece> = [],
   work_in_bodies: Int = 0,
 }
@@ -74,14 +92,9 @@ fn Sweep.is_worth_a_look(self) -> Bool {
 // Moves past one command, whose plain bytes have this size.
 fn Sweep.advance_to(edit self, at: Size, plain_size: Size) {
   @total += plain_size
-  for piece in @pending {
-    if piece.repeat.end() == at and piece.total <= @total {
-      @total = piece.total
-      @loop_end = at
-    }
+  while @pending.last()?.repeat.end() == at and @pending.pop() is some(piece) {
+    if piece.total <= @total { (@total, @loop_end) = (piece.total, at) }
   }
-
-  @pending.retain(piece => piece.repeat.end() > at)
 }
 
 fn Sweep.look_at(edit self, start: Size) {
@@ -112,7 +125,8 @@ fn Sweep.price(edit self, longest: Repeat) {
     repeat = Repeat { ..longest, turns }
     piece = Piece { start: repeat.start, end: repeat.end(), count: turns, body }
     size = piece.size()
-    @pending.push(Pending { repeat, size, total: @total + size })
+    place = @pending.partition_point(other => other.repeat.end() > repeat.end())
+    @pending.insert(place, Pending { repeat, size, total: @total + size })
     @pieces.push(piece)
   }
 }

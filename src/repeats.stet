@@ -24,10 +24,14 @@ pub fn Repeat.may_be_chance(self) -> Bool { @rank == 1 and @turns == 2 }
 // The repeats that begin at one command, up to some rank.
 type Known { rank: Depth = 0, repeats: List<Repeat> = [] }
 
+// Each command from `start` up to `end` takes the same step twice, and the one at `end` doesn't.
+data Stretch { start: Size, end: Size }
+
 pub type Finder {
   commands: read Sequence,
   known: List<Known>,
-  pub readonly work: Int = 0,  // How many commands have been looked at.
+  steady: Map<Size, Stretch> = Map(),  // For each period, the last long stretch that was measured.
+  pub readonly work: Int = 0,          // How many commands have been looked at.
 }
 
 pub fn Finder.new(commands: Sequence) -> Finder {
@@ -141,12 +145,21 @@ fn Finder.can_step(edit self, start: Size, period: Size) -> Bool {
 
 // Counts the turns after the second that take the same steps as it does.
 fn Finder.further_turns(edit self, start: Size, period: Size) -> Size {
-  var at = start
-  while at + 3 * period <= @commands.size() and @steps_match(at, at + period, period, period) {
-    at += period
+  known = @steady.get(period) else Stretch { start: 0, end: 0 }
+  var end = start
+  while end + 2 * period < @commands.size() {
+    if known.start <= end < known.end {
+      end = known.end
+      break
+    }
+
+    @work += 1
+    if not step_matches(@commands, end, period, period) { break }
+    end += 1
   }
 
-  (at - start) / period
+  if end - start > max_group { @steady[period] = Stretch { start, end } }
+  (end - start) / period
 }
 
 // Whether each command from `start` up to `end` can step to the one a period later, and the command

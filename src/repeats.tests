@@ -26,6 +26,19 @@ test "an outer loop is found from its inner one, even with two turns" {
   expect found_in(row(0, 20) + row(5, 19) + row(10, 19), 2).is_empty()
 }
 
+test "what was measured from other commands doesn't change a repeat" {
+  commands = samples.commands(row(0, 40) + row(5, 40) + row(10, 30))
+  var finder = Finder.new(commands)
+  is_backward = each(false, true)
+  for n in 0..commands.size() {
+    start = if is_backward { commands.size() - 1 - n } else { n }
+    for rank in 1..=2 {
+      var fresh = Finder.new(commands)
+      expect finder.starting_at(start, rank) == fresh.starting_at(start, rank)
+    }
+  }
+}
+
 type Bit = Int where 0 <= it <= 1
 
 test "every repeat gives exactly its commands" (lines: List<(Bit, Bit)>) {
