@@ -1,7 +1,7 @@
 # Notes
 
 ## Open questions
-None.
+- Does rule 9 have to hold to the byte in three corners where it doesn't? They are a panorama of just two frames, a single row that carries straight on into the next panorama, and a command between panoramas with more decimal places than theirs. README.md gives each as a limit.
 
 ## Rules that must always hold
 1. The rover runs exactly the commands that I wrote, with the same arguments, in the same order.

@@ -75,15 +75,19 @@ passes, by their real bytes (layout). So panoramas with no exceptions, put in on
 than one nest for each, even with a few other commands between them. A hundred panoramas of up to 8
 rows of 40 frames take up to about three seconds. That pass needs each frame and each row to have at
 most 32 commands besides one inner loop, and a panorama of one row to have at least three frames.
-Other shapes are left to the first pass.
+Other shapes are left to the first pass. So is the rest of any loop where the first is far ahead.
+
+A single row that carries straight on into the next panorama is taken as one longer row, which can
+cost a byte or two. And the nests share the plan's spelling of each argument, so a `POINT az=12.5`
+between panoramas of whole degrees has them all stored in tenths, at about a byte each.
 
 The search is a heuristic with a limit on its work (budget), so the result isn't always the smallest
 possible. It's weakest on nests of two or three turns, and where several rows have an extra or
 missing command. With four to eight rows, two of those make the program about 30% larger on average
 than one that's folded by hand, and four make it about twice as large. A panorama of thousands of
 commands packs in a fraction of a second, and one of a million in about two. Noise is slower: of
-those that we tried, 5,000 noisy commands took up to about 10 seconds, and a million took up to 80
-seconds and 1.5 GB.
+those that we tried, 5,000 noisy commands took up to about 10 seconds, and a million took up to two
+minutes and 1.5 GB.
 
 ## What's proved, checked and tested
 
@@ -129,3 +133,5 @@ Only tested:
   other ordinary plans, may not grow beyond today's sizes. Noise around a panorama doesn't stop it
   from being folded, and one oddly spelled number in it costs no more than a patch. Random plans of
   several panoramas, and four plans of a hundred (test/large.sh), take no more than one nest for each.
+- On drawn plans with changed or lost commands, or with rounded or wrapped angles, the second pass
+  looks at no more commands than the first (src/fold.tests). Times are only measured by hand.
