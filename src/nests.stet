@@ -63,7 +63,7 @@ fn fold(commands: Sequence, levels: Depth) -> Program {
 }
 
 // A piece that the sweep is partway through. `total` is the size of the program up to its end.
-data Pending { repeat: Repeat, size: Int, total: Int }
+data Pending { repeat: Repeat, is_nest: Bool, size: Int, total: Int }
 
 type Sweep {
   commands: read Sequence,
@@ -71,6 +71,7 @@ type Sweep {
   finder: Finder,
   total: Int = 0,               // The size of the smallest program for the commands so far.
   loop_end: Size = 0,           // Where such a program last ended with a loop.
+  nest_end: Size = 0,           // Where it last ended with a loop that holds another.
   pending: List<Pending> = [],  // The one that ends soonest is last.
   pieces: List<Piece> = [],
   work_in_bodies: Int = 0,
@@ -93,7 +94,9 @@ fn Sweep.is_worth_a_look(self) -> Bool {
 fn Sweep.advance_to(edit self, at: Size, plain_size: Size) {
   @total += plain_size
   while @pending.last()?.repeat.end() == at and @pending.pop() is some(piece) {
-    if piece.total <= @total { (@total, @loop_end) = (piece.total, at) }
+    if piece.total > @total { continue }
+    (@total, @loop_end) = (piece.total, at)
+    if piece.is_nest { @nest_end = at }
   }
 }
 
@@ -110,10 +113,11 @@ fn Sweep.look_at(edit self, start: Size) {
 }
 
 // Whether it's only a loop that has been priced, begun partway through a turn and so cut short.
+// Just where a loop has ended, it may be the earlier one that's out of step.
 fn Sweep.is_out_of_step(self, repeat: Repeat) -> Bool {
-  @pending.any(piece => {
+  repeat.start != @loop_end and @pending.any(piece => {
     earlier = piece.repeat
-    earlier.start >= @loop_end and earlier.period == repeat.period and earlier.end() > repeat.end()
+    earlier.start >= @nest_end and earlier.period == repeat.period and earlier.end() > repeat.end()
   })
 }
 
@@ -126,7 +130,7 @@ fn Sweep.price(edit self, longest: Repeat) {
     piece = Piece { start: repeat.start, end: repeat.end(), count: turns, body }
     size = piece.size()
     place = @pending.partition_point(other => other.repeat.end() > repeat.end())
-    @pending.insert(place, Pending { repeat, size, total: @total + size })
+    @pending.insert(place, Pending { repeat, is_nest: body.depth > 0, size, total: @total + size })
     @pieces.push(piece)
   }
 }

@@ -318,6 +318,20 @@ test "a panorama of one row doesn't hide where the next begins" {
   expect packed_size(lines_of(nests)) <= program_size(nests)
 }
 
+test "nor does one that lines up with the next two by chance" {
+  var program = List<u8>(), images = 0
+  (lead, pause) = (command(0, []) + command(1, [[2]]), command(1, [[2]]))
+  for (rows, frames) in [(1, 33), (7, 37), (5, 28), (8, 19)] {
+    save = command(2, [if rows == 1 { [images, 1] } else { [images, frames, 1] }])
+    row = lead + repeated(frames, pause + save)
+    program.extend(if rows == 1 { row } else { repeated(rows, row) })
+    images += rows * frames
+  }
+
+  forms = listing.parse(listing.command_lines("HOME\nPAUSE 1\nSAVE img_00001")).forms
+  expect packed_size(lines_of(packet.seal(2, forms, program))) <= program.size
+}
+
 // How a plan's panoramas are related. The more they share, the harder it is to see where one ends.
 type Day = unrelated | one_shape | stepping | adjoining | tiny
 
