@@ -1,7 +1,7 @@
 # Notes
 
 ## Open questions
-- Does rule 9 have to hold to the byte in three corners where it doesn't? They are a panorama of just two frames, a single row that carries straight on into the next panorama, and a command between panoramas with more decimal places than theirs. README.md gives each as a limit.
+- May a smaller split remove the higher parts that an earlier one left under the same OUT? It leaves them, since `--split` is to write no other file. Then `expand OUT.*` is refused, because they don't belong.
 
 ## Rules that must always hold
 1. The rover runs exactly the commands that I wrote, with the same arguments, in the same order.
@@ -9,25 +9,36 @@
 3. Loops never nest deeper than the depth that I stated for the expander.
 4. The expander works in a small fixed space, and no file can crash it.
 5. A file that was damaged on the way is refused before any of its commands is run.
-6. I'm never given a file that's too large for the window that I stated.
+6. I'm never given a file or a part that's too large for the window that I stated.
 7. The outline that I sign off says what the rover will do.
 8. A plan with a zero byte is refused, and nothing is written.
-9. Panoramas with no exceptions, put in one plan, pack no larger than one nest for each.
+9. Panoramas with no exceptions, put in one plan, pack no larger than one nest for each, apart from the three corners that README.md gives as limits.
+10. Parts never run with one missing, repeated, out of order or from another split.
+11. The parts together give exactly the commands that I wrote, and are cut only where I allowed.
+12. A part is what its commands alone would pack into, plus a label of 6 bytes. A plan that fits whole has no label.
+13. No two neighboring parts would fit the window as one part.
+14. Panoramas with no exceptions take no more parts than filling each part in turn with whole panoramas would, where those cuts are allowed.
+15. A refused split prints no outline, and leaves all files as they were.
 
 ## Other rules
 - There's no command dictionary, so any line is a command, and no flight expander that FORMAT.md has to match.
 - There's no window unless `--window` states one.
 - Panoramas may share a loop, or get an `except` line, where that makes the file smaller than one nest for each.
-- The window counts the whole file, including the text of the command names and the checksum.
+- The window counts the whole file, including the text of the command names, any label and the checksum.
 - Digits in the name that begins a line aren't an argument, so `CAM1` and `CAM2` are different commands.
 - Only the first 32 numbers of a line can step, and only those of up to 18 digits. Others are kept exactly, as text.
 - A line ends at LF, CR LF or a lone CR, even in a comment. `expand` always ends its lines with LF.
 - Only `pack` refuses a zero byte. An older packed file whose commands have one expands and outlines.
 - A `#` after the start of a line is part of the command.
 - A number that's padded unlike most in the same argument, or has far more places, is stored as a different command, so it takes a patch.
-- If `pack` can't print the outline, it fails, but the packed file has been written by then.
+- If `pack` can't print the outline, it fails, but the packed file or the parts have been written by then.
 - A loop that would only break even isn't used.
 - The same input and options always give the same bytes.
-- An output that's the same file as the input is refused, even if that file is given on standard input.
-- `pack -o /dev/stdout` prints the packed bytes with no outline, and so does any other name for standard output.
-- Only `pack` writes packed files, so there's no dry run. A malformed program with a correct checksum is refused when the expander reaches the fault. Earlier commands may have been printed by then, but a file named by `-o` is left as it was.
+- An output that's the same file as the input is refused, even if that file is given on standard input. With `--split` that goes for the parts that are written, so OUT itself may be the input.
+- `pack -o /dev/stdout` prints the packed bytes with no outline, and so does any other name for standard output. With `--split`, such a name is refused, for OUT or for a part.
+- Only `pack` writes packed files, so an unsplit file has no dry run. A malformed program with a correct checksum is refused when the expander reaches the fault. Earlier commands may have been printed by then, but a file named by `-o` is left as it was.
+- Every labeled part that `expand` is given has a dry run, so a malformed one stops them all.
+- Two unsplit files belong together only if their checksums match, and then they're one part given twice.
+- If K is beyond the last part and all the parts are given, the missing one is the one after the last.
+- A plan with no commands can't be cut, so it's refused as too large if the window can't hold an empty file.
+- If a plan is both stuck and in need of more than 255 parts, the message is for whichever comes first in it.
