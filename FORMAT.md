@@ -7,8 +7,9 @@ order: 0, -1, 1, -2 and so on.
 
 | Size | Field |
 |-|-|
-| 1 | `0xB1` |
+| 1 | `0xB1`, or `0xB2` for one part of a split |
 | 1 | How deep the loops nest, from 0 to 8 |
+| 6, only after `0xB2` | The label |
 | varint | How many forms there are |
 | 1 for each form | How many arguments the form has, from 0 to 32 |
 | varint | The size of the spellings |
@@ -24,6 +25,17 @@ Every argument is a whole number. Its *style* is the varint `places + 32 * optio
 The number is printed with `places` digits after the point, of which the last `optional` are dropped
 while they're zeros, and its whole part is padded with zeros to `width` digits. None of the three is
 above 18.
+
+## The label
+
+| Size | Field |
+|-|-|
+| 1 | The part's number, from 1 |
+| 1 | How many parts there are, from 2 to 255 |
+| 4 | The split's id, lowest byte first |
+
+A part has its own forms and program, so it runs with nothing from the others. It may run only after
+the part with the number before, the same count and the same id. A file with no label is part 1 of 1.
 
 ## The program
 

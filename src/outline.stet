@@ -16,7 +16,9 @@ pub fn describe(file: [u8]) -> Text {
   count = outline.add_items(Reader { rest: opened.program }, 0)
   nesting = if opened.depth == 0 { "no loops" } else { "loops {opened.depth} deep" }
   commands = count.with_noun("command", "commands")
-  "# {commands} in {file.size.with_commas()} bytes, with {nesting}\n{outline.text}"
+  label = opened.label
+  place = if label.count == 1 { "" } else { "part {label.number} of {label.count}: " }
+  "# {place}{commands} in {file.size.with_commas()} bytes, with {nesting}\n{outline.text}"
 }
 
 type Outline {

@@ -37,6 +37,12 @@ test "patches say where they apply" {
     """
 }
 
+test "a part's heading says which it is" {
+  label = packet.Label { number: 2, count: 3, split_id: 7 }
+  expect describe(packet.with_label(codec.pack("STOP", 4), label))
+    == "# part 2 of 3: 1 command in 21 bytes, with no loops\nSTOP\n"
+}
+
 test "control characters don't reach the terminal" {
   expect outline_of([8], depth: 0) == "# 1 command in 48 bytes, with no loops\nSAY \\x1b[m\n"
 }

@@ -6,7 +6,13 @@ import ./listing { Form, max_arguments }
 import ./numeral { DigitCount, Style }
 
 const marker: u8 = 0xb1
+const part_marker: u8 = 0xb2
 const checksum_size = 4
+
+pub const label_size = 6
+
+// A label has one byte to say how many parts there are.
+pub const max_parts = 255
 
 // An argument has one byte to say which loops step it.
 pub const max_depth = 8
@@ -21,8 +27,13 @@ pub table Damage | message: LogLine {
   bad_program    | "the program is malformed"
 }
 
-// The parts of a file whose checksum is right. They're borrowed, so opening one takes no memory.
+// Says that a file is part `number` of `count`. All the parts of one split have the same
+// `split_id`.
+pub data Label { number: Int, count: Int, split_id: u32 } where 1 <= number <= count <= max_parts
+
+// The fields of a file whose checksum is right. They're borrowed, so opening one takes no memory.
 pub type Packet {
+  pub readonly label: Label,   // An unsplit file is part 1 of 1, and its checksum is its id.
   pub readonly depth: Depth,   // How deep the program's loops nest.
   pub readonly arities: [u8],  // How many arguments each form has.
   pub readonly program: [u8],
@@ -36,6 +47,19 @@ pub fn seal(depth: Depth, forms: [Form], program: [u8]) -> List<u8> {
   var out: List<u8> = [marker, u8(depth)]
   out.extend(dictionary(forms))
   out.extend(program)
+  out.put_le32(crc.crc32(0, out))
+  out
+}
+
+// Turns a file that `seal` made into one part of a split.
+pub fn with_label(file: [u8], label: Label) -> List<u8> {
+  require file.size >= 2 + checksum_size, label.count > 1
+
+  claim result.size == file.size + label_size
+
+  var out: List<u8> = [part_marker, file[1], u8(label.number), u8(label.count)]
+  out.put_le32(label.split_id)
+  out.extend(file[2..file.size - checksum_size])
   out.put_le32(crc.crc32(0, out))
   out
 }
@@ -73,15 +97,33 @@ pub fn open(file: [u8]) -> Packet fails Damage {
     file.size >= 6 and result.depth == file[1] and file[..file.size - 4].ends_with(result.program)
   }
 
-  if file.size < 2 + checksum_size or file[0] != marker { fail Damage.not_packed }
+  if file.size < 2 + checksum_size or (file[0] != marker and file[0] != part_marker) {
+    fail Damage.not_packed
+  }
+
   contents = file[..file.size - checksum_size]
-  if file.load_le32(contents.size) != crc.crc32(0, contents) { fail Damage.bad_checksum }
+  checksum = file.load_le32(contents.size)
+  if checksum != crc.crc32(0, contents) { fail Damage.bad_checksum }
 
   depth = Depth.of(Int(contents[1])) else fail Damage.bad_header
-  (arities, after_arities) = split_sized(contents[2..])
+  (label, after_label) = if file[0] == part_marker {
+    split_label(contents[2..])
+  } else {
+    (Label { number: 1, count: 1, split_id: checksum }, contents[2..])
+  }
+
+  (arities, after_arities) = split_sized(after_label)
   (spellings, program) = split_sized(after_arities)
   if arities.any(arity => arity > max_arguments) { fail Damage.bad_header }
-  Packet { depth, arities, program, spellings }
+  Packet { label, depth, arities, program, spellings }
+}
+
+// Reads a label, and returns it and then the rest.
+fn split_label(bytes: [u8]) -> (Label, [u8]) {
+  if bytes.size < label_size { fail Damage.bad_header }
+  (number, count) = (Int(bytes[0]), Int(bytes[1]))
+  if count < 2 or number < 1 or number > count { fail Damage.bad_header }
+  (Label { number, count, split_id: bytes.load_le32(2) }, bytes[label_size..])
 }
 
 // Reads a size, and returns that many of the following bytes, and then the rest.

@@ -17,7 +17,8 @@ test "opening undoes sealing" (depth: Depth, text: Text, program: List<u8>) {
 }
 
 test "a file with any bit flipped, or cut short anywhere, is refused" {
-  file = seal(2, forms_of("TURN 1.5"), [4, 30])
+  unsplit = seal(2, forms_of("TURN 1.5"), [4, 30])
+  file = each(unsplit, with_label(unsplit, Label { number: 2, count: 3, split_id: 7 }))
   for at in 0..file.size {
     expect open(file[..at]) fails :not_packed | :bad_checksum
     for bit in 0..8 {
@@ -35,4 +36,25 @@ test "an impossible header is refused, even with a good checksum" {
   expect open(with_checksum([0xb1, 0, 1, 0, 1, 'A'])).forms() fails :bad_header
   expect open(with_checksum([0xb1, 0, 0, 1, '\n'])).forms() fails :bad_header
   expect open(with_checksum([0xb1, 0, 1, 1, 3, '\n', 19, '\n'])).forms() fails :bad_header
+}
+
+test "a label, worked by hand" {
+  label = Label { number: 2, count: 3, split_id: 0x0403_0201 }
+  expect with_label(seal(1, forms_of("OFF"), [2]), label)
+    == with_checksum(concat([[0xb2, 1, 2, 3, 1, 2, 3, 4, 1, 0, 4], "OFF\n", [2]]))
+}
+
+test "a part opens as its file would, with its label" (label: Label, program: List<u8>) {
+  forms = forms_of("TURN 01.5 -2")
+  file = seal(2, forms, program)
+  opened = open(if label.count > 1 { with_label(file, label) } else { file })
+  expect opened.depth == 2 and opened.program == program and opened.forms() == forms
+  expect opened.label.number == label.number and opened.label.count == label.count
+  expect label.count == 1 or opened.label == label
+}
+
+test "an impossible label is refused, even with a good checksum" {
+  (number, count): (u8, u8) = each((0, 2), (3, 2), (1, 1), (0, 0))
+  expect open(with_checksum([0xb2, 0, number, count, 0, 0, 0, 0, 0, 0])) fails :bad_header
+  expect open(with_checksum([0xb2, 0, 1, 2, 0, 0, 0])) fails :bad_header
 }
