@@ -5,6 +5,7 @@ import ./audit
 import ./codec
 import ./outline
 import ./packet { Depth }
+import ./parts { PartNumber }
 
 const default_depth = 4
 
@@ -12,9 +13,11 @@ const default_depth = 4
 data Options { action: Action }
 
 type Action =
-  | pack(file: cli.FileOrDash, Pack)      // pack a list of commands, and print its outline
-  | expand(file: cli.FileOrDash, Expand)  // print the commands in a packed sequence
-  | outline(file: cli.FileOrDash)         // print a packed sequence's outline
+  | pack(file: cli.FileOrDash, Pack)  // pack a list of commands, and print its outline
+  | expand(files: Files, Expand)      // print the commands in a packed sequence, or in its parts
+  | outline(file: cli.FileOrDash)     // print a packed sequence's outline
+
+type Files = List<cli.FileOrDash> where it.size > 0
 
 data Pack {
   out: cli.File,                 // write the packed sequence here
@@ -23,13 +26,14 @@ data Pack {
 }
 
 data Expand {
-  out: cli.File?,                // write the commands here, and not to standard output
+  out: cli.File?,  // write the commands here, and not to standard output
   depth: Depth = default_depth,  // how many loops the expander's stack holds
+  part: PartNumber?,  // print only this part's commands, which needs the earlier parts too
 }
 
 Options is cli.Cli { action as "COMMAND" }
 Pack is cli.Cli { out as "-o --out FILE", window as "--window BYTES" }
-Expand is cli.Cli { out as "-o --out FILE" }
+Expand is cli.Cli { out as "-o --out FILE", part as "--part K" }
 
 type OutputIsInput {}
 
@@ -52,13 +56,15 @@ claim before write_packed(_, _) {
   any read_input(_, _) returned text { not text.has(0) }
 }
 
-// The bytes that were read are expanded with the stack and the output that the command line states.
-claim before write_expanded(out, packed, depth) {
+// The bytes that were read are expanded with the stack, the part and the output that the command
+// line states.
+claim before write_expanded(out, packed, depth, part) {
   any cli.read<Options>(_, _, _, _, _) returned options {
     options.action is :expand(_, stated)
       and identical(out, stated.out?.path())
       and depth == stated.depth
-      and any read_input(_, _) returned file { packed == file }
+      and part == stated.part
+      and any read_inputs(_, _) returned files { packed == files }
   }
 }
 
@@ -71,12 +77,19 @@ claim before print_outline(packed) {
   }
 }
 
-// There's one input, and it's the one that the command line names.
+// The inputs are those that the command line names. Only `expand` has more than one.
 claim before read_input(file, _) {
-  not read_input called and any cli.read<Options>(_, _, _, _, _) returned options {
-    identical(file, match options.action {
-      :pack(named, _) | :expand(named, _) | :outline(named) => named
-    })
+  any cli.read<Options>(_, _, _, _, _) returned options {
+    match options.action {
+      :pack(named, _) | :outline(named) => identical(file, named) and not read_input called
+      :expand(_, _) => read_inputs called
+    }
+  }
+}
+
+claim before read_inputs(files, _) {
+  not read_inputs called and any cli.read<Options>(_, _, _, _, _) returned options {
+    options.action is :expand(named, _) and identical(files, named)
   }
 }
 
@@ -95,6 +108,12 @@ fn read_input(file: cli.FileOrDash, out: Path?) -> List<u8> {
   }
 
   io.reader_or_stdin(file.path()).read_all()
+}
+
+fn read_inputs(files: [cli.FileOrDash], out: Path?) -> List<List<u8>> {
+  var contents = List<List<u8>>()
+  for file in files { contents.push(read_input(file, out)) }
+  contents
 }
 
 // A terminal or a socket can be both the input and the output, with no harm.
@@ -135,22 +154,25 @@ fn print_outline(packed: [u8]) {
   io.with_stdout(add => add(text))
 }
 
-fn expand(file: cli.FileOrDash, options: Expand) {
-  packed = read_input(file, options.out?.path())
-  write_expanded(options.out?.path(), packed, options.depth)
+fn expand(files: Files, options: Expand) {
+  packed = read_inputs(files, options.out?.path())
+  write_expanded(options.out?.path(), packed, options.depth, options.part)
 }
 
-fn write_expanded(out: Path?, packed: [u8], depth: Depth) {
-  claim before codec.expand(file, stack_depth, _) { file == packed and stack_depth == depth }
+fn write_expanded(out: Path?, packed: [List<u8>], depth: Depth, part: PartNumber?) {
+  claim before parts.expand(files, stack_depth, only, _) {
+    files == packed and stack_depth == depth and only == part
+  }
+
   claim before io.save_or_print(path, _) { identical(path, out) }
 
-  io.save_or_print(out, add => codec.expand(packed, depth, add))
+  io.save_or_print(out, add => parts.expand(packed, depth, part, add))
 }
 
 fn run(action: Action) {
   match action {
     :pack(file, options) => pack(file, options)
-    :expand(file, options) => expand(file, options)
+    :expand(files, options) => expand(files, options)
     :outline(file) => print_outline(read_input(file, none))
   }
 }
@@ -160,6 +182,10 @@ fn main() -> u8 {
   run(options.action) catch e {
     return match e {
       packet.Damage(damage) => io.report(1, "roverloop: {damage.message}")
+      parts.Mismatch(:strangers) =>
+        io.report(1, "roverloop: the files don't all belong to one split")
+      parts.Mismatch(:twice(number)) => io.report(1, "roverloop: part {number} is given twice")
+      parts.Mismatch(:missing(number)) => io.report(1, "roverloop: part {number} is missing")
       codec.TooLarge(over) => io.report(
         1,
         "roverloop: it packs into {over.size} bytes, but the window holds {over.window}",

@@ -148,3 +148,53 @@ test "a mistake on the command line exits with 2, and harms no file" with scenar
 test "whatever fails, the packed file is whole or absent" with scenarios {
   with_tool(() => check_all_or_nothing("pack sweep -o packed"))
 }
+
+// Writes the parts of a plan of two steps, under names that don't say which is which.
+fn write_steps() {
+  for (name, number) in [("late", 1), ("early", 2)] {
+    label = packet.Label { number, count: 2, split_id: 7 }
+    write_file(name, packet.with_label(codec.pack("STEP {number}", 4), label))
+  }
+}
+
+test "parts expand under any names, together or one at a time" with scenarios {
+  with_tool(() => {
+    write_steps()
+    expect run_command("expand early late") == CommandResult { stdout: "STEP 1\nSTEP 2\n" }
+    expect run_command("expand late --part 1") == CommandResult { stdout: "STEP 1\n" }
+    expect run_command("expand - late --part 2", input: read_file_bytes("early") else [])
+      == CommandResult { stdout: "STEP 2\n" }
+  })
+}
+
+test "the wrong parts give no commands, and leave the output as it was" with scenarios {
+  with_tool(() => {
+    write_steps()
+    write_file("whole", codec.pack(sweep, 4))
+    write_file("out", "earlier")
+    (files, message) = each(
+      ("late early sweep", "this isn't a packed sequence"),
+      ("late early whole", "the files don't all belong to one split"),
+      ("late early ./late", "part 1 is given twice"),
+      ("late", "part 2 is missing"),
+      ("late early --part 300", "part 3 is missing"),
+    )
+
+    expect run_command("expand {files} {each("", "-o out")}") == refusal(1, message)
+    expect read_file("out") == "earlier"
+  })
+}
+
+test "expanding needs a file, a part from 1 up, and an output that's no input" with scenarios {
+  with_tool(() => {
+    write_steps()
+    for arguments in ["", "late --part 0", "late --part -1", "late early nothing"] {
+      ran = run_command("expand {arguments}")
+      expect ran.exit_code == 2 and ran.stdout == ""
+    }
+
+    expect run_command("expand late early -o {each("late", "./early")}")
+      == refusal(2, "the output would overwrite the input")
+    expect run_command("expand early late").exit_code == 0
+  })
+}
