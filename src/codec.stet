@@ -39,20 +39,34 @@ pub fn pack(text: [u8], stack_depth: Depth, window: Size? = none) -> List<u8> {
 
   if text.has(0) { fail ZeroByte {} }
 
-  parsed = listing.parse(listing.command_lines(text))
-  program = fold.fold(parsed.commands, stack_depth)
-  file = packet.seal(program.depth, parsed.forms, program.bytes)
-  if not expands_to(file, stack_depth, text) {
-    panic("the packed sequence doesn't expand to its input")
-  }
-
-  if not every_loop_pays(file) { panic("a loop is no smaller than what it replaces") }
-
+  lines = listing.command_lines(text)
+  file = encode(lines, stack_depth)
+  check(file, stack_depth, lines)
   if window is some(limit) and file.size > limit {
     fail TooLarge { size: file.size, window: limit }
   }
 
   file
+}
+
+// Returns the file for some commands. It has to go through `check` before it's given to anyone.
+pub fn encode(lines: [[u8]], stack_depth: Depth) -> List<u8> {
+  parsed = listing.parse(lines)
+  program = fold.fold(parsed.commands, stack_depth)
+  packet.seal(program.depth, parsed.forms, program.bytes)
+}
+
+// Panics unless the file gives exactly these commands, and each of its loops saves bytes.
+pub fn check(file: [u8], stack_depth: Depth, lines: [[u8]]) {
+  claim expansion(file, stack_depth) returns given
+    and given == lines.flat_map(line => line + ['\n'])
+  claim audit.savings(file) returns savings and every saving in savings { saving > 0 }
+
+  if not expands_to(file, stack_depth, lines) {
+    panic("the packed sequence doesn't expand to its input")
+  }
+
+  if not every_loop_pays(file) { panic("a loop is no smaller than what it replaces") }
 }
 
 // Loops never cost the uplink anything: no depth gives a larger file than having no loops does.
@@ -99,12 +113,14 @@ pub fn expansion(file: [u8], stack_depth: Depth) -> List<u8> {
   lines
 }
 
-// Whether the file expands to all of the text's commands, in order, and to nothing else.
-fn expands_to(file: [u8], stack_depth: Depth, text: [u8]) -> Bool {
-  claim result == (expansion(file, stack_depth) returns lines and lines == script_of(text))
+// Whether the file expands to all of these commands, in order, and to nothing else.
+fn expands_to(file: [u8], stack_depth: Depth, lines: [[u8]]) -> Bool {
+  claim result
+    == (expansion(file, stack_depth) returns given
+      and given == lines.flat_map(line => line + ['\n']))
 
-  lines = expansion(file, stack_depth) catch _ { return false }
-  lines == script(listing.command_lines(text))
+  given = expansion(file, stack_depth) catch _ { return false }
+  given == script(lines)
 }
 
 fn every_loop_pays(file: [u8]) -> Bool {

@@ -18,7 +18,7 @@ test "a sequence comes back without its comments" {
 
 test "any bytes but zero can be packed" (bytes: List<u8>) {
   text = bytes.filter(byte => byte != 0)
-  expect expands_to(pack(text, 4), 4, text)
+  expect expands_to(pack(text, 4), 4, listing.command_lines(text))
 }
 
 test "a degree sign is kept, in UTF-8 or in Latin-1" {
@@ -56,13 +56,11 @@ test "no change to a file makes expanding or outlining it panic" (position: u16,
 
 test "the check notices a changed, missing, extra or misplaced command" {
   file = pack("A 1\nB 2", 0)
-  expect expands_to(file, 0, "A 1\nB 2")
-  expect not expands_to(
-    file,
-    0,
-    each("A 1\nB 3", "A 1\nB 2.0", "A 1", "A 1\nB 2\nB 2", "B 2\nA 1", ""),
-  )
-  expect not expands_to(file[1..], 0, "A 1\nB 2")
+  lines = listing.command_lines("A 1\nB 2")
+  expect expands_to(file, 0, lines)
+  other = each("A 1\nB 3", "A 1\nB 2.0", "A 1", "A 1\nB 2\nB 2", "B 2\nA 1", "")
+  expect not expands_to(file, 0, listing.command_lines(other))
+  expect not expands_to(file[1..], 0, lines)
 }
 
 test "the check notices a loop that only breaks even, wherever it is" {

@@ -43,10 +43,25 @@ pub fn command_lines(text: [u8]) -> List<[u8]> {
     invariant lines == commands_among(parts[..at])
 
     line = untrimmed.trim()
-    if not line.is_empty() and line[0] != '#' { lines.push(line) }
+    if is_command(line) { lines.push(line) }
   }
 
   lines
+}
+
+fn is_command(trimmed: [u8]) -> Bool { not trimmed.is_empty() and trimmed[0] != '#' }
+
+// Returns the number that an editor shows for the line of a command, given its index.
+pub fn line_number(text: [u8], command: Size) -> Int {
+  unmarked = (text.strip_prefix(byte_order_mark) else text).replace("\r\n", "\n")
+  var passed = 0
+  for at, line in unmarked.split_where(byte => byte is '\n' | '\r') {
+    if not is_command(line.trim()) { continue }
+    if passed == command { return at + 1 }
+    passed += 1
+  }
+
+  panic("the text has no such command")
 }
 
 pub fn parse(lines: [[u8]]) -> Listing {

@@ -79,3 +79,9 @@ test "a line may hold any bytes" (text: List<u8>) {
   lines = command_lines(text)
   expect parse(lines).lines() == lines.map(line => copy line)
 }
+
+test "lines are numbered as an editor does, whichever ends they have" {
+  text = "\u{feff}# sol 13\nA\n\n \t\n  # B\n C\nD".replace("\n", each("\n", "\r\n", "\r"))
+  expect List.filled_by(3, command => line_number(text, command)) == [2, 6, 7]
+  expect line_number("A\r\r\n\n\rB", 1) == 5
+}
