@@ -3,5 +3,7 @@ stet 55 sha384:26ddffcae810c9e652173bd82c143449b901fbec22662ef3d37be99e9c436ea6b
 // All that this program may access. If its code needs more, stet check says what to add.
 limits src/main.stet
   may read args, /dev/stdin, /dev/stdout
-  may edit $--out
+  // --split writes OUT.1, OUT.2 and so on, beside an OUT that can be anywhere, and a limit can't name
+  // those. The claims in src/main.stet say which files are written.
+  may edit anything
   only src/main may use files

@@ -1,5 +1,5 @@
-// Chooses where to cut a plan into parts. Nothing but packing some commands tells how large they'd be,
-// so this searches with as few trial packs as it can.
+// Chooses where to cut a plan into parts. Nothing but packing some commands tells how large they'd
+// be, so this searches with as few trial packs as it can.
 import ./codec
 import ./packet { Depth, label_size, max_parts }
 
@@ -17,8 +17,8 @@ fn Plan.size(self, start: Size, end: Size) -> Int {
 
 fn Plan.fits(self, start: Size, end: Size) -> Bool { @size(start, end) <= @window }
 
-// Returns where each part begins, and then the plan's end. `allowed` has the places where a part may
-// end, in order, of which the last is the plan's end.
+// Returns where each part begins, and then the plan's end. `allowed` has the places where a part
+// may end, in order, of which the last is the plan's end.
 pub fn choose(plan: Plan, allowed: [Size]) -> List<Size> {
   var cuts: List<Size> = [0], start: Size = 0, guess = 1
   while start < plan.lines.size {

@@ -1,11 +1,15 @@
 // The roverloop command. This is the only module that touches files.
 import cli
+import file_changes
 import io
+import system
 import ./audit
 import ./codec
+import ./cuts
 import ./outline
-import ./packet { Depth }
+import ./packet { Depth, max_parts }
 import ./parts { PartNumber }
+import ./split
 
 const default_depth = 4
 
@@ -20,10 +24,14 @@ type Action =
 type Files = List<cli.FileOrDash> where it.size > 0
 
 data Pack {
-  out: cli.File,                 // write the packed sequence here
+  out: cli.File,  // write the packed sequence here
   depth: Depth = default_depth,  // how many loops the expander's stack holds
-  window: Size?,                 // fail if the packed sequence is larger than this
+  window: Size?,  // fail if the packed sequence is larger than this
+  split: Bool,  // write parts that each fit the window, to FILE.1, FILE.2 and so on
+  cut_before: List<Text>,  // begin a later part only with a command whose first word is this
 }
+  where not split or window is not none, "--split needs --window",
+    split or cut_before.is_empty(), "--cut-before needs --split"
 
 data Expand {
   out: cli.File?,  // write the commands here, and not to standard output
@@ -32,10 +40,15 @@ data Expand {
 }
 
 Options is cli.Cli { action as "COMMAND" }
-Pack is cli.Cli { out as "-o --out FILE", window as "--window BYTES" }
+
+Pack is cli.Cli {
+  out as "-o --out FILE", window as "--window BYTES", cut_before as "--cut-before WORD"
+}
+
 Expand is cli.Cli { out as "-o --out FILE", part as "--part K" }
 
 type OutputIsInput {}
+type PartsToStandardOutput {}
 
 // A packed file goes only where the command line says. At the depth that it states, the file
 // expands to the commands that were read. It fits the stated window, and each loop saves bytes.
@@ -68,10 +81,12 @@ claim before write_expanded(out, packed, depth, part) {
   }
 }
 
-// The outline is that of the file that was written, or else of the one that was read.
+// The outline is that of a file that was written, or else of the one that was read.
 claim before print_outline(packed) {
   if write_packed called {
     any write_packed(_, written) returned _ { packed == written }
+  } else if write_parts called {
+    any write_parts(_, written) returned _ { written.has(packed) }
   } else {
     any read_input(_, _) returned file { packed == file }
   }
@@ -94,7 +109,7 @@ claim before read_inputs(files, _) {
 }
 
 // There's no other way to write a file or to print.
-claim never uses files except [files.read, write_packed, write_expanded]
+claim never uses files except [files.read, write_packed, write_parts, write_expanded]
 claim never uses Stdout except [cli.read, cli.report, write_packed, write_expanded, print_outline]
 
 fn read_input(file: cli.FileOrDash, out: Path?) -> List<u8> {
@@ -103,9 +118,7 @@ fn read_input(file: cli.FileOrDash, out: Path?) -> List<u8> {
     any io.Reader.read_all(_, _) returned bytes { result == bytes }
   }
 
-  if out is some(to) and would_overwrite(to, file.path() else "/dev/stdin") {
-    fail OutputIsInput {}
-  }
+  if out is some(to) and would_overwrite(to, file) { fail OutputIsInput {} }
 
   io.reader_or_stdin(file.path()).read_all()
 }
@@ -117,8 +130,8 @@ fn read_inputs(files: [cli.FileOrDash], out: Path?) -> List<List<u8>> {
 }
 
 // A terminal or a socket can be both the input and the output, with no harm.
-fn would_overwrite(out: Path, input: Path) -> Bool {
-  io.is_same_file(input, out) and io.stat(out)?.kind is :file
+fn would_overwrite(out: Path, input: cli.FileOrDash) -> Bool {
+  io.is_same_file(input.path() else "/dev/stdin", out) and io.stat(out)?.kind is :file
 }
 
 fn pack(file: cli.FileOrDash, options: Pack) {
@@ -139,6 +152,36 @@ fn write_packed(out: Path, packed: [u8]) {
   claim if succeeds { io.save_or_print returned _ }
 
   io.save_or_print(out, add => add(packed))
+}
+
+fn pack_in_parts(file: cli.FileOrDash, options: Pack, window: Size) {
+  if is_standard_output(options.out) { fail PartsToStandardOutput {} }
+
+  words = options.cut_before.map(word => system.raw_name_bytes(word))
+  packed = split.pack(read_input(file, none), options.depth, window, words)
+  for number in 1..=packed.size {
+    path = part_path(options.out.path(), number)
+    if would_overwrite(path, file) { fail OutputIsInput {} }
+    if io.is_same_file(path, "/dev/stdout") { fail PartsToStandardOutput {} }
+  }
+
+  write_parts(options.out.path(), packed)
+  for part in packed { print_outline(part) }
+}
+
+fn part_path(out: Path, number: Int) -> Path { "{out}.{number}" }
+
+fn write_parts(out: Path, packed: [List<u8>]) { write_parts_from(out, packed, 0) }
+
+// A save only takes its name once those inside it have succeeded. So every part is on the disk
+// before any file is replaced, and one that can't be written leaves them all as they were.
+fn write_parts_from(out: Path, packed: [List<u8>], first: Size) {
+  if first == packed.size { return }
+  file_changes.save_by_writer(part_path(out, first + 1), (edit writer) => {
+    writer.add(packed[first])
+    writer.sync()
+    write_parts_from(out, packed, first + 1)
+  })
 }
 
 // These two names mean standard output even on a system that has no such files.
@@ -171,6 +214,8 @@ fn write_expanded(out: Path?, packed: [List<u8>], depth: Depth, part: PartNumber
 
 fn run(action: Action) {
   match action {
+    :pack(file, options) if options.split and options.window is some(window) =>
+      pack_in_parts(file, options, window)
     :pack(file, options) => pack(file, options)
     :expand(files, options) => expand(files, options)
     :outline(file) => print_outline(read_input(file, none))
@@ -190,9 +235,15 @@ fn main() -> u8 {
         1,
         "roverloop: it packs into {over.size} bytes, but the window holds {over.window}",
       )
+      cuts.TooManyParts(_) => io.report(1, "roverloop: the plan needs more than {max_parts} parts")
+      split.Stuck(stuck) => io.report(
+        1,
+        "roverloop: the commands from line {stuck.line_number} up to the next cut don't fit a part",
+      )
       codec.ZeroByte(_) =>
         io.report(2, "roverloop: the plan has a zero byte, so it may be UTF-16: save it as UTF-8")
       OutputIsInput(_) => io.report(2, "roverloop: the output would overwrite the input")
+      PartsToStandardOutput(_) => io.report(2, "roverloop: parts can't go to standard output")
       io.Error(reason) => io.report(2, "roverloop: {reason}")
     }
   }

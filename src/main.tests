@@ -198,3 +198,153 @@ test "expanding needs a file, a part from 1 up, and an output that's no input" w
     expect run_command("expand early late").exit_code == 0
   })
 }
+
+// One of the ticket's panoramas, with the drive that comes before it.
+fn site(
+  drive: Int,
+  rows: Int,
+  frames: Int,
+  azimuth: Int,
+  step: Int,
+  elevation: Int,
+  exposure: Int,
+  first_image: Int,
+) -> Text {
+  shots = List.filled_by(rows * frames, n => {
+    point = "POINT az={azimuth + n % frames * step} el={elevation + n / frames * 5}"
+    "{point}\nEXPOSE {exposure}\nSAVE img_{(first_image + n).zero_pad(5)}\n"
+  })
+
+  "DRIVE {drive}\n{shots.join("")}"
+}
+
+fn sites(exposure: Int = 200) -> List<Text> {
+  [
+    site(12, 2, 4, 0, 10, -10, 120, 0),
+    site(7, 3, 4, 100, 5, 0, exposure, 8),
+    site(30, 1, 6, 40, 20, 15, 60, 20),
+  ]
+}
+
+fn pack_day(name: Str, exposure: Int = 200) -> CommandResult {
+  write_file("{name}.txt", "# sol 12\n{sites(exposure).join("\n")}")
+  run_command("pack {name}.txt -o {name}.bin --window 92 --split --cut-before DRIVE")
+}
+
+const day_outline = """
+  # part 1 of 3: 25 commands in 91 bytes, with loops 2 deep
+  DRIVE 12
+  for i = 0 to 1:
+    for j = 0 to 3:
+      POINT az=\{0 + 10j} el=\{-10 + 5i}
+      EXPOSE 120
+      SAVE img_\{00000 + 4i + j}
+  # part 2 of 3: 37 commands in 92 bytes, with loops 2 deep
+  DRIVE 7
+  for i = 0 to 2:
+    for j = 0 to 3:
+      POINT az=\{100 + 5j} el=\{0 + 5i}
+      EXPOSE 200
+      SAVE img_\{00008 + 4i + j}
+  # part 3 of 3: 19 commands in 85 bytes, with loops 1 deep
+  DRIVE 30
+  for i = 0 to 5:
+    POINT az=\{40 + 20i} el=15
+    EXPOSE 60
+    SAVE img_\{00020 + i}
+
+  """
+
+test "a day is split before its drives, and comes back whole or a part at a time" with scenarios {
+  with_tool(() => {
+    expect pack_day("day") == CommandResult { stdout: day_outline }
+    expect List.filled_by(3, i => run_command("outline day.bin.{i + 1}").stdout).join("")
+      == day_outline
+    expect read_file_bytes("day.bin") is none and read_file_bytes("day.bin.4") is none
+
+    expect run_command("expand day.bin.3 day.bin.1 day.bin.2")
+      == CommandResult { stdout: sites().join("") }
+    expect run_command("expand day.bin.1 day.bin.2 --part 2")
+      == CommandResult { stdout: sites()[1] }
+    expect run_command("expand day.bin.1 day.bin.3") == refusal(1, "part 2 is missing")
+  })
+}
+
+test "a part from before the plan was edited doesn't belong" with scenarios {
+  with_tool(() => {
+    expect pack_day("day").exit_code == 0
+    expect pack_day("edited", 210)
+      == CommandResult { stdout: day_outline.replace("EXPOSE 200", "EXPOSE 210") }
+    expect run_command("expand edited.bin.1 day.bin.2 edited.bin.3")
+      == refusal(1, "the files don't all belong to one split")
+  })
+}
+
+test "a plan that fits whole goes into the first part, as it would unsplit" with scenarios {
+  with_tool(() => {
+    unsplit = run_command("pack - -o packed", input: sites()[0])
+    expect unsplit.stdout.starts_with("# 25 commands in 85 bytes, with loops 2 deep\n")
+    expect run_command("pack - -o one.bin --window 85 --split", input: sites()[0]) == unsplit
+    expect read_file_bytes("one.bin.1") == packed_file() and read_file_bytes("one.bin") is none
+  })
+}
+
+test "a refused split prints no outline, and leaves the earlier parts" with scenarios {
+  with_tool(() => {
+    write_file("out.1", "earlier")
+    note = "NOTE check the left front wheel for damage before the next drive"
+    (plan, window, refused) = each(
+      (
+        "# sol 13\r\nTURN 1\r\n\r\nTURN 2\r\n{note}\r\nTURN 3\r\n",
+        60,
+        refusal(1, "the commands from line 5 up to the next cut don't fit a part"),
+      ),
+      (
+        List.filled_by(256, n => "C{n}\n").join(""),
+        21,
+        refusal(1, "the plan needs more than 255 parts"),
+      ),
+      ("{sweep}# \u{0}", 40, refusal(2, zero_byte_message)),
+    )
+
+    expect run_command("pack - -o out --window {window} --split", input: plan) == refused
+    expect read_file("out.1") == "earlier" and read_file_bytes("out.2") is none
+  })
+}
+
+test "a split needs a window and files, and a cut needs a split" with scenarios {
+  with_tool(() => {
+    (options, message) = each(
+      ("-o out --split", "--split needs --window"),
+      ("-o out --window 99 --cut-before TURN", "--cut-before needs --split"),
+      ("-o /dev/stdout --window 99 --split", "parts can't go to standard output"),
+    )
+
+    ran = run_command("pack sweep {options}")
+    expect ran.exit_code == 2 and ran.stdout == "" and ran.stderr.contains(message)
+    expect read_file_bytes("out") is none and read_file_bytes("out.1") is none
+  })
+}
+
+test "no part overwrites the input, though OUT may name it" with scenarios {
+  with_tool(() => {
+    write_file("plan.2", sweep)
+    expect run_command("pack plan.2 -o ./plan --window 44 --split")
+      == refusal(2, "the output would overwrite the input")
+    expect read_file("plan.2") == sweep and read_file_bytes("plan.1") is none
+    expect run_command("pack plan.2 -o plan --window 48 --split").exit_code == 0
+    expect run_command("pack sweep -o sweep --window 44 --split").exit_code == 0
+    expect read_file("plan.2") == sweep and read_file("sweep") == sweep
+  })
+}
+
+test "a part that can't be written leaves the others as they were" with scenarios {
+  with_tool(() => {
+    blocked = each(1..=3)
+    others = [1, 2, 3].filter(number => number != blocked).map(number => "day.bin.{number}")
+    write_file("day.bin.{blocked}/inside", "")
+    write_file(others[0], "earlier")
+    expect pack_day("day") == refusal(2, "\"./day.bin.{blocked}\": it's a folder")
+    expect read_file(others[0]) == "earlier" and read_file_bytes(others[1]) is none
+  })
+}

@@ -36,3 +36,24 @@ cmp packed out
 cp commands original
 expect_exit 2 "$PROGRAM" pack - -o commands < commands
 cmp original commands
+
+# Parts go beside an output in any folder, and nothing else is left there.
+awk 'BEGIN { for (n = 0; n < 255; n++) printf "C%03d\n", n }' > unlike
+mkdir work passes
+(cd work && expect_exit 0 "$PROGRAM" pack ../unlike -o ../passes/day --window 21 --split)
+[ "$(ls -A passes | wc -l)" -eq 255 ]
+expect_exit 0 "$PROGRAM" expand passes/*
+cmp unlike out
+
+# No part goes to standard output, or over an input that's given on standard input.
+expect_exit 2 "$PROGRAM" pack commands -o uplink --window 99 --split
+ln -s /dev/stdout linked.1
+expect_exit 2 "$PROGRAM" pack commands -o linked --window 99 --split
+[ ! -s out ]
+cp commands plan.1
+expect_exit 2 "$PROGRAM" pack - -o plan --window 99 --split < plan.1
+cmp commands plan.1
+
+# A word that isn't UTF-8 is matched by its bytes.
+printf 'FIRST COMMAND\nG\260 SECOND COMMAND\n' > latin
+expect_exit 0 "$PROGRAM" pack latin -o latin --window 36 --split --cut-before "$(printf 'G\260')"
