@@ -174,7 +174,7 @@ fn Finder.steps_match(edit self, start: Size, end: Size, period: Size, distance:
   true
 }
 
-fn step_matches(commands: Sequence, at: Size, period: Size, distance: Size) -> Bool {
+pub fn step_matches(commands: Sequence, at: Size, period: Size, distance: Size) -> Bool {
   (from, to) = (commands.at(at), commands.at(at + period))
   if to.form != from.form { return false }
   (later_from, later_to) = (commands.at(at + distance), commands.at(at + distance + period))

@@ -1,9 +1,11 @@
 // Packs a plan into labeled parts, one for each uplink pass.
 import crc
+import parallel
 import ./codec
 import ./cuts { Plan }
 import ./listing
 import ./packet { Depth, Label }
+import ./seams
 
 // The commands from this line up to the next allowed cut don't fit a part.
 pub data Stuck { line_number: Int }
@@ -16,8 +18,9 @@ pub fn pack(text: [u8], stack_depth: Depth, window: Size, words: [List<u8>]) -> 
   lines = listing.command_lines(text)
   if lines.is_empty() { fail codec.TooLarge { size: whole.size, window } }
 
-  plan = Plan { lines, stack_depth, window }
-  edges = cuts.choose(plan, allowed_ends(lines, words)) catch cuts.Stuck(stuck) {
+  plan = Plan { lines, stack_depth, window, whole_size: whole.size }
+  rankings = seams.rankings(whole, listing.parse(lines).commands)
+  edges = cuts.choose(plan, allowed_ends(lines, words), rankings) catch cuts.Stuck(stuck) {
     fail Stuck { line_number: listing.line_number(text, stuck.command) }
   }
 
@@ -41,8 +44,10 @@ fn first_word(line: [u8]) -> [u8] {
 
 fn labeled_parts(plan: Plan, edges: [Size]) -> List<List<u8>> {
   count = edges.size - 1
-  files =
-    List.filled_by(count, i => codec.encode(plan.lines[edges[i]..edges[i + 1]], plan.stack_depth))
+  files = parallel.filled_by(
+    count,
+    i => codec.encode(plan.lines[edges[i]..edges[i + 1]], plan.stack_depth),
+  )
   split_id = id_of(files)
   var parts = List<List<u8>>()
   for i, file in files {

@@ -135,3 +135,111 @@ test "any plan is split by the rules, or is stuck where it says" (seed: u64) {
     return
   }
 }
+
+// What a day's panoramas may have in common, with any commands that lead up to each or follow it.
+data Shape {
+  rows: Int,
+  frames: Int,
+  step: Int,
+  has_tilts: Bool = false,
+  before: Text = "",
+  after: Text = "",
+}
+
+const stow = "POINT az=0 el=0\nPAUSE 2\n"
+
+// The aim is the first azimuth, the first elevation and the exposure.
+fn Shape.panorama(self, aim: (Int, Int, Int), edit images: Int) -> Text {
+  (azimuth, elevation, exposure) = aim
+  var text = ""
+  for row in 0..@rows {
+    if @has_tilts { text.add("TILT {elevation + 5 * row}\n") }
+    for frame in 0..@frames {
+      text.add("POINT az={azimuth + frame * @step} el={elevation + 5 * row}\n")
+      text.add("EXPOSE {exposure}\nSAVE img_{images.zero_pad(5)}\nPAUSE 2\n")
+      images += 1
+    }
+  }
+
+  "{@before}{text}{@after}"
+}
+
+// The ticket's yardstick is to fill each part in turn with whole panoramas.
+fn expect_no_more_parts(panoramas: [Text], window: Size, words: [Text], stack_depth: Depth) {
+  var count = 1, part = ""
+  for panorama in panoramas {
+    if size_as_part(part + panorama, stack_depth) > window { (count, part) = (count + 1, "") }
+    part.add(panorama)
+  }
+
+  expect checked_split(panoramas.join(""), window, words, stack_depth).size <= count
+}
+
+// How a plan's panoramas are related. Those that are alike can share a loop.
+type Day = unrelated | alike | stepping
+
+test "panoramas take no more parts than filling each with whole ones" (seed: u64, day: Day) {
+  set_time_limit(120s)
+  var rng = random.new(seed), panoramas = List<Text>(), images = 0, aim = (0, 0, 0)
+  (before, after) = [("", ""), ("DRIVE 5\n", ""), ("", stow)][rng.below(3)]
+  var shape = Shape { rows: 0, frames: 0, step: 0, has_tilts: rng.chance(0.25), before, after }
+  for p in 0..rng.between(3, 6) {
+    if p == 0 or day is :unrelated {
+      shape = Shape {
+        ..shape,
+        rows: rng.between(1, 3),
+        frames: rng.between(3, 6),
+        step: rng.between(1, 12),
+      }
+    }
+
+    drawn = (rng.below(180), rng.between(-30, 50), rng.between(20, 400))
+    aim = if p > 0 and day is :stepping { (aim.0 + 100, aim.1, aim.2) } else { drawn }
+    panoramas.push(shape.panorama(aim, edit images))
+  }
+
+  // The window is just large enough for some of them, so there's no byte to spare.
+  first = rng.below(panoramas.size)
+  some_of_them = panoramas[first..].first_items(rng.between(1, 3)).join("")
+  window = (panoramas + [some_of_them]).map(text => size_as_part(text, 4)).max() else 0
+  words: List<Text> = if rng.chance(0.5) { [] } else { [panoramas[0].cut(' ').0] }
+  expect_no_more_parts(panoramas, window, words, 4)
+}
+
+test "so do panoramas whose smallest loops hide where they begin" {
+  (shape, window, stack_depth, aims): (Shape, Size, Depth, List<(Int, Int, Int)>) = each(
+    // The loop that they share begins partway through a frame.
+    (
+      Shape { rows: 2, frames: 5, step: 10 },
+      116,
+      2,
+      List.filled_by(6, p => (123 + 100 * p, -25, 108)),
+    ),
+
+    // They pair up only if the cut is between the stow and the tilt.
+    (
+      Shape { rows: 1, frames: 6, step: 3, has_tilts: true, after: stow },
+      113,
+      4,
+      [(24, 48, 378), (33, 24, 100), (61, 26, 88), (114, 0, 332), (121, 23, 151)],
+    ),
+
+    // Any two could pass for the rows of one.
+    (
+      Shape { rows: 1, frames: 3, step: 11 },
+      112,
+      4,
+      [(37, 50, 235), (112, 15, 235), (144, 37, 225), (127, 31, 92), (17, -14, 180)],
+    ),
+  )
+
+  var panoramas = List<Text>(), images = 0
+  for aim in aims { panoramas.push(shape.panorama(aim, edit images)) }
+  expect_no_more_parts(panoramas, window, [], stack_depth)
+}
+
+test "a loop that's too large for any part is cut between its turns" {
+  sweep = List.filled_by(200, n => "TURN {3 * n}\nSHOT {if n % 5 == 0 { n * n } else { 7 }}\n")
+  texts = checked_split("POWER on\n{sweep.join("")}", 100)
+  expect texts.size <= 4 and texts[1..].all(commands => commands.starts_with("TURN"))
+}
