@@ -10,6 +10,9 @@ import ./plain { Plain }
 import ./repeats { max_group, step_matches }
 import ./sequence { Sequence }
 
+// A file that's larger than this, and has more than a byte for each command, is mostly noise.
+const min_noise_bytes = 1000
+
 data Span { start: Size, end: Size }
 
 fn Span.size(self) -> Int { @end - @start }
@@ -23,6 +26,10 @@ type CutInGap = at_start | before_lead_in | anywhere
 pub fn rankings(whole: [u8], commands: Sequence) -> List<List<Int>> {
   by_loops = loop_ranks(whole)
   var found: List<List<Int>> = [by_loops]
+
+  // Trial packs of noise are slow, so it gets no more tries.
+  if whole.size > max(min_noise_bytes, commands.size()) { return found }
+
   for panoramas in [exact_loops(commands, 2), stacked(exact_loops(commands, 1), commands)] {
     gaps = gaps_around(panoramas, commands)
     for cut in CutInGap.all { found.push_unique(gap_ranks(by_loops, gaps, cut, commands)) }

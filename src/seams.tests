@@ -38,3 +38,9 @@ test "a gap may be cut before the commands that lead up to each panorama" {
   places = best_places("ON\nDRIVE 3\n{sweep(0, 5)}STOW\nDRIVE 70\n{sweep(900, 6)}")
   expect places.has([0, 13, 26])
 }
+
+test "noise has only the ranking by its loops" {
+  sweeps = "{sweep(0, 5)}STOW\n{sweep(900, 6)}"
+  noise = List.filled_by(100, n => "NOTE{n} unlike\n").join("")
+  expect best_places(sweeps).size > 1 and best_places(sweeps + noise).size == 1
+}
