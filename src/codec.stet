@@ -56,11 +56,17 @@ pub fn encode(lines: [[u8]], stack_depth: Depth) -> List<u8> {
   packet.seal(program.depth, parsed.forms, program.bytes)
 }
 
-// Panics unless the file gives exactly these commands, and each of its loops saves bytes.
-pub fn check(file: [u8], stack_depth: Depth, lines: [[u8]]) {
-  claim expansion(file, stack_depth) returns given
+// The file gives exactly these commands, and each of its loops saves bytes.
+pub spec fn is_sound(file: [u8], stack_depth: Depth, lines: [[u8]]) -> Bool {
+  expansion(file, stack_depth) returns given
     and given == lines.flat_map(line => line + ['\n'])
-  claim audit.savings(file) returns savings and every saving in savings { saving > 0 }
+    and audit.savings(file) returns savings
+    and every saving in savings { saving > 0 }
+}
+
+// Panics unless the file is sound.
+pub fn check(file: [u8], stack_depth: Depth, lines: [[u8]]) {
+  claim is_sound(file, stack_depth, lines)
 
   if not expands_to(file, stack_depth, lines) {
     panic("the packed sequence doesn't expand to its input")

@@ -4,7 +4,13 @@ import parallel
 import ./codec
 import ./packet { Depth, label_size, max_parts }
 
-pub data Plan { lines: [[u8]], stack_depth: Depth, window: Size, whole_size: Size }
+pub data Plan {
+  lines: [[u8]],
+  allowed: [Size],  // Where a part may end, in order. The last is the plan's end.
+  stack_depth: Depth,
+  window: Size,
+  whole_size: Size,
+}
 
 pub data TooManyParts {}
 
@@ -14,16 +20,49 @@ pub data Stuck { command: Size }
 // A place where a part may end. The lower its rank, the less a cut there breaks.
 data Seam { at: Size, rank: Int }
 
-fn Plan.fits(self, start: Size, end: Size) -> Bool {
+pub fn Plan.fits(self, start: Size, end: Size) -> Bool {
+  claim start <= end <= @lines.size
+
   codec.encode(@lines[start..end], @stack_depth).size + label_size <= @window
 }
 
-// Returns where each part begins, and then the plan's end. `allowed` has the places where a part
-// may end, in order, of which the last is the plan's end. It fills the parts once for each ranking
+// The cuts begin with the plan, are in order and allowed, and leave parts that fit.
+pub spec fn Plan.can_cut_at(self, cuts: [Size]) -> Bool {
+  1 <= cuts.size <= max_parts + 1
+    and cuts[0] == 0
+    and every i in 1..cuts.size { @is_part(cuts[i - 1], cuts[i]) }
+}
+
+pub spec fn Plan.is_part(self, start: Size, end: Size) -> Bool {
+  start < end <= @lines.size and @allowed.has(end) and @fits(start, end)
+}
+
+pub spec fn Plan.is_too_large(self, start: Size, end: Size) -> Bool {
+  if @fits(start, end) returns does_fit { not does_fit }
+}
+
+spec fn Plan.allows(self, seams: [Seam]) -> Bool {
+  every seam in seams { @allowed.has(seam.at) }
+}
+
+// Returns where each part begins, and then the plan's end. It fills the parts once for each ranking
 // of the places, and keeps the fewest.
-pub fn choose(plan: Plan, allowed: [Size], rankings: [List<Int>]) -> List<Size> {
+pub fn choose(plan: Plan, rankings: [List<Int>]) -> List<Size> {
+  claim if succeeds {
+    plan.can_cut_at(result) and result[result.size - 1] == plan.lines.size
+  }
+
+  // No two neighbors would fit as one part.
+  claim if succeeds {
+    every i in 1..result.size - 1 { plan.is_too_large(result[i - 1], result[i + 1]) }
+  }
+
   var distinct = List<List<Seam>>()
-  for ranks in rankings { distinct.push_unique(seams_at(allowed, ranks)) }
+  for ranks in rankings {
+    invariant every seams in distinct { plan.allows(seams) }
+
+    distinct.push_unique(seams_at(plan.allowed, ranks))
+  }
 
   tries = parallel.map(distinct, seams => plan.fill(seams))
   best = tries.min_by(cuts => (-cuts[cuts.size - 1], cuts.size)) else panic("there's no ranking")
@@ -35,6 +74,8 @@ pub fn choose(plan: Plan, allowed: [Size], rankings: [List<Int>]) -> List<Size> 
 
 // If a good place for a cut isn't allowed, the next that is takes its rank.
 fn seams_at(allowed: [Size], ranks: [Int]) -> List<Seam> {
+  claim every seam in result { allowed.has(seam.at) }
+
   List.filled_by(allowed.size, i => {
     previous = if i == 0 { 0 } else { allowed[i - 1] }
     rank = ranks[previous + 1..allowed[i] + 1].min() else panic("the places are in order")
@@ -44,12 +85,17 @@ fn seams_at(allowed: [Size], ranks: [Int]) -> List<Seam> {
 
 // Fills each part in turn, until the plan ends, it's stuck or there can be no more parts.
 fn Plan.fill(self, seams: [Seam]) -> List<Size> {
+  claim if @allows(seams) { @can_cut_at(result) }
+
   var cuts: List<Size> = [0], start = Seam { at: 0, rank: 0 }
 
   // A part tends to hold as many items as the last that began at the same rank.
   var guesses = Map<Int, Int>()
   guesses[0] = seams.count(seam => seam.rank == 0) * @window / @whole_size
   while start.at < @lines.size and cuts.size <= max_parts {
+    invariant cuts.size >= 1 and cuts[cuts.size - 1] == start.at
+    invariant if @allows(seams) { @can_cut_at(cuts) }
+
     edit guess = guesses.get_or_insert(start.rank, 1)
     start = @end_of_part(start, seams, edit guess) else break
     cuts.push(start.at)
@@ -61,8 +107,12 @@ fn Plan.fill(self, seams: [Seam]) -> List<Size> {
 // Fills a part with whole items, such as panoramas. It only cuts into the next item if that
 // wouldn't fit a part of its own, and then takes its rows, frames or commands in the same way.
 fn Plan.end_of_part(self, start: Seam, seams: [Seam], edit guess: Int) -> Seam? {
+  claim if @allows(seams) and result is some(end) { @is_part(start.at, end.at) }
+
   var end = start, limit = @lines.size + 1
   loop {
+    invariant if @allows(seams) and end.at > start.at { @is_part(start.at, end.at) }
+
     ends = item_ends(seams, end, limit)
     is_outermost = limit > @lines.size
     if ends.is_empty() { break }
@@ -80,6 +130,8 @@ fn Plan.end_of_part(self, start: Seam, seams: [Seam], edit guess: Int) -> Seam? 
 // Returns the ends of the outermost items that come after `start` and before `limit`. From inside a
 // loop, those are the rest of its own turns, and then of the loop around it.
 fn item_ends(seams: [Seam], start: Seam, limit: Int) -> List<Seam> {
+  claim every end in result { seams.has(end) }
+
   later = seams[seams.partition_point(seam => seam.at <= start.at)..]
   between = later[..later.partition_point(seam => seam.at < limit)]
   lowest = between.min_by(seam => seam.rank) else return []
@@ -96,8 +148,18 @@ fn item_ends(seams: [Seam], start: Seam, limit: Int) -> List<Seam> {
 // Returns how many of the ends a part from `start` can get through. The last of those fits, and the
 // next doesn't. It takes growing strides from the guess, and then halves what's left.
 fn Plan.count_fitting(self, start: Size, ends: [Seam], guess: Int) -> Size {
+  claim result <= ends.size
+  claim if result > 0 {
+    ends[result - 1].at <= @lines.size and @fits(start, ends[result - 1].at)
+  }
+
   var low = 0, high = ends.size + 1, next = guess, stride = 1
   while high - low > 1 {
+    invariant 0 <= low < high <= ends.size + 1
+    invariant if low > 0 {
+      ends[low - 1].at <= @lines.size and @fits(start, ends[low - 1].at)
+    }
+
     count = next.clamp(low + 1, high - 1)
     if @fits(start, ends[count - 1].at) {
       low = count
@@ -115,11 +177,33 @@ fn Plan.count_fitting(self, start: Size, ends: [Seam], guess: Int) -> Size {
 
 // More commands can pack into fewer bytes, so filling may have made a cut that isn't needed.
 fn Plan.join_neighbors(self, take cuts: List<Size>) -> List<Size> {
+  proved require @can_cut_at(cuts)
+
+  claim @can_cut_at(result) and result[result.size - 1] == old cuts[cuts.size - 1]
+  claim every i in 1..result.size - 1 { @is_too_large(result[i - 1], result[i + 1]) }
+
   var first = 1
   loop {
-    unchecked = List.filled_by(cuts.size - 1 - first, i => first + i)
-    found = parallel.find_where(unchecked, i => @fits(cuts[i - 1], cuts[i + 1])) else return cuts
-    _ = cuts.remove(first + found)
-    first = max(first + found - 1, 1)
+    invariant @can_cut_at(cuts) and cuts[cuts.size - 1] == old cuts[cuts.size - 1]
+    invariant first >= 1
+      and every i in 1..min(first, cuts.size - 1) { @is_too_large(cuts[i - 1], cuts[i + 1]) }
+
+    needless = @first_needless(cuts, first) else return cuts
+    _ = cuts.remove(needless)
+    first = max(needless - 1, 1)
   }
+}
+
+// Returns the first cut, from the one at `first` on, whose two parts would fit as one.
+fn Plan.first_needless(self, cuts: [Size], first: Int) -> Int? {
+  require first >= 1
+
+  claim if result is some(i) {
+    first <= i < cuts.size - 1 and @fits(cuts[i - 1], cuts[i + 1])
+  }
+
+  claim every i in first..(result else cuts.size - 1) { @is_too_large(cuts[i - 1], cuts[i + 1]) }
+
+  indexes = List.filled_by(cuts.size - 1, i => i)
+  parallel.find_where(indexes, i => i >= first and @fits(cuts[i - 1], cuts[i + 1]))
 }

@@ -55,11 +55,31 @@ type PartsToStandardOutput {}
 claim before write_packed(out, packed) {
   any cli.read<Options>(_, _, _, _, _) returned options {
     options.action is :pack(_, stated)
+      and not stated.split
       and identical(out, stated.out.path())
       and not (stated.window is some(window) and packed.size > window)
       and audit.savings(packed).all(saving => saving > 0)
       and any read_input(_, _) returned text {
         codec.expansion(packed, stated.depth) == codec.script_of(text)
+      }
+  }
+}
+
+// Parts go only where the command line says, and each fits the stated window. They're what
+// splitting gave for the plan that was read, with the stated depth and cuts.
+claim before write_parts(out, packed) {
+  any cli.read<Options>(_, _, _, _, _) returned options {
+    options.action is :pack(_, stated)
+      and stated.split
+      and identical(out, stated.out.path())
+      and stated.window is some(limit)
+      and packed.all(part => part.size <= limit)
+      and any split.pack(plan, depth, window, words) returned files {
+        files == packed
+          and depth == stated.depth
+          and window == limit
+          and words == stated.cut_before.map(word => system.raw_name_bytes(word))
+          and any read_input(_, _) returned text { text == plan and not text.has(0) }
       }
   }
 }
@@ -97,7 +117,7 @@ claim before read_input(file, _) {
   any cli.read<Options>(_, _, _, _, _) returned options {
     match options.action {
       :pack(named, _) | :outline(named) => identical(file, named) and not read_input called
-      :expand(_, _) => read_inputs called
+      :expand(named, _) => any each in named { identical(file, each) }
     }
   }
 }
@@ -124,6 +144,12 @@ fn read_input(file: cli.FileOrDash, out: Path?) -> List<u8> {
 }
 
 fn read_inputs(files: [cli.FileOrDash], out: Path?) -> List<List<u8>> {
+  claim if succeeds {
+    result.size == files.size and every i in 0..files.size {
+      any read_input(file, _) returned bytes { identical(file, files[i]) and bytes == result[i] }
+    }
+  }
+
   var contents = List<List<u8>>()
   for file in files { contents.push(read_input(file, out)) }
   contents
@@ -155,6 +181,8 @@ fn write_packed(out: Path, packed: [u8]) {
 }
 
 fn pack_in_parts(file: cli.FileOrDash, options: Pack, window: Size) {
+  claim if succeeds { write_parts returned _ }
+
   if is_standard_output(options.out) { fail PartsToStandardOutput {} }
 
   words = options.cut_before.map(word => system.raw_name_bytes(word))
@@ -171,12 +199,31 @@ fn pack_in_parts(file: cli.FileOrDash, options: Pack, window: Size) {
 
 fn part_path(out: Path, number: Int) -> Path { "{out}.{number}" }
 
-fn write_parts(out: Path, packed: [List<u8>]) { write_parts_from(out, packed, 0) }
+fn write_parts(out: Path, packed: [List<u8>]) {
+  claim before file_changes.save_by_writer(path, _, _) {
+    any number in 1..=packed.size { identical(path, part_path(out, number)) }
+  }
+
+  claim never uses files except [write_parts_from]
+
+  write_parts_from(out, packed, 0)
+}
 
 // A save only takes its name once those inside it have succeeded. So every part is on the disk
 // before any file is replaced, and one that can't be written leaves them all as they were.
 fn write_parts_from(out: Path, packed: [List<u8>], first: Size) {
-  if first == packed.size { return }
+  // Only the parts' own names are written.
+  claim before file_changes.save_by_writer(path, _, _) {
+    any number in 1..=packed.size { identical(path, part_path(out, number)) }
+  }
+
+  claim never uses files except [
+    file_changes.save_by_writer,
+    file_changes.Writer.add,
+    file_changes.Writer.sync,
+  ]
+
+  if first >= packed.size { return }
   file_changes.save_by_writer(part_path(out, first + 1), (edit writer) => {
     writer.add(packed[first])
     writer.sync()

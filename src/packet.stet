@@ -97,6 +97,18 @@ pub fn open(file: [u8]) -> Packet fails Damage {
     file.size >= 6 and result.depth == file[1] and file[..file.size - 4].ends_with(result.program)
   }
 
+  // So does the label, and a file with none is part 1 of 1.
+  claim if succeeds {
+    if file[0] == 0xb2 {
+      file.size >= 12
+        and result.label.number == file[2]
+        and result.label.count == file[3]
+        and file.le32(4) == result.label.split_id
+    } else {
+      result.label.count == 1 and file.le32(file.size - 4) == result.label.split_id
+    }
+  }
+
   if file.size < 2 + checksum_size or (file[0] != marker and file[0] != part_marker) {
     fail Damage.not_packed
   }
