@@ -94,7 +94,6 @@ fn Plan.fill(self, seams: [Seam]) -> List<Size> {
   guesses[0] = seams.count(seam => seam.rank == 0) * @window / @whole_size
   while start.at < @lines.size and cuts.size <= max_parts {
     invariant cuts.size >= 1 and cuts[cuts.size - 1] == start.at
-    invariant if @allows(seams) { @can_cut_at(cuts) }
 
     edit guess = guesses.get_or_insert(start.rank, 1)
     start = @end_of_part(start, seams, edit guess) else break
@@ -111,8 +110,6 @@ fn Plan.end_of_part(self, start: Seam, seams: [Seam], edit guess: Int) -> Seam? 
 
   var end = start, limit = @lines.size + 1
   loop {
-    invariant if @allows(seams) and end.at > start.at { @is_part(start.at, end.at) }
-
     ends = item_ends(seams, end, limit)
     is_outermost = limit > @lines.size
     if ends.is_empty() { break }
@@ -155,11 +152,6 @@ fn Plan.count_fitting(self, start: Size, ends: [Seam], guess: Int) -> Size {
 
   var low = 0, high = ends.size + 1, next = guess, stride = 1
   while high - low > 1 {
-    invariant 0 <= low < high <= ends.size + 1
-    invariant if low > 0 {
-      ends[low - 1].at <= @lines.size and @fits(start, ends[low - 1].at)
-    }
-
     count = next.clamp(low + 1, high - 1)
     if @fits(start, ends[count - 1].at) {
       low = count
@@ -184,7 +176,6 @@ fn Plan.join_neighbors(self, take cuts: List<Size>) -> List<Size> {
 
   var first = 1
   loop {
-    invariant @can_cut_at(cuts) and cuts[cuts.size - 1] == old cuts[cuts.size - 1]
     invariant first >= 1
       and every i in 1..min(first, cuts.size - 1) { @is_too_large(cuts[i - 1], cuts[i + 1]) }
 

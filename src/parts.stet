@@ -108,6 +108,8 @@ fn running_order(labels: [Label], only: PartNumber?) -> List<Size> fails Mismatc
   var order = List<Size>()
   while order.size < (only else count) {
     invariant order.size <= (only else count)
+
+    // The parts so far are 1, 2, 3 and so on.
     invariant every i in 0..order.size {
       order[i] < labels.size and labels[order[i]].number == i + 1
     }
