@@ -49,6 +49,13 @@ pub fn pack(text: [u8], stack_depth: Depth, window: Size, words: [List<u8>]) -> 
     }
   }
 
+  // So what's claimed of the cuts is about these commands, this depth and this window.
+  claim before cuts.choose(plan, _) {
+    plan.lines == listing.commands_in(text)
+      and plan.stack_depth == stack_depth
+      and plan.window == window
+  }
+
   whole = codec.pack(text, stack_depth)
   if whole.size <= window { return [whole] }
 
