@@ -1,6 +1,7 @@
 # Notes
 
 ## Open questions
+- Does rule 14 have to hold where a plan hides its panoramas' edges? In rare drawn plans the split takes one part more. README.md gives the kinds that were seen.
 - May a smaller split remove the higher parts that an earlier one left under the same OUT? It leaves them, since `--split` is to write no other file. Then `expand OUT.*` is refused, because they don't belong.
 
 ## Rules that must always hold
@@ -41,4 +42,5 @@
 - Two unsplit files belong together only if their checksums match, and then they're one part given twice.
 - If K is beyond the last part and all the parts are given, the missing one is the one after the last.
 - A plan with no commands can't be cut, so it's refused as too large if the window can't hold an empty file.
-- If a plan is both stuck and in need of more than 255 parts, the message is for whichever comes first in it.
+- If a plan is both stuck and in need of more than 255 parts, the message is for whichever the split meets first.
+- A loop that fits a part of its own isn't cut just to fill the part before it.

@@ -35,13 +35,14 @@ Packing it writes the bytes for the uplink, and prints their outline:
 | Command | What it does |
 |-|-|
 | `pack FILE -o OUT [--depth N] [--window BYTES]` | Packs the commands, and prints the outline. If they don't fit the window, it writes nothing |
-| `expand FILE [-o OUT] [--depth N]` | Prints the commands, using the onboard expander |
-| `outline FILE` | Prints a packed file's outline |
+| `pack FILE -o OUT --window BYTES --split [--cut-before WORD]...` | Packs them into parts that each fit the window, and prints each one's outline |
+| `expand FILE... [-o OUT] [--depth N] [--part K]` | Prints the commands, using the onboard expander |
+| `outline FILE` | Prints the outline of a packed file or a part |
 
 `--depth` is how many loops the expander's stack holds, from 0 to 8, and is 4 by default. FILE may
 be `-` for standard input. The exit code is 1 if a packed file is damaged, too deep or too large for
-the window, and 2 for a bad command line, a plan with a zero byte, or a file that can't be read or
-written.
+the window, if a plan can't be split, or if the parts given are the wrong ones. It's 2 for a bad
+command line, a plan with a zero byte, or a file that can't be read or written.
 
 **Input.** Each line is one command, and its decimal numbers are its arguments, as in
 `POINT az=12.5 el=-3` or `SAVE img_0042`. Numbers keep their spelling. Blank lines, lines that begin
@@ -62,6 +63,30 @@ can't be shown is written in hex, as in `\xb0`, and a tab is shown as a space.
 
 [FORMAT.md](FORMAT.md) describes the packed bytes. The onboard side is `packet.open`,
 src/decoder.stet and src/expander.stet. Its whole state is eight stack frames and one command.
+
+## Splitting over several passes
+
+    $ ./roverloop pack day.txt -o day.bin --window 92 --split --cut-before DRIVE | grep '^#'
+    # part 1 of 3: 25 commands in 91 bytes, with loops 2 deep
+    # part 2 of 3: 37 commands in 92 bytes, with loops 2 deep
+    # part 3 of 3: 19 commands in 85 bytes, with loops 1 deep
+
+    $ ./roverloop expand day.bin.*                       # the whole plan
+    $ ./roverloop expand day.bin.1 day.bin.2 --part 2    # what the rover runs after the second pass
+
+The parts are OUT.1, OUT.2 and so on, up to 255 of them. Each is what its commands alone would pack
+into, plus a label of 6 bytes. A plan that fits whole goes into OUT.1 with no label, and any unsplit
+file counts as part 1 of 1. With `--cut-before`, a later part begins only with a command whose first
+word, up to a space or tab, is one of the WORDs. If the commands between two neighboring allowed
+cuts don't fit a part, the message gives the line where they begin. Standard output can't be OUT.
+
+Every part is on the disk before any file is replaced, so a refusal leaves all files as they were. A
+kill or a failing disk during the final renames can still leave old parts among new ones. Higher
+parts from an earlier split aren't removed either. `expand` refuses both mixes.
+
+`expand` takes the parts in any order and under any names. Before it prints anything, it refuses a
+file that's damaged or too deep, then files that don't belong to one split, then a part that's given
+twice, and then one that's missing. `--part K` needs only parts 1 to K.
 
 ## How it finds loops
 
@@ -89,6 +114,24 @@ commands packs in a fraction of a second, and one of a million in about two. Noi
 those that we tried, 5,000 noisy commands took up to about 10 seconds, and a million took up to two
 minutes and 1.5 GB.
 
+## How it finds cuts
+
+It ranks the places between commands by how much a cut there would break (src/seams.stet), and fills
+each part with whole items by trial packs (cuts). It cuts into a loop only if that wouldn't fit a
+part of its own. Panoramas may share a loop, so it tries up to seven rankings, on all cores, and
+keeps the fewest parts. Last, it joins any neighbors that fit as one.
+
+That isn't always the fewest possible, and a plan doesn't say where its panoramas begin. Of some
+36,000 drawn splits of panoramas with no exceptions, most with few bytes to spare, seven took one
+part more than filling each with whole panoramas. Five were single rows that step evenly, at
+`--depth 1`, and two had a loop of filters in each frame. A plan that takes more than a byte for
+each command, and over 1,000 bytes, is taken for noise and gets only one try.
+
+On four cores, a hundred panoramas of up to 8 rows of 40 frames took 2 to 16 seconds to split, and
+up to 45 seconds of processor time. A panorama of a million commands with exceptions took one to two
+minutes. Noise that's nearly regular is slow to pack even in small pieces, so 20,000 such commands
+can take several minutes.
+
 ## What's proved, checked and tested
 
 Proved:
@@ -104,15 +147,23 @@ Proved:
   needs a deeper stack than the stated one.
 - Packing never gives a file that's larger than the window, or larger than `--depth 0` would give.
   The output isn't touched unless packing has succeeded.
-- `pack` and `expand` use the input, the output, the depth and the window that the command line
-  states. The bytes that `pack` hands over to be saved have passed the checks below, and the outline
-  is made from those same bytes. Parsing the command line, and the lines that save the bytes and
-  print the outline, are only tested.
+- No part is larger than the window, there are at most 255, and no two neighbors would fit as one. A
+  later part begins only with a word that was allowed. A plan that fits whole is the file that it
+  would be unsplit, and a split saves no file but its parts.
+- `expand` runs nothing until each file's checksum and depth have been checked. It accepts the
+  labels exactly when they're from one split, none is repeated and none that's needed is missing.
+  Then it runs the parts in order, each once, or just the one that was asked for. Giving each split
+  its own id, and each part its number, is only tested.
+- `pack` and `expand` use the inputs, the output, the depth, the window, the cuts and the part that
+  the command line states. The bytes that `pack` hands over to be saved have passed the checks
+  below, and the outline is made from those same bytes. Parsing the command line, and the lines that
+  save the bytes and print the outline, are only tested.
 
 Checked on every `pack`, with a proof that the check can't be skipped. If either fails, the program
 panics and writes nothing:
 - The finished file is expanded at the stated depth, and has to give exactly the input's commands,
-  in order. The comparison is proved, and the expansion is by the code that `expand` runs.
+  in order. So does each part, for its share of them, and the shares are proved to leave nothing
+  out. The comparison is proved, and the expansion is by the code that `expand` runs.
 - Each loop in the finished file, with its patches, has to be smaller than the commands that it gives
   would be without it. An inner loop is measured once, as part of the body around it. The measuring
   (src/audit.stet) uses nothing of the search or the encoder, and is only tested.
@@ -133,5 +184,9 @@ Only tested:
   other ordinary plans, may not grow beyond today's sizes. Noise around a panorama doesn't stop it
   from being folded, and one oddly spelled number in it costs no more than a patch. Random plans of
   several panoramas, and four plans of a hundred (test/large.sh), take no more than one nest for each.
+- A part is what its commands alone would pack into, with a label. A stuck split names the right
+  line, a refusal changes no file, and `expand` gives the first of its reasons.
+- Drawn panoramas, and two plans of a hundred (test/split.sh), take no more parts than filling each
+  with whole panoramas.
 - On drawn plans with changed or lost commands, or with rounded or wrapped angles, the second pass
   looks at no more commands than the first (src/fold.tests). Times are only measured by hand.
