@@ -1,8 +1,7 @@
 # Notes
 
 ## Open questions
-- Does rule 14 have to hold where a plan hides its panoramas' edges? In rare drawn plans the split takes one part more. README.md gives the kinds that were seen.
-- May a smaller split remove the higher parts that an earlier one left under the same OUT? It leaves them, since `--split` is to write no other file. Then `expand OUT.*` is refused, because they don't belong.
+- What should `--block` do when the filler takes a file past `--window`? Rule 6 forbids that file, and the cuts have to be those without `--block`, so `pack` exits with 1 and writes nothing. It can't happen if the window is a whole number of blocks.
 
 ## Rules that must always hold
 1. The rover runs exactly the commands that I wrote, with the same arguments, in the same order.
@@ -13,19 +12,24 @@
 6. I'm never given a file or a part that's too large for the window that I stated.
 7. The outline that I sign off says what the rover will do.
 8. A plan with a zero byte is refused, and nothing is written.
-9. Panoramas with no exceptions, put in one plan, pack no larger than one nest for each, apart from the three corners that README.md gives as limits.
+9. Before any filler, panoramas with no exceptions, put in one plan, pack no larger than one nest for each, apart from the three corners that README.md gives as limits.
 10. Parts never run with one missing, repeated, out of order or from another split.
 11. The parts together give exactly the commands that I wrote, and are cut only where I allowed.
-12. A part is what its commands alone would pack into, plus a label of 6 bytes. A plan that fits whole has no label.
+12. Before any filler, a part is what its commands alone would pack into, plus a label of 6 bytes. A plan that fits whole has no label.
 13. No two neighboring parts would fit the window as one part.
-14. Panoramas with no exceptions take no more parts than filling each part in turn with whole panoramas would, where those cuts are allowed.
+14. Panoramas with no exceptions take no more parts than filling each part in turn with whole panoramas would, where those cuts are allowed, apart from the rare plans that README.md gives as a limit.
 15. A refused split prints no outline, and leaves all files as they were.
+16. With `--block`, every file that I'm given is a whole number of blocks, with less than one block of filler.
+17. A filled file gives the same commands as it would unfilled.
+18. Filler changes no loop and no cut, nor which split a part is from.
 
 ## Other rules
 - There's no command dictionary, so any line is a command, and no flight expander that FORMAT.md has to match.
 - There's no window unless `--window` states one.
 - Panoramas may share a loop, or get an `except` line, where that makes the file smaller than one nest for each.
-- The window counts the whole file, including the text of the command names, any label and the checksum.
+- The window counts the whole file, including the text of the command names, any label, any filler and the checksum.
+- Filler that's changed, lost or added on the way counts as damage.
+- A plan that's refused without `--block` gets the same message with it, so a size in that message leaves out the filler.
 - Digits in the name that begins a line aren't an argument, so `CAM1` and `CAM2` are different commands.
 - Only the first 32 numbers of a line can step, and only those of up to 18 digits. Others are kept exactly, as text.
 - A line ends at LF, CR LF or a lone CR, even in a comment. `expand` always ends its lines with LF.
@@ -39,7 +43,7 @@
 - `pack -o /dev/stdout` prints the packed bytes with no outline, and so does any other name for standard output. With `--split`, such a name is refused, for OUT or for a part.
 - Only `pack` writes packed files, so an unsplit file has no dry run. A malformed program with a correct checksum is refused when the expander reaches the fault. Earlier commands may have been printed by then, but a file named by `-o` is left as it was.
 - Every labeled part that `expand` is given has a dry run, so a malformed one stops them all.
-- Two unsplit files belong together only if their checksums match, and then they're one part given twice.
+- Two unsplit files belong together only if their checksums would match with no filler, and then they're one part given twice.
 - If K is beyond the last part and all the parts are given, the missing one is the one after the last.
 - A plan with no commands can't be cut, so it's refused as too large if the window can't hold an empty file.
 - If a plan is both stuck and in need of more than 255 parts, the message is for whichever the split meets first.
