@@ -7,6 +7,7 @@ order: 0, -1, 1, -2 and so on.
 
 | Size | Field |
 |-|-|
+| any, or none | Filler, each byte of which is `0xB0` |
 | 1 | `0xB1`, or `0xB2` for one part of a split |
 | 1 | How deep the loops nest, from 0 to 8 |
 | 6, only after `0xB2` | The label |
@@ -16,6 +17,9 @@ order: 0, -1, 1, -2 and so on.
 | that size | The spellings |
 | the rest | The program |
 | 4 | The CRC-32 (as in gzip) of all the earlier bytes, lowest byte first |
+
+*Filler* brings a file to a whole number of radio blocks. The checksum covers it, and it has no other
+effect. It comes first so that it needs no size, and can be as little as one byte.
 
 A *form* is a command without its numbers, such as `TURN az=… el=…`. Its spelling is the text before
 its first argument, and then for each argument a style and the text after it. Each piece of text
@@ -35,7 +39,8 @@ above 18.
 | 4 | The split's id, lowest byte first |
 
 A part has its own forms and program, so it runs with nothing from the others. It may run only after
-the part with the number before, the same count and the same id. A file with no label is part 1 of 1.
+the part with the number before, the same count and the same id. A file with no label is part 1 of 1,
+and its id is the checksum that it would have with no filler.
 
 ## The program
 

@@ -86,9 +86,9 @@ pub proof fn loops_never_cost_bytes(text: [u8], stack_depth: Depth) {
 pub fn expand<E>(file: [u8], stack_depth: Depth, visit: fn([u8]) fails E) {
   // The expander takes no step through a damaged file, or one that says it needs a deeper stack.
   claim before Expander.step(machine) {
-    file.size >= 6
+    packet.after_filler(file).size >= 6
       and file.le32(file.size - 4) == crc.crc32(0, file[..file.size - 4])
-      and Int(file[1]) <= stack_depth
+      and Int(packet.after_filler(file)[1]) <= stack_depth
       and machine.stack_depth == stack_depth
   }
 

@@ -7,6 +7,7 @@ import ./numeral { DigitCount, Style }
 
 const marker: u8 = 0xb1
 const part_marker: u8 = 0xb2
+const filler: u8 = 0xb0
 const checksum_size = 4
 
 pub const label_size = 6
@@ -18,6 +19,9 @@ pub const max_parts = 255
 pub const max_depth = 8
 
 pub type Depth = Int where 0 <= it <= max_depth
+
+// How many bytes a ground station's radio block holds.
+pub type BlockSize = Int where 1 <= it <= 4096
 
 pub table Damage | message: LogLine {
   not_packed     | "this isn't a packed sequence"
@@ -33,7 +37,7 @@ pub data Label { number: Int, count: Int, split_id: u32 } where 1 <= number <= c
 
 // The fields of a file whose checksum is right. They're borrowed, so opening one takes no memory.
 pub type Packet {
-  pub readonly label: Label,   // An unsplit file is part 1 of 1, and its checksum is its id.
+  pub readonly label: Label,   // An unsplit file is part 1 of 1, whose id is its unfilled checksum.
   pub readonly depth: Depth,   // How deep the program's loops nest.
   pub readonly arities: [u8],  // How many arguments each form has.
   pub readonly program: [u8],
@@ -62,6 +66,23 @@ pub fn with_label(file: [u8], label: Label) -> List<u8> {
   out.extend(file[2..file.size - checksum_size])
   out.put_le32(crc.crc32(0, out))
   out
+}
+
+// Fills a finished file out to a whole number of blocks. The new checksum covers the filler too.
+pub fn with_filler(file: [u8], block: BlockSize) -> List<u8> {
+  require file.size >= checksum_size
+
+  if file.size % block == 0 { return file }
+
+  var out = List.filled(file.size.round_up(block) - file.size, filler)
+  out.extend(file[..file.size - checksum_size])
+  out.put_le32(crc.crc32(0, out))
+  out
+}
+
+// Returns what follows the filler that a file may begin with.
+pub fn after_filler(file: [u8]) -> [u8] {
+  file[file.find_where(byte => byte != filler) else file.size..]
 }
 
 // The part of a file that describes its forms.
@@ -94,34 +115,44 @@ pub fn open(file: [u8]) -> Packet fails Damage {
 
   // The depth and the program come from the bytes that the checksum covers.
   claim if succeeds {
-    file.size >= 6 and result.depth == file[1] and file[..file.size - 4].ends_with(result.program)
+    after_filler(file).size >= 6
+      and result.depth == after_filler(file)[1]
+      and file[..file.size - 4].ends_with(result.program)
   }
 
   // So does the label, and a file with none is part 1 of 1.
   claim if succeeds {
-    if file[0] == 0xb2 {
-      file.size >= 12
-        and result.label.number == file[2]
-        and result.label.count == file[3]
-        and file.le32(4) == result.label.split_id
+    rest = after_filler(file)
+    if rest[0] == 0xb2 {
+      rest.size >= 12
+        and result.label.number == rest[2]
+        and result.label.count == rest[3]
+        and rest.le32(4) == result.label.split_id
     } else {
-      result.label.count == 1 and file.le32(file.size - 4) == result.label.split_id
+      result.label.count == 1 and crc.crc32(0, rest[..rest.size - 4]) == result.label.split_id
     }
   }
 
-  if file.size < 2 + checksum_size or (file[0] != marker and file[0] != part_marker) {
+  rest = after_filler(file)
+  if rest.size < 2 + checksum_size or (rest[0] != marker and rest[0] != part_marker) {
     fail Damage.not_packed
   }
 
-  contents = file[..file.size - checksum_size]
-  checksum = file.load_le32(contents.size)
-  if checksum != crc.crc32(0, contents) { fail Damage.bad_checksum }
+  covered = file[..file.size - checksum_size]
+  if file.load_le32(covered.size) != crc.crc32(0, covered) { fail Damage.bad_checksum }
+
+  read_fields(rest[..rest.size - checksum_size])
+}
+
+// Reads what lies between a file's filler and its checksum.
+fn read_fields(contents: [u8]) -> Packet fails Damage {
+  require contents.size >= 2
 
   depth = Depth.of(Int(contents[1])) else fail Damage.bad_header
-  (label, after_label) = if file[0] == part_marker {
+  (label, after_label) = if contents[0] == part_marker {
     split_label(contents[2..])
   } else {
-    (Label { number: 1, count: 1, split_id: checksum }, contents[2..])
+    (Label { number: 1, count: 1, split_id: crc.crc32(0, contents) }, contents[2..])
   }
 
   (arities, after_arities) = split_sized(after_label)

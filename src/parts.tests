@@ -65,3 +65,18 @@ test "a fault in any file comes first, even if that part isn't needed" {
   malformed = packet.with_label(packet.seal(0, [], [2]), label)
   expect expanded(others + [malformed], only) fails packet.Damage.bad_program
 }
+
+test "filler doesn't change which split a file is from, even an unsplit one" {
+  block = each(2, 32, 4096)
+  moved = packet.with_filler(step(2), block)
+  expect expanded([step(3), moved, packet.with_filler(step(1), 5)]) == "STEP 1\nSTEP 2\nSTEP 3\n"
+  expect expanded([step(1), step(2), moved, step(3)]) fails Mismatch.twice(2)
+
+  file = codec.pack("STOP", 4)
+  filled = packet.with_filler(file, block)
+  expect expanded([filled, packet.with_filler(file, each(1, 7))]) fails Mismatch.twice(1)
+  expect expanded([
+    filled,
+    packet.with_filler(codec.pack("STOW", 4), block),
+  ]) fails Mismatch.strangers
+}
