@@ -4,9 +4,12 @@ import ./audit
 import ./expander { Expander }
 import ./fold
 import ./listing
-import ./packet { Depth }
+import ./packet { BlockSize, Depth }
 
 pub data TooLarge { size: Size, window: Size }
+
+// A file of this size fits the window, but wouldn't with its filler.
+pub data NoRoomForFiller { size: Size, filled: Size, window: Size }
 
 // A plan with a zero byte is probably UTF-16, whose comments would be taken for commands.
 pub data ZeroByte {}
@@ -47,6 +50,16 @@ pub fn pack(text: [u8], stack_depth: Depth, window: Size? = none) -> List<u8> {
   }
 
   file
+}
+
+// Fills a file or a part out to whole blocks. The window has to hold the filler too.
+pub fn fill(file: [u8], block: BlockSize, window: Size?) -> List<u8> {
+  filled = packet.with_filler(file, block)
+  if window is some(limit) and filled.size > limit {
+    fail NoRoomForFiller { size: file.size, filled: filled.size, window: limit }
+  }
+
+  filled
 }
 
 // Returns the file for some commands. It has to go through `check` before it's given to anyone.

@@ -7,7 +7,7 @@ import ./audit
 import ./codec
 import ./cuts
 import ./outline
-import ./packet { Depth, max_parts }
+import ./packet { BlockSize, Depth, max_parts }
 import ./parts { PartNumber }
 import ./split
 
@@ -29,6 +29,7 @@ data Pack {
   window: Size?,  // fail if the packed sequence is larger than this
   split: Bool,  // write parts that each fit the window, to FILE.1, FILE.2 and so on
   cut_before: List<Text>,  // begin a later part only with a command whose first word is this
+  block: BlockSize = 1,  // fill each file out to a multiple of this size
 }
   where not split or window is not none, "--split needs --window",
     split or cut_before.is_empty(), "--cut-before needs --split"
@@ -42,7 +43,10 @@ data Expand {
 Options is cli.Cli { action as "COMMAND" }
 
 Pack is cli.Cli {
-  out as "-o --out FILE", window as "--window BYTES", cut_before as "--cut-before WORD"
+  out as "-o --out FILE",
+  window as "--window BYTES",
+  cut_before as "--cut-before WORD",
+  block as "--block BYTES"
 }
 
 Expand is cli.Cli { out as "-o --out FILE", part as "--part K" }
@@ -165,7 +169,8 @@ fn pack(file: cli.FileOrDash, options: Pack) {
   claim before io.save_or_print(_, _) { codec.pack returned _ }
   claim if succeeds { write_packed returned _ }
 
-  packed = codec.pack(read_input(file, options.out.path()), options.depth, options.window)
+  unfilled = codec.pack(read_input(file, options.out.path()), options.depth, options.window)
+  packed = codec.fill(unfilled, options.block, options.window)
   shares_stream = is_standard_output(options.out)
   write_packed(options.out.path(), packed)
 
@@ -186,7 +191,8 @@ fn pack_in_parts(file: cli.FileOrDash, options: Pack, window: Size) {
   if is_standard_output(options.out) { fail PartsToStandardOutput {} }
 
   words = options.cut_before.map(word => system.raw_name_bytes(word))
-  packed = split.pack(read_input(file, none), options.depth, window, words)
+  unfilled = split.pack(read_input(file, none), options.depth, window, words)
+  packed = unfilled.map(part => codec.fill(part, options.block, window))
   for number in 1..=packed.size {
     path = part_path(options.out.path(), number)
     if would_overwrite(path, file) { fail OutputIsInput {} }
@@ -281,6 +287,10 @@ fn main() -> u8 {
       codec.TooLarge(over) => io.report(
         1,
         "roverloop: it packs into {over.size} bytes, but the window holds {over.window}",
+      )
+      codec.NoRoomForFiller(over) => io.report(
+        1,
+        "roverloop: {over.size} bytes fill out to {over.filled}, but the window holds {over.window}",
       )
       cuts.TooManyParts(_) => io.report(1, "roverloop: the plan needs more than {max_parts} parts")
       split.Stuck(stuck) => io.report(

@@ -226,9 +226,9 @@ fn sites(exposure: Int = 200) -> List<Text> {
   ]
 }
 
-fn pack_day(name: Str, exposure: Int = 200) -> CommandResult {
+fn pack_day(name: Str, exposure: Int = 200, options: Str = "--window 92") -> CommandResult {
   write_file("{name}.txt", "# sol 12\n{sites(exposure).join("\n")}")
-  run_command("pack {name}.txt -o {name}.bin --window 92 --split --cut-before DRIVE")
+  run_command("pack {name}.txt -o {name}.bin {options} --split --cut-before DRIVE")
 }
 
 const day_outline = """
@@ -346,5 +346,109 @@ test "a part that can't be written leaves the others as they were" with scenario
     write_file(others[0], "earlier")
     expect pack_day("day") == refusal(2, "\"./day.bin.{blocked}\": it's a folder")
     expect read_file(others[0]) == "earlier" and read_file_bytes(others[1]) is none
+  })
+}
+
+// Four rows of eight frames, one of which has a longer exposure. It packs into 72 bytes.
+fn small_panorama() -> Text {
+  List
+    .filled_by(32, n => {
+      tilt = if n % 8 == 0 { "TILT {n / 8 * 5 - 10}\n" } else { "" }
+      "{tilt}TURN {n % 8 * 6}\nEXPOSE {if n == 11 { 450 } else { 120 }}\nPAUSE 2.5\n"
+    })
+    .join("")
+}
+
+const small_loops = """
+  for i = 0 to 3:
+    TILT \{-10 + 5i}
+    for j = 0 to 7:
+      TURN \{0 + 6j}
+      EXPOSE 120
+      PAUSE 2.5
+  except at i = 1, command 12: use EXPOSE 450
+
+  """
+
+test "a plan is filled out to whole blocks, and only its heading shows it" with scenarios {
+  with_tool(() => {
+    (block, size) = each((32, 96), (73, 73), (71, 142), (4096, 4096), (1, 72), (8, 72), (72, 72))
+    write_file("plan", small_panorama())
+    shown = CommandResult {
+      stdout: "# 100 commands in {size.with_commas()} bytes, with loops 2 deep\n{small_loops}",
+    }
+
+    expect run_command("pack plan -o packed --block {block}") == shown
+    expect packed_file().size == size
+    expect size > 72 or packed_file() == codec.pack(small_panorama(), 4)
+    expect run_command("outline packed") == shown
+    expect run_command("expand packed") == CommandResult { stdout: small_panorama() }
+  })
+}
+
+test "a block is from 1 to 4,096 bytes" with scenarios {
+  with_tool(() => {
+    block = each("4097", "0", "-1", "1.5", "x", "")
+    ran = run_command("pack - -o packed --block {block}", input: "TURN 1\n")
+    expect ran.exit_code == 2 and ran.stdout == "" and ran.stderr.contains("--block")
+    expect read_file_bytes("packed") is none
+  })
+}
+
+// The day's outline, with other sizes for its parts of 91, 92 and 85 bytes.
+fn day_outline_with(sizes: [Int]) -> Text {
+  day_outline
+    .replace("in 85", "in {sizes[2]}")
+    .replace("in 92", "in {sizes[1]}")
+    .replace("in 91", "in {sizes[0]}")
+}
+
+test "a part that's packed for another station runs with the earlier ones" with scenarios {
+  with_tool(() => {
+    for (name, block, sizes) in [("day", 32, [96, 96, 96]), ("moved", 4, [92, 92, 88])] {
+      expect pack_day(name, options: "--window 96 --block {block}")
+        == CommandResult { stdout: day_outline_with(sizes) }
+      for i, size in sizes { expect read_file_bytes("{name}.bin.{i + 1}")?.size == size }
+    }
+
+    expect pack_day("plain", options: "--window 96").exit_code == 0
+    expect read_file_bytes("plain.bin.2") == read_file_bytes("moved.bin.2")
+    expect run_command("expand moved.bin.3 {each("day", "plain")}.bin.1 moved.bin.2")
+      == CommandResult { stdout: sites().join("") }
+    expect run_command("expand day.bin.1 day.bin.2 moved.bin.2 day.bin.3")
+      == refusal(1, "part 2 is given twice")
+  })
+}
+
+test "a plan that fits whole is filled too, and is the same part in any block size" with scenarios {
+  with_tool(() => {
+    expect run_command("pack sweep -o one --window 64 --split --block 32").exit_code == 0
+    expect read_file_bytes("one.1")?.size == 64
+    expect run_command("pack sweep -o packed {each("", "--block 7")}").exit_code == 0
+    expect run_command("expand one.1 packed") == refusal(1, "part 1 is given twice")
+  })
+}
+
+test "a file isn't written if its filler would overrun the window" with scenarios {
+  with_tool(() => {
+    write_file("packed", "earlier")
+    output = each("-o packed", "-o packed --split", "-o /dev/stdout")
+    expect run_command("pack sweep {output} --window 63 --block 32")
+      == refusal(1, "48 bytes fill out to 64, but the window holds 63")
+    expect read_file("packed") == "earlier" and read_file_bytes("packed.1") is none
+    expect run_command("pack sweep -o packed --window 64 --block 32").exit_code == 0
+  })
+}
+
+test "no part is written if a later one's filler would overrun the window" with scenarios {
+  with_tool(() => {
+    write_file("day.bin.1", "earlier")
+    expect pack_day("day", options: "--window 92 --block 7")
+      == refusal(1, "92 bytes fill out to 98, but the window holds 92")
+    expect read_file("day.bin.1") == "earlier" and read_file_bytes("day.bin.3") is none
+
+    // The window needn't be a whole number of blocks, so long as each part fits.
+    expect pack_day("day", options: "--window 95 --block 4")
+      == CommandResult { stdout: day_outline_with([92, 92, 88]) }
   })
 }

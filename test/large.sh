@@ -29,6 +29,11 @@ awk 'BEGIN {
 }' > commands
 round_trip 800
 
+# The same, filled out to the largest block.
+"$PROGRAM" pack commands -o filled --block 4096 > outline
+[ "$(wc -c < filled)" -eq 4096 ]
+"$PROGRAM" expand filled | cmp - commands
+
 # Writes a hundred panoramas. $1 to $3 are formulas in p for the rows, the frames in a row and the
 # azimuth's step, and $4 follows each panorama.
 hundred_panoramas() {

@@ -32,6 +32,12 @@ ln -s /dev/stdout uplink
 expect_exit 0 "$PROGRAM" pack commands -o uplink
 cmp packed out
 
+# Those bytes are filled out to whole blocks as a file's are.
+"$PROGRAM" pack commands -o /dev/stdout --block 4096 | cat > filled
+[ "$(wc -c < filled)" -eq 4096 ]
+expect_exit 0 "$PROGRAM" expand filled
+cmp commands out
+
 # The input is safe from being overwritten when it's given on standard input too.
 cp commands original
 expect_exit 2 "$PROGRAM" pack - -o commands < commands
