@@ -52,8 +52,32 @@ pub fn pack(text: [u8], stack_depth: Depth, window: Size? = none) -> List<u8> {
   file
 }
 
+// `filled` is `file` in whole blocks, with less than one block of filler. It has the same label and
+// the same program, so it gives the same commands, and its loops save as much.
+pub spec fn is_filled(filled: [u8], file: [u8], block: BlockSize) -> Bool {
+  filled.size % block == 0
+    and file.size <= filled.size < file.size + block
+    and if file.size % block == 0 { filled == file }
+    and if packet.open(file) returns fields {
+      packet.open(filled) returns same and identical(same, fields)
+    }
+    and if audit.savings(file) returns savings {
+      audit.savings(filled) returns same and same == savings
+    }
+    and every depth: Depth {
+      if expansion(file, depth) returns given {
+        expansion(filled, depth) returns same and same == given
+      }
+    }
+}
+
 // Fills a file or a part out to whole blocks. The window has to hold the filler too.
 pub fn fill(file: [u8], block: BlockSize, window: Size?) -> List<u8> {
+  claim if succeeds { is_filled(result, file, block) }
+
+  // It refuses exactly when the next multiple of the block is too large for the window.
+  claim fails == (window is some(limit) and file.size.round_up(block) > limit)
+
   filled = packet.with_filler(file, block)
   if window is some(limit) and filled.size > limit {
     fail NoRoomForFiller { size: file.size, filled: filled.size, window: limit }

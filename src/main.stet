@@ -69,8 +69,18 @@ claim before write_packed(out, packed) {
   }
 }
 
+// It's the file that packing gave, filled out to the stated block size.
+claim before write_packed(_, packed) {
+  any cli.read<Options>(_, _, _, _, _) returned options {
+    options.action is :pack(_, stated) and any codec.pack(_, depth, _) returned file {
+      depth == stated.depth and codec.is_filled(packed, file, stated.block)
+    }
+  }
+}
+
 // Parts go only where the command line says, and each fits the stated window. They're what
-// splitting gave for the plan that was read, with the stated depth and cuts.
+// splitting gave for the plan that was read, with the stated depth and cuts, and then filled out to
+// the stated block size.
 claim before write_parts(out, packed) {
   any cli.read<Options>(_, _, _, _, _) returned options {
     options.action is :pack(_, stated)
@@ -79,7 +89,8 @@ claim before write_parts(out, packed) {
       and stated.window is some(limit)
       and packed.all(part => part.size <= limit)
       and any split.pack(plan, depth, window, words) returned files {
-        files == packed
+        files.size == packed.size
+          and every i in 0..files.size { codec.is_filled(packed[i], files[i], stated.block) }
           and depth == stated.depth
           and window == limit
           and words == stated.cut_before.map(word => system.raw_name_bytes(word))

@@ -72,6 +72,14 @@ pub fn with_label(file: [u8], label: Label) -> List<u8> {
 pub fn with_filler(file: [u8], block: BlockSize) -> List<u8> {
   require file.size >= checksum_size
 
+  claim result.size % block == 0 and file.size <= result.size < file.size + block
+  claim if file.size % block == 0 { result == file }
+
+  // The label, the depth, the forms and the program are all as they were.
+  claim if open(file) returns unfilled {
+    open(result) returns filled and identical(filled, unfilled)
+  }
+
   if file.size % block == 0 { return file }
 
   var out = List.filled(file.size.round_up(block) - file.size, filler)
@@ -82,6 +90,9 @@ pub fn with_filler(file: [u8], block: BlockSize) -> List<u8> {
 
 // Returns what follows the filler that a file may begin with.
 pub fn after_filler(file: [u8]) -> [u8] {
+  claim file.ends_with(result) and result.first() != 0xb0
+  claim every i in 0..file.size - result.size { file[i] == 0xb0 }
+
   file[file.find_where(byte => byte != filler) else file.size..]
 }
 
