@@ -36,6 +36,7 @@ Packing it writes the bytes for the uplink, and prints their outline:
 |-|-|
 | `pack FILE -o OUT [--depth N] [--window BYTES]` | Packs the commands, and prints the outline. If they don't fit the window, it writes nothing |
 | `pack FILE -o OUT --window BYTES --split [--cut-before WORD]...` | Packs them into parts that each fit the window, and prints each one's outline |
+| `pack ... --block BYTES` | Fills the file, or each part, out to whole radio blocks |
 | `expand FILE... [-o OUT] [--depth N] [--part K]` | Prints the commands, using the onboard expander |
 | `outline FILE` | Prints the outline of a packed file or a part |
 
@@ -87,6 +88,22 @@ parts from an earlier split aren't removed either. `expand` refuses both mixes.
 `expand` takes the parts in any order and under any names. Before it prints anything, it refuses a
 file that's damaged or too deep, then files that don't belong to one split, then a part that's given
 twice, and then one that's missing. `--part K` needs only parts 1 to K.
+
+## Filling out to radio blocks
+
+    $ ./roverloop pack panorama.txt -o panorama.bin --block 32 | grep '^#'
+    # 2,172 commands in 96 bytes, with loops 2 deep
+
+`--block` is from 1 to 4,096. Each file or part is filled out to the next multiple of it, and one
+that's already a multiple is left as it is. Filling comes last, so it changes no loop and no cut, and
+the outline differs only in its heading's size. Elsewhere on this page, sizes are before any filler.
+
+`expand` and `outline` need no option to read a filled file. If a pass moves to another station, pack
+again with its block size and the other options as they were, and the new part runs with the earlier
+ones. The same part in two block sizes counts as given twice.
+
+The window has to hold the filler too. If any file would then be too large, `pack` exits with 1 and
+writes nothing. That can't happen if `--window` is a whole number of blocks.
 
 ## How it finds loops
 
@@ -150,14 +167,18 @@ Proved:
 - No part is larger than the window, there are at most 255, and no two neighbors would fit as one. A
   later part begins only with a word that was allowed. A plan that fits whole is the file that it
   would be unsplit, and a split saves no file but its parts.
+- Each file or part that `pack` hands over to be saved is a whole number of the stated blocks, with
+  less than one block of filler, and fits the window with it. It has the label and the loops that it
+  would have unfilled, and gives the same commands. One that needs no filler keeps its bytes. Filling
+  refuses only a file that would then be too large for the window.
 - `expand` runs nothing until each file's checksum and depth have been checked. It accepts the
   labels exactly when they're from one split, none is repeated and none that's needed is missing.
   Then it runs the parts in order, each once, or just the one that was asked for. Giving each split
   its own id, and each part its number, is only tested.
 - `pack` and `expand` use the inputs, the output, the depth, the window, the cuts and the part that
   the command line states. The bytes that `pack` hands over to be saved have passed the checks
-  below, and the outline is made from those same bytes. Parsing the command line, and the lines that
-  save the bytes and print the outline, are only tested.
+  below, before any filler was added, and the outline is made from the bytes that are saved. Parsing
+  the command line, and the lines that save the bytes and print the outline, are only tested.
 
 Checked on every `pack`, with a proof that the check can't be skipped. If either fails, the program
 panics and writes nothing:
@@ -186,6 +207,8 @@ Only tested:
   several panoramas, and four plans of a hundred (test/large.sh), take no more than one nest for each.
 - A part is what its commands alone would pack into, with a label. A stuck split names the right
   line, a refusal changes no file, and `expand` gives the first of its reasons.
+- Filler changes only the size in an outline's heading. A file whose filler was changed, lost or added
+  on the way is refused.
 - Drawn panoramas, and two plans of a hundred (test/split.sh), take no more parts than filling each
   with whole panoramas.
 - On drawn plans with changed or lost commands, or with rounded or wrapped angles, the second pass
