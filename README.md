@@ -155,30 +155,37 @@ Proved:
 - The commands that are read from a text are exactly its lines, less what **Input** above says is
   dropped. From a text with no `#` and no byte order mark, nothing but blanks is lost.
 - A plan with a zero byte is refused, and no packed file is written. Without a window, packing
-  refuses no other plan.
+  refuses no other plan, though it panics if one of the checks below fails.
 - No file can make the onboard side panic, use the heap, or use more frames than the stated depth,
   and each of its steps ends. A forged file can still ask for more steps than anyone could wait for.
-- No file can make expanding or outlining it panic, unless memory runs out. This leaves out the
-  stack that the outline needs, which recurses once for each of at most eight levels of loop.
+- No file can cause a panic while its commands or its outline are worked out, unless memory runs
+  out, or the stack can't hold an outline's eight levels. That `expand` doesn't panic earlier, while
+  it checks its files and puts them in order, is only tested.
 - The expander takes no step through a file whose CRC-32 is wrong, or whose header says that it
   needs a deeper stack than the stated one.
 - Packing never gives a file that's larger than the window, or larger than `--depth 0` would give.
   The output isn't touched unless packing has succeeded.
-- No part is larger than the window, there are at most 255, and no two neighbors would fit as one. A
-  later part begins only with a word that was allowed. A plan that fits whole is the file that it
-  would be unsplit, and a split saves no file but its parts.
-- Each file or part that `pack` hands over to be saved is a whole number of the stated blocks, with
-  less than one block of filler, and fits the window with it. It has the label and the loops that it
-  would have unfilled, and gives the same commands. One that needs no filler keeps its bytes. Filling
-  refuses only a file that would then be too large for the window.
+- No part is larger than the window, and there are at most 255. A later part begins only with a word
+  that was allowed. A plan that fits whole is the file that it would be unsplit, and a split saves no
+  file but its parts.
+- No two neighboring parts would fit as one, by the splitter's own measure of what fits. That this
+  measure doesn't overstate a part's size is only tested.
+- With `--block`, each file or part is a whole number of blocks, has less than one block of filler,
+  and still fits the window. It has the label and the loops that it would have unfilled, and gives
+  the same commands. One that needs no filler keeps its bytes.
 - `expand` runs nothing until each file's checksum and depth have been checked. It accepts the
   labels exactly when they're from one split, none is repeated and none that's needed is missing.
   Then it runs the parts in order, each once, or just the one that was asked for. Giving each split
   its own id, and each part its number, is only tested.
-- `pack` and `expand` use the inputs, the output, the depth, the window, the cuts and the part that
-  the command line states. The bytes that `pack` hands over to be saved have passed the checks
-  below, before any filler was added, and the outline is made from the bytes that are saved. Parsing
-  the command line, and the lines that save the bytes and print the outline, are only tested.
+- `pack` and `expand` keep to the inputs, the output, the depth, the window, the cuts and the part
+  that the command line states. What `pack` saves has passed the checks below, before any filler was
+  added. Any outline that it prints is made from the bytes that it saves.
+
+The proofs leave two things to the tests:
+- Making good use of the window. No proof says that a plan that could fit, whole or in parts, is
+  accepted, or that it gets the fewest parts.
+- Parsing the command line, saving and printing. No proof says that every part reaches the disk, or
+  that every outline and every command is printed.
 
 Checked on every `pack`, with a proof that the check can't be skipped. If either fails, the program
 panics and writes nothing:
