@@ -78,3 +78,72 @@ in `PAUSE 2` in the first row and `PAUSE 3` in the second.
 - Only forged files, with a correct checksum, can do these: a part of 29 bytes keeps `expand` busy
   with no output (I stopped it after 10 seconds, and it asks for 2^62 commands), and a malformed
   unsplit file gives its first commands before it's refused.
+
+## 2027-01-07, a second review, at d138d48
+
+I looked where the first didn't: other ways to take a panorama, and the machine around the program.
+I compared some 6,000 drawn plans with files made by hand, in 14 styles such as stereo, relative
+turns, filter passes and snaking rows, and some with one exception. I tried clock times, aligned
+columns and computed angles, some 270 splits, rules 12 and 13 from outside on 373 parts, odd file
+names and options, closed streams, signals during a save, and plans of a million commands. Nothing
+panicked, and every plan that packed came back exactly. Both bugs are sizes that rule 9 rules out.
+
+### Bugs, worst first
+
+**5. One panorama with 11 filters in each frame packs to nearly twice its nest.**
+
+    awk 'BEGIN { for (i = 0; i < 5; i++) for (j = 0; j < 13; j++) { print "POINT az=" 6*j " el=" 5*i
+      for (k = 0; k < 11; k++)
+        printf "FILTER %c\nEXPOSE %d\nSAVE img_%05d\n", 65 + k, 20 + k*k*k%97, n++ } }' > filters.txt
+    ./roverloop pack filters.txt -o filters.bin --window 300
+
+It has no exceptions, and its nest takes 278 bytes, in a file that I made by hand and that expands to
+the plan. So by rule 9 it should fit. But "it packs into 535 bytes" and is refused. With no window,
+the outline has three `except` lines, and loops of 12, 15 and 11 turns for rows of 13 frames. Of 105
+such grids, of 2 to 8 rows and 6 to 20 frames, 20 were too large, and none was with 10 filters. So
+were 19 of 20 drawn plans of eight such panoramas, the worst with 2,236 bytes for 1,225, and 80
+`except` lines. README.md does say that a frame of over 32 commands is "left to the first pass", but
+that isn't one of the three corners that the owner accepted (NOTES.md at aff8fd7 lists them).
+
+**6. Panoramas whose rows go back and forth fold well alone, and badly in one plan.**
+
+    awk 'BEGIN { for (p = 0; p < 2; p++) { w = p ? 30 : 12
+      for (i = 0; i < 6; i++) for (j = 0; j < w; j++)
+        printf "POINT az=%d el=%d\nEXPOSE %d\nSAVE img_%05d\n",
+          (3 + p) * (i%2 ? w - 1 - j : j), 5*i, 100 + 50*p, n++ } }' > snake.txt
+    ./roverloop pack snake.txt -o snake.bin --window 140
+
+Neither has an exception, and alone they pack into 91 and 94 bytes. One nest for each, a loop over
+pairs of rows, takes 133 bytes, in a file that I made by hand and that expands to the plan. So by
+rule 9 it should fit. But "it packs into 186 bytes" and is refused. With no window, the first panorama
+is in pieces that begin in mid-frame. It happened to 13 of 60 drawn plans of three such panoramas, 29
+of 60 plans of six, and none of 60 single ones. A hundred took 6,194 bytes for 4,494. Two of 12
+splits of ten took a part more than their whole nests would. README.md's "one inner loop" may mean to
+leave these out, but they aren't one of the three corners either.
+
+### For the owner to decide
+
+- Leaving out a single frame can cost 60 bytes more than its patch. This packs into 151 bytes, and
+  by hand into 91, with one `except` line. Of 300 such plans of 4 to 12 rows, 33 were over by more than
+  10 bytes. You wanted no slower search for missing commands, but README.md warns only of several.
+
+      awk 'BEGIN { for (i = 0; i < 8; i++) for (j = 0; j < 28; j++) if (i != 2 || j != 25)
+        printf "POINT az=%d el=%d\nEXPOSE 120\nSAVE img_%05d\nPAUSE 2\n", 6*j, 5*i - 30, 28*i + j }' > gap.txt
+
+- After a split to day.bin, packing an edited plan to day.bin without `--split` leaves the old parts,
+  and `expand day.bin.*` gives the old plan with exit code 0. Unlike the leftovers that you accepted,
+  these are a whole set, so nothing refuses them. Should `pack` warn?
+- Splitting can take minutes on an ordinary panorama. One of 40 rows of 120 frames, aimed by unit
+  vectors as in `POINT 0.995 0.104 0.025`, packs in 2 seconds, and took over 3 minutes to split at
+  `--window 256`. README.md warns of this for "noise". And two drawn plans of a hundred panoramas, one
+  with snaking rows and one with a pass for each filter, took 101 and 72 seconds, where you asked for
+  a minute.
+- Numbers in aligned columns don't step past a change of width or sign. A panorama of 12 rows of 60
+  frames takes 509 bytes with `POINT %6.1f %6.1f`, and 50 with `POINT %.1f %.1f`. `%+d` and `%04d`
+  cost bytes too, where the angles cross zero. README.md doesn't tell planners to avoid these.
+- With `ulimit -n 256`, a split into 125 parts or more fails with "too many files are open", and exit
+  code 2. It writes nothing.
+- A deeper stack can give a larger file, and so a refusal. A plan that tracks a moving target took
+  3,676 bytes at `--depth 2`, and 4,025 at the default of 4.
+- `--split -o passes/`, where that's a folder, exits with 0 and writes the hidden files `passes/.1`,
+  `passes/.2` and so on.
