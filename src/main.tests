@@ -452,3 +452,32 @@ test "no part is written if a later one's filler would overrun the window" with 
       == CommandResult { stdout: day_outline_with([92, 92, 88]) }
   })
 }
+
+test "a comment stays a comment when plans with byte order marks are joined" with scenarios {
+  with_tool(() => {
+    second = "\u{feff}# DRIVE 50\nTURN 2\n\u{feff}\u{feff}  PAUSE 3\n \u{feff}\n"
+    write_file("day", "\u{feff}# sol 1\nTURN 1\n{second}")
+    expect run_command("pack day -o packed") == CommandResult {
+      stdout: "# 3 commands in 33 bytes, with no loops\nTURN 1\nTURN 2\nPAUSE 3\n",
+    }
+
+    expect run_command("expand packed").stdout == "TURN 1\nTURN 2\nPAUSE 3\n"
+  })
+}
+
+test "invisible characters stay in their commands, and the outline shows them" with scenarios {
+  with_tool(() => {
+    pasted = "DRIVE 1\u{200b}0\nSAVE pano\u{ad}rama_café\nTILT\u{a0}45°\n"
+      + "\u{2060}# PAUSE 2\nTURN 1\u{feff}# DRIVE 50\n"
+    write_file("pasted", pasted)
+    expect run_command("pack pasted -o packed").stdout.lines() == [
+      "# 5 commands in 106 bytes, with no loops",
+      `DRIVE 1\xe2\x80\x8b0`,
+      `SAVE pano\xc2\xadrama_café`,
+      `TILT\xc2\xa045°`,
+      `\xe2\x81\xa0# PAUSE 2`,
+      `TURN 1\xef\xbb\xbf# DRIVE 50`,
+    ]
+    expect run_command("expand packed").stdout == pasted
+  })
+}
