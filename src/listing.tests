@@ -40,6 +40,23 @@ test "no mix of line ends hides a command or joins two" (lines: List<(PlanLine, 
   expect command_lines(text) == commands
 }
 
+table Indent | text: Str {
+  space      | " "
+  tab        | "\t"
+  form_feed  | "\u{c}"
+  mark       | "\u{feff}"
+}
+
+test "an indent changes no command and no line number" (lines: List<(List<Indent>, PlanLine)>) {
+  plain = lines.map(((_, line)) => line.text).join("\n")
+  indented = lines.map(((indent, line)) => indent.map(each => each.text).join("") + line.text)
+  text = indented.join("\n")
+  expect command_lines(text) == command_lines(plain)
+  for command in 0..command_lines(plain).size {
+    expect line_number(text, command) == line_number(plain, command)
+  }
+}
+
 test "the numbers in a line are its arguments" {
   expect arguments_of("TURN az=12.5 el=-3") == [125, -3]
   expect arguments_of("CAM2 L3 tile-007.img") == [3, 7]

@@ -1,4 +1,5 @@
 import random
+import unicode
 import ./codec
 import ./model
 import ./planner
@@ -47,8 +48,37 @@ test "control characters don't reach the terminal" {
   expect outline_of([8], depth: 0) == "# 1 command in 48 bytes, with no loops\nSAY \\x1b[m\n"
 }
 
+// Whether a planner would see nothing, or only what looks like a space. The ranges are Unicode's
+// Default_Ignorable_Code_Point, and U+2800 is the blank in Braille.
+fn is_unseen(char: Char) -> Bool {
+  is_ignorable = Int(char) is 0xad | 0x34f | 0x61c | 0x115f..=0x1160 | 0x17b4..=0x17b5
+    | 0x180b..=0x180f | 0x200b..=0x200f | 0x202a..=0x202e | 0x2060..=0x206f | 0x3164
+    | 0xfe00..=0xfe0f | 0xfeff | 0xffa0 | 0xfff0..=0xfff8 | 0x1bca0..=0x1bca3 | 0x1d173..=0x1d17a
+    | 0xe0000..=0xe0fff
+  is_blank = unicode.category(char).label is "Zs" | "Zl" | "Zp" or char == '\u{2800}'
+  is_ignorable or (is_blank and char != ' ') or char.is_unsafe_to_print()
+}
+
+test "every character is shown as itself if it can be seen, and otherwise in hex" {
+  set_time_limit(120s)
+  for code in 0..=0x10ffff {
+    char = Char.of(u32(code)) else continue
+    if char is '\t' | '\\' | '\{' | '*' { continue }
+    text = "{char}"
+    hex = if is_unseen(char) { text.bytes.map(byte => "\\x{Int(byte).hex(2)}") } else { [text] }
+    expect escaped(text, begins_command: false) == hex.join("").bytes
+  }
+}
+
 // The outline of a packed text, without its heading.
 fn shown(text: [u8]) -> Text { describe(codec.pack(text, 4)).lines()[1..].join("\n") }
+
+test "a comment that an earlier release packed as a command still expands, and is shown in hex" {
+  spellings = "A\n\u{feff}# B\n"
+  file = concat([[0xb1, 0, 2, 0, 0, 9], spellings, [2, 4, 0x92, 0xd7, 0xfa, 0x09]])
+  expect codec.expansion(file, 0) == spellings.bytes
+  expect describe(file).lines()[1..] == ["A", `\xef\xbb\xbf# B`]
+}
 
 test "a command's own text isn't shown as notation, or as another command" {
   shots = "SHOT 100\n".repeat(9)
@@ -83,7 +113,7 @@ fn expect_truthful(file: [u8], depth: Depth) {
   text = describe(file)
   lines = text.lines()
   expect planner.read_outline(lines[1..]) == commands
-  expect lines.all(line => not line.char_list().any(c => c.is_unsafe_to_print()))
+  expect lines.all(line => not line.char_list().any(c => is_unseen(c)))
 
   numbers = lines[0].replace(",", "").words().filter_map(word => word.to_int())
   expect numbers[..2] == [commands.size, file.size] and (numbers.get(2) else 0) == depth
@@ -99,7 +129,7 @@ test "the outline of any program says what the expander does" (seed: u64) {
 // Text that could be taken for notation or an indent, or that a terminal can't show.
 fn random_piece(edit rng: random.Rng) -> List<u8> {
   words = "for i = |for\tj = |except at i = | to |:|\{|}|*|\\|xff|A| |\t|\u{a0}|é|\u{202e}|\u{1b}"
-  choices = words.split('|').list()
+  choices = "{words}|\u{feff}|\u{200b}|\u{ad}|\u{3000}|\u{e0041}".split('|').map(word => Text(word))
   var piece = List<u8>()
   for _ in 0..rng.between(1, 3) {
     piece.extend(choices[rng.below(choices.size)])

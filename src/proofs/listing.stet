@@ -38,6 +38,16 @@ pub proof fn a_command_is_kept(before: [u8], opening: u8, command: [u8], closing
   among_both(lines_in(unmarked) + [command], lines_in(after))
 }
 
+// Putting two plans in one file gives the commands of each. So no comment turns into a command.
+pub proof fn plans_can_be_joined(first: [u8], line_end: u8, second: [u8]) {
+  require line_end is '\n' | '\r'
+
+  claim commands_in(first + [line_end] + second) == commands_in(first) + commands_in(second)
+
+  lines_around(first, line_end, second)
+  among_both(lines_in(first), lines_in(second))
+}
+
 proof fn lines_around(before: [u8], line_end: u8, after: [u8]) {
   require line_end is '\n' | '\r'
   decreases before.size
