@@ -4,13 +4,13 @@
 - What should `--block` do when the filler takes a file past `--window`? Rule 6 forbids that file, and the cuts have to be those without `--block`, so `pack` exits with 1 and writes nothing. It can't happen if the window is a whole number of blocks.
 
 ## Rules that must always hold
-1. The rover runs exactly the commands that I wrote, with the same arguments, in the same order.
+1. The rover runs exactly the commands that I wrote, with the same arguments, in the same order, and none of my comment lines.
 2. A loop is used only when it and its patches are smaller than the commands that they replace.
 3. Loops never nest deeper than the depth that I stated for the expander.
 4. The expander works in a small fixed space, and no file can crash it.
 5. A file that was damaged on the way is refused before any of its commands is run.
 6. I'm never given a file or a part that's too large for the window that I stated.
-7. The outline that I sign off says what the rover will do.
+7. The outline that I sign off says what the rover will do, and hides no character.
 8. A plan with a zero byte is refused, and nothing is written.
 9. Before any filler, panoramas with no exceptions, put in one plan, pack no larger than one nest for each, apart from the three corners that README.md gives as limits.
 10. Parts never run with one missing, repeated, out of order or from another split.
@@ -34,7 +34,8 @@
 - Only the first 32 numbers of a line can step, and only those of up to 18 digits. Others are kept exactly, as text.
 - A line ends at LF, CR LF or a lone CR, even in a comment. `expand` always ends its lines with LF.
 - Only `pack` refuses a zero byte. An older packed file whose commands have one expands and outlines.
-- A `#` after the start of a line is part of the command.
+- A `#` after the start of a line is part of the command, even if only an invisible character or a no-break space comes before it.
+- The outline counts U+2800, the empty Braille cell, as a blank, and so writes it in hex.
 - A number that's padded unlike most in the same argument, or has far more places, is stored as a different command, so it takes a patch.
 - If `pack` can't print the outline, it fails, but the packed file or the parts have been written by then.
 - A loop that would only break even isn't used.

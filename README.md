@@ -47,7 +47,8 @@ command line, a plan with a zero byte, or a file that can't be read or written.
 
 **Input.** Each line is one command, and its decimal numbers are its arguments, as in
 `POINT az=12.5 el=-3` or `SAVE img_0042`. Numbers keep their spelling. Blank lines, lines that begin
-with `#`, blanks at either end of a line, and a byte order mark at the start are dropped.
+with `#`, and blanks at either end of a line are dropped. So are byte order marks before or among the
+blanks that begin any line, so plans that were saved with them can be joined.
 
 A plan can't have a zero byte, even in a comment, so one that's saved as UTF-16 is refused: save it
 as UTF-8. Every other byte is taken as it is, such as a Latin-1 degree sign.
@@ -60,7 +61,9 @@ that number is too long to show the padding, the formula ends with an example, a
 `{12 - i, padded like 00}`.
 
 A backslash marks a command's own `{`, `*` or `\`, and a `for` or `except` that begins it. A byte that
-can't be shown is written in hex, as in `\xb0`, and a tab is shown as a space.
+can't be shown is written in hex, as in `\xb0`. So are the bytes of each character that Unicode lists
+as default ignorable, such as a zero-width space, and of each blank but a space or a tab. A tab is
+shown as a space.
 
 [FORMAT.md](FORMAT.md) describes the packed bytes. The onboard side is `packet.open`,
 src/decoder.stet and src/expander.stet. Its whole state is eight stack frames and one command.
@@ -153,7 +156,8 @@ can take several minutes.
 
 Proved:
 - The commands that are read from a text are exactly its lines, less what **Input** above says is
-  dropped. From a text with no `#` and no byte order mark, nothing but blanks is lost.
+  dropped. From a text with no `#` and no byte order mark, nothing but blanks is lost. Two texts
+  that are joined by a line end give the commands of the first, and then those of the second.
 - A plan with a zero byte is refused, and no packed file is written. Without a window, packing
   refuses no other plan, though it panics if one of the checks below fails.
 - No file can make the onboard side panic, use the heap, or use more frames than the stated depth,
@@ -204,7 +208,8 @@ Only tested:
   commands come back, that each loop saves bytes and that the depth is kept.
 - The outline says what the rover will do. A separate reader follows its formulas and `except` lines
   as a planner would, for random programs and panoramas, and has to get the expander's commands and
-  the heading's counts. Every byte has to match, except that a tab counts as a space.
+  the heading's counts. Every byte has to match, except that a tab counts as a space. Each character
+  of Unicode is tried, and has to be in hex if it's invisible, and otherwise as it is.
 - Dynamic programming finds the cheapest plan at the prices that it's given, by comparison with
   trying every plan.
 - How small the result is (src/sizes.tests). A fixed set of panoramas packs as small as when folded

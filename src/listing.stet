@@ -20,43 +20,58 @@ const byte_order_mark: [u8; 3] = [0xef, 0xbb, 0xbf]
 const hole: u8 = '\n'
 
 // The commands that a planner's text holds, as README.md defines them.
-pub spec fn commands_in(text: [u8]) -> List<List<u8>> {
-  unmarked = if text.starts_with([0xef, 0xbb, 0xbf]) { text[3..] } else { text }
-  commands_among(lines_in(unmarked))
-}
+pub spec fn commands_in(text: [u8]) -> List<List<u8>> { commands_among(lines_in(text)) }
 
 // CR LF counts as two line ends, but the empty line between them is no command.
 spec fn lines_in(text: [u8]) -> List<List<u8>> { text.split_where(byte => byte is '\n' | '\r') }
 
 spec fn commands_among(lines: [List<u8>]) -> List<List<u8>> {
-  lines.map(line => line.trim()).filter(line => line.size > 0 and line[0] != '#')
+  lines.map(line => content_of(line)).filter(line => line.size > 0 and line[0] != '#')
+}
+
+// A line without the blanks at its ends, or the byte order marks among those that begin it.
+spec fn content_of(line: [u8]) -> [u8] {
+  decreases line.size
+
+  rest = line.trim()
+  if rest.starts_with([0xef, 0xbb, 0xbf]) { content_of(rest[3..]) } else { rest }
 }
 
 // Returns the lines that hold commands, without the blanks around them.
 pub fn command_lines(text: [u8]) -> List<[u8]> {
   claim result == commands_in(text)
 
-  unmarked = text.strip_prefix(byte_order_mark) else text
-  parts = unmarked.split_where(byte => byte is '\n' | '\r')
+  parts = text.split_where(byte => byte is '\n' | '\r')
   var lines = List<[u8]>()
   for at, untrimmed in parts {
     invariant lines == commands_among(parts[..at])
 
-    line = untrimmed.trim()
+    line = trimmed(untrimmed)
     if is_command(line) { lines.push(line) }
   }
 
   lines
 }
 
-fn is_command(trimmed: [u8]) -> Bool { not trimmed.is_empty() and trimmed[0] != '#' }
+// Any line may have been the first of a file, so any may begin with a byte order mark.
+fn trimmed(line: [u8]) -> [u8] {
+  claim result == content_of(line)
+
+  var rest = line
+  loop {
+    invariant content_of(rest) == content_of(line)
+
+    rest = rest.trim().strip_prefix(byte_order_mark) else return rest.trim()
+  }
+}
+
+fn is_command(content: [u8]) -> Bool { not content.is_empty() and content[0] != '#' }
 
 // Returns the number that an editor shows for the line of a command, given its index.
 pub fn line_number(text: [u8], command: Size) -> Int {
-  unmarked = (text.strip_prefix(byte_order_mark) else text).replace("\r\n", "\n")
   var passed = 0
-  for at, line in unmarked.split_where(byte => byte is '\n' | '\r') {
-    if not is_command(line.trim()) { continue }
+  for at, line in text.replace("\r\n", "\n").split_where(byte => byte is '\n' | '\r') {
+    if not is_command(trimmed(line)) { continue }
     if passed == command { return at + 1 }
     passed += 1
   }

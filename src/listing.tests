@@ -16,9 +16,9 @@ test "comments, blank lines and outer blanks aren't commands" {
   expect lines.map(line => line.utf8_lossy()) == ["TURN  5", "PAUSE # 1"]
 }
 
-test "only a CR or an LF ends a line, and only the text's first byte order mark is dropped" {
-  lines = command_lines("A\rB\n# note\rC\n\u{feff}D\n\u{b}E\u{c}")
-  expect lines.map(line => line.utf8_lossy()) == ["A", "B", "C", "\u{feff}D", "\u{b}E"]
+test "only a CR or an LF ends a line, and a byte order mark is only dropped where one begins" {
+  lines = command_lines("A\rB\n# note\rC\n\u{feff}D\u{feff}\n\u{b}\u{feff}E\u{c}")
+  expect lines.map(line => line.utf8_lossy()) == ["A", "B", "C", "D\u{feff}", "\u{b}\u{feff}E"]
 }
 
 table PlanLine | text: Str     | command: Str {

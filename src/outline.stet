@@ -1,11 +1,13 @@
 // Shows a packed sequence to the people who review it. It reads the packed bytes, so what it shows
 // is what the rover will get.
+import unicode
 import ./decoder { Argument, Head, Loop, Reader }
 import ./listing { Form, max_arguments }
 import ./numeral { Style }
 import ./packet { Damage, Depth, Packet, max_depth }
 
-const counters = "ijklmnpq"  // One for each level of loop.
+const counters = "ijklmnpq"       // One for each level of loop.
+const braille_blank = '\u{2800}'  // Unicode lists it as a symbol.
 
 pub fn describe(file: [u8]) -> Text {
   // It recurses once for each level of loop, and there are at most eight.
@@ -137,8 +139,8 @@ fn escaped(piece: [u8], begins_command: Bool) -> List<u8> {
   if begins_command and (text.starts_with("for ") or text.starts_with("except ")) { out.push('\\') }
   while at < text.size {
     if text.decode_char(at) is some((char, size))
-        and not char.is_unsafe_to_print()
-        and not (begins_command and at == 0 and char.is_space()) {
+        and is_plain_to_see(char)
+        and not (begins_command and at == 0 and char == ' ') {
       if char is '\\' | '{' | '*' { out.push('\\') }
       out.extend(text[at..at + size])
       at += size
@@ -149,6 +151,12 @@ fn escaped(piece: [u8], begins_command: Bool) -> List<u8> {
   }
 
   out
+}
+
+// Whether it's safe to print, and is neither invisible nor a blank that would pass for a space.
+fn is_plain_to_see(char: Char) -> Bool {
+  is_other_blank = (char.is_space() and char != ' ') or char == braille_blank
+  not (char.is_unsafe_to_print() or unicode.is_default_ignorable(char) or is_other_blank)
 }
 
 // Writes a number, or a formula such as {-30 + 7.5i}.

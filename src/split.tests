@@ -81,9 +81,9 @@ test "a plan with no commands is one file, if that fits" {
   expect pack("# sol 13", 4, 7, []) fails codec.TooLarge { size: 8, window: 7 }
 }
 
-test "a part that begins with a byte order mark keeps it" {
-  files = pack("FIRST COMMAND\n\u{feff}# SECOND\n", 4, 31, [])
-  expect files.map(commands_of) == ["FIRST COMMAND\n", "\u{feff}# SECOND\n"]
+test "a part may begin with a named word that follows a byte order mark" {
+  files = pack("FIRST COMMAND\n\u{feff}# GO\n\u{feff}GO SECOND\n", 4, 31, [copy "GO".bytes])
+  expect files.map(commands_of) == ["FIRST COMMAND\n", "GO SECOND\n"]
 }
 
 test "a part doesn't belong once another has been edited, or cut elsewhere" {
