@@ -439,3 +439,32 @@ test "so do panoramas whose frames each hold a loop of filters" (seed: u64) {
   forms = listing.parse(listing.command_lines("TILT 1\nTURN 1\nFILTER 1\nEXPOSE 1")).forms
   expect packed_size(lines_of(packet.seal(3, forms, program))) <= program.size
 }
+
+// Returns the outline of a plan that has to fit the window.
+fn outline_within(window: Size, lines: [Text], stack_depth: packet.Depth = 4) -> Text {
+  outline.describe(codec.pack(lines.join("\n"), stack_depth, window))
+}
+
+fn frames_of(rows: Int, columns: Int, frame: fn(Int, Int) -> Text) -> List<Text> {
+  List.filled_by(rows * columns, n => frame(n / columns, n % columns))
+}
+
+test "a panorama in whole degrees and one in tenths become two nests" {
+  whole = frames_of(8, 60, (row, column) => "POINT az={6 * column} el={5 * row}\nEXPOSE 120")
+  tenths = frames_of(8, 40, (row, column) => {
+    "POINT az={(1.3 * F64(column)).to_fixed(1)} el={(0.7 * F64(row)).to_fixed(1)}\nEXPOSE 120"
+  })
+
+  expect outline_within(89, whole + tenths) == """
+    # 1,600 commands in 89 bytes, with loops 2 deep
+    for i = 0 to 7:
+      for j = 0 to 59:
+        POINT az=\{0 + 6j} el=\{0 + 5i}
+        EXPOSE 120
+    for i = 0 to 7:
+      for j = 0 to 39:
+        POINT az=\{0.0 + 1.3j} el=\{0.0 + 0.7i}
+        EXPOSE 120
+
+    """
+}
