@@ -3,9 +3,9 @@
 import leb128
 import random
 import ./codec
-import ./listing
+import ./listing { Form }
 import ./outline
-import ./packet
+import ./packet { Depth }
 import ./samples { panorama }
 
 // An argument is its base, and then its step in each loop around it.
@@ -441,7 +441,7 @@ test "so do panoramas whose frames each hold a loop of filters" (seed: u64) {
 }
 
 // Returns the outline of a plan that has to fit the window.
-fn outline_within(window: Size, lines: [Text], stack_depth: packet.Depth = 4) -> Text {
+fn outline_within(window: Size, lines: [Text], stack_depth: Depth = 4) -> Text {
   outline.describe(codec.pack(lines.join("\n"), stack_depth, window))
 }
 
@@ -467,4 +467,40 @@ test "a panorama in whole degrees and one in tenths become two nests" {
         EXPOSE 120
 
     """
+}
+
+// The forms of a file that's made by hand. It lists only those that it uses.
+type Dictionary { forms: List<Form> = [] }
+
+// Returns a command that's spelled like the example.
+fn Dictionary.command(edit self, example: Str, arguments: [List<Int>]) -> List<u8> {
+  form = listing.parse([example.bytes]).forms[0]
+  @forms.push_unique(form)
+  command(@forms.find(form) else panic("it was just added"), arguments)
+}
+
+fn expect_no_larger(dictionary: Dictionary, program: [u8], stack_depth: Depth) {
+  by_hand = packet.seal(2, dictionary.forms, program)
+  expect codec.pack(codec.expansion(by_hand, 2), stack_depth).size <= by_hand.size
+}
+
+test "panoramas take no more than their nests, whatever decimal places each has" {
+  set_time_limit(120s)
+  var rng = random.new(u64(each(0..15))), dictionary = Dictionary {}, program = List<u8>()
+  day = each(Day.all)
+  (count, has_tilts) = (rng.between(2, 6), rng.chance(0.5))
+
+  // If each angle is odd, none ends in a zero, and whole degrees could be stored in tenths.
+  (unit, offset) = if rng.chance(0.3) { (2, 1) } else { (1, 0) }
+  for each in random_day(edit rng, day, count) {
+    [az, el] = List.filled_by(2, _ => ["1", "1", "1.0", "1.00"][rng.below(4)]) else panic("two")
+    azimuth: List<Int> = [unit * each.azimuth + offset, 0, unit * each.step]
+    elevation: List<Int> = [unit * each.elevation + offset, unit * 5]
+    point = dictionary.command("POINT az={az} el={el}", [azimuth, elevation])
+    var row = repeated(each.frames, point + dictionary.command("EXPOSE 1", [[each.exposure]]))
+    if has_tilts { row = dictionary.command("TILT {el}", [elevation]) + row }
+    program.extend(repeated(each.rows, row))
+  }
+
+  expect_no_larger(dictionary, program, rng.between(2, 4))
 }
