@@ -37,6 +37,7 @@
 - A `#` after the start of a line is part of the command, even if only an invisible character or a no-break space comes before it.
 - The outline counts U+2800, the empty Braille cell, as a blank, and so writes it in hex.
 - A number that's padded unlike most in the same argument, or has far more places, is stored as a different command, so it takes a patch.
+- Panoramas with different decimal places are stored as different commands, unless one spelling for them all makes the file smaller.
 - If `pack` can't print the outline, it fails, but the packed file or the parts have been written by then.
 - A loop that would only break even isn't used.
 - The same input and options always give the same bytes.

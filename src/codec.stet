@@ -1,5 +1,6 @@
 // Packs a planner's text, and expands it again.
 import crc
+import parallel
 import ./audit
 import ./expander { Expander }
 import ./fold
@@ -88,9 +89,12 @@ pub fn fill(file: [u8], block: BlockSize, window: Size?) -> List<u8> {
 
 // Returns the file for some commands. It has to go through `check` before it's given to anyone.
 pub fn encode(lines: [[u8]], stack_depth: Depth) -> List<u8> {
-  parsed = listing.parse(lines)
-  program = fold.fold(parsed.commands, stack_depth)
-  packet.seal(program.depth, parsed.forms, program.bytes)
+  files = parallel.map(listing.readings(lines), parsed => {
+    program = fold.fold(parsed.commands, stack_depth)
+    packet.seal(program.depth, parsed.forms, program.bytes)
+  })
+
+  files.min_by(file => file.size) else panic("there's always a reading")
 }
 
 // The file gives exactly these commands, and each of its loops saves bytes.

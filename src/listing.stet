@@ -11,7 +11,10 @@ pub const max_arguments = 32
 // There's a piece of text before each argument, and one after the last.
 pub data Form { pieces: List<List<u8>>, styles: List<Style> } where pieces.size == styles.size + 1
 
-pub data Listing { forms: List<Form>, commands: Sequence }
+pub data Listing { forms: List<Form>, commands: Sequence, has_mixed_places: Bool = false }
+
+// How the planner spells one argument.
+data Habit { style: Style, has_mixed_places: Bool }
 
 const name_bytes = ascii_set_where(c => c is 'a'..='z' | 'A'..='Z' | '0'..='9' | '_')
 const byte_order_mark: [u8; 3] = [0xef, 0xbb, 0xbf]
@@ -79,16 +82,32 @@ pub fn line_number(text: [u8], command: Size) -> Int {
   panic("the text has no such command")
 }
 
-pub fn parse(lines: [[u8]]) -> Listing {
-  common_styles = survey(lines)
+// Returns the ways to read the lines that may pack smallest. If whole degrees and tenths share a
+// style, that saves a form, but it makes the degrees longer, and leaves out a number like 13.0.
+pub fn readings(lines: [[u8]]) -> List<Listing> {
+  var found: List<Listing> = [parse(lines)]
+  if found[0].has_mixed_places { found.push_unique(parse(lines, keeps_places: true)) }
+  found
+}
+
+// The numbers in one argument share a style, as far as it can spell them. But with `keeps_places`,
+// those in an argument that has mixed places each keep their own.
+pub fn parse(lines: [[u8]], keeps_places: Bool = false) -> Listing {
+  habits = survey(lines)
+  has_mixed_places = habits.any((_, arguments) => arguments.any(each => each.has_mixed_places))
   var form_numbers = Map<(Int, List<Style>), Int>(), shape_numbers = Map<List<u8>, Int>()
-  var listing = Listing { forms: [], commands: Sequence.new() }
+  var listing = Listing { forms: [], commands: Sequence.new(), has_mixed_places }
   var split = SplitLine {}, values = List<Int>()
   for line in lines {
     split.read(line)
-    var styles = copy common_styles.get(split.shape) else panic("every line was surveyed")
+    arguments = habits.get(split.shape) else panic("every line was surveyed")
+    var styles = arguments.map(habit => habit.style)
     values.clear()
     for i, number in split.numerals {
+      if keeps_places and arguments[i].has_mixed_places {
+        styles[i] = Style { ..number.style, width: styles[i].width }
+      }
+
       // A number that's spelled unlike its neighbors keeps its spelling, in a form of its own.
       scaled = number.in_style(styles[i])
       if scaled is none { styles[i] = number.style }
@@ -107,8 +126,8 @@ pub fn parse(lines: [[u8]]) -> Listing {
   listing
 }
 
-// Returns the usual style of each argument, for each shape of line.
-fn survey(lines: [[u8]]) -> Map<List<u8>, List<Style>> {
+// Returns the habit of each argument, for each shape of line.
+fn survey(lines: [[u8]]) -> Map<List<u8>, List<Habit>> {
   var surveys = Map<List<u8>, List<Survey>>(), split = SplitLine {}
   for line in lines {
     split.read(line)
@@ -118,7 +137,11 @@ fn survey(lines: [[u8]]) -> Map<List<u8>, List<Style>> {
     for i, number in split.numerals { arguments[i].add(number) }
   }
 
-  Map.of_pairs(surveys.map((shape, arguments) => (shape, arguments.map(each => each.style()))))
+  Map.of_pairs(surveys.map((shape, arguments) => (shape, arguments.map(each => habit_of(each)))))
+}
+
+fn habit_of(seen: Survey) -> Habit {
+  Habit { style: seen.style(), has_mixed_places: seen.has_mixed_places() }
 }
 
 // A line's shape is its text, with a hole in place of each of its numbers.

@@ -76,6 +76,13 @@ test "a number that's spelled unlike the others gets its own form" {
   expect List.filled_by(3, i => listing.commands.at(i).form) == [0, 1, 0]
 }
 
+test "a second reading keeps mixed places apart, and leaves the other arguments alone" {
+  found = readings(command_lines("GO 6 0\nGO 12 7.5\nGO 11.7 15\nGO 13.0 22.5"))
+  expect found.size == 2
+  expect List.filled_by(4, i => found[1].commands.at(i).form) == [0, 0, 1, 1]
+  expect readings(command_lines("GO 0\nGO 7.5\nGO 15")).size == 1
+}
+
 table Token | text: Str {
   name      | "A"
   blank     | " "
@@ -89,7 +96,8 @@ table Token | text: Str {
 
 test "every line is spelled as it was written" (tokens: List<Token>) {
   text = tokens.map(token => token.text).join("")
-  expect parsed(text).lines() == command_lines(text).map(line => copy line)
+  lines = command_lines(text)
+  for reading in readings(lines) { expect reading.lines() == lines.map(line => copy line) }
 }
 
 test "a line may hold any bytes" (text: List<u8>) {

@@ -100,21 +100,51 @@ fn Spelling.suits_min_places(self, min_places: DigitCount) -> Bool {
 const spare_places = 3
 const rarity = 16
 
-data Tally { spelling: Spelling, count: Int }
+// Numbers come in stretches if at most one in this many is lone.
+const lone_share = 8
+
+// A number is lone unless the one before it or the one after it has as many places.
+data Tally { spelling: Spelling, count: Int = 0, lone: Int = 0 }
 
 // Looks at the numbers in one argument of many commands, to find a style that suits most of them.
 // Then 12.5, 15 and 17.5 can be steps of one loop, even if another is written as 020.00.
-pub type Survey { tallies: List<Tally> = [] }
+pub type Survey {
+  tallies: List<Tally> = [],
+  last: Size? = none,  // Which tally has the last number.
+  is_last_lone: Bool = false,
+}
 
 pub fn Survey.new() -> Survey { Survey {} }
 
 pub fn Survey.add(edit self, numeral: Numeral) {
   spelling = numeral.spelling()
-  if edit @tallies.first_where(each => each.spelling == spelling) is some(tally) {
-    tally.count += 1
-  } else {
-    @tallies.push(Tally { spelling, count: 1 })
+  at = @tallies.find_where(each => each.spelling == spelling) else @tallies.size
+  if at == @tallies.size { @tallies.push(Tally { spelling }) }
+
+  var is_lone = true
+  if @last is some(last) and @tallies[last].spelling.style.places == numeral.style.places {
+    @tallies[last].lone -= Int(@is_last_lone)
+    is_lone = false
   }
+
+  @tallies[at].count += 1
+  @tallies[at].lone += Int(is_lone)
+  (@last, @is_last_lone) = (at, is_lone)
+}
+
+// Whether the planner may have used more than one number of places, as for one panorama in whole
+// degrees and another in tenths. Either no style suits them all, as with 5 and 13.0, or two kinds
+// each come in stretches. Neither is true of 12.5, 15 and 17.5.
+pub fn Survey.has_mixed_places(self) -> Bool {
+  min_places = @style().min_places
+  all_places = Set.of(@tallies.map(tally => tally.spelling.style.places))
+  @tallies.any(tally => not tally.spelling.suits_min_places(min_places))
+    or all_places.count(places => @comes_in_stretches(places)) > 1
+}
+
+fn Survey.comes_in_stretches(self, places: DigitCount) -> Bool {
+  alike = @tallies.filter(tally => tally.spelling.style.places == places)
+  lone_share * alike.sum(tally => tally.lone) <= alike.sum(tally => tally.count)
 }
 
 // Requires that a number has been added.

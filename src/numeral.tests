@@ -4,11 +4,13 @@ fn spelled(style: Style, value: Int) -> Text {
   out.utf8_lossy()
 }
 
-fn common_style(texts: [Str]) -> Style {
+fn survey_of(texts: [Str]) -> Survey {
   var survey = Survey.new()
   for text in texts { survey.add(read(text) else panic("a number")) }
-  survey.style()
+  survey
 }
+
+fn common_style(texts: [Str]) -> Style { survey_of(texts).style() }
 
 test "a number is spelled as it was read" {
   text =
@@ -37,6 +39,14 @@ test "a survey finds the style that the planner used" {
 test "a survey goes by most of the numbers" {
   expect common_style(["5", "7.5", "010", "12.50", "15"]) == Style { places: 1 }
   expect common_style(["05.0", "07.5", "9", "12.5"]) == Style { places: 1, min_places: 1, width: 2 }
+}
+
+test "places are mixed if no style suits them all, or if each kind comes in stretches" {
+  expect survey_of(["6", "12", "11.7", "13.0"]).has_mixed_places()
+  expect survey_of(["6", "12", "0.5", "2.5"]).has_mixed_places()
+  expect not survey_of(["0", "7.5", "15", "22.5"]).has_mixed_places()
+  expect not survey_of(["120", "120", "120.5", "120", "120"]).has_mixed_places()
+  expect not survey_of(["11.7", "13.0"]).has_mixed_places()
 }
 
 test "a number only takes a style that keeps its spelling" {

@@ -7,6 +7,7 @@ import ./cuts { Plan }
 import ./listing
 import ./packet { Depth, Label, max_parts }
 import ./seams
+import ./sequence { Sequence }
 
 // The commands from this line up to the next allowed cut don't fit a part.
 pub data Stuck { line_number: Int }
@@ -64,12 +65,22 @@ pub fn pack(text: [u8], stack_depth: Depth, window: Size, words: [List<u8>]) -> 
 
   allowed = allowed_ends(lines, words)
   plan = Plan { lines, allowed, stack_depth, window, whole_size: whole.size }
-  rankings = seams.rankings(whole, listing.parse(lines).commands)
+  rankings = seams.rankings(whole, commands_as_packed(lines, whole))
   edges = cuts.choose(plan, rankings) catch cuts.Stuck(stuck) {
     fail Stuck { line_number: listing.line_number(text, stuck.command) }
   }
 
   labeled_parts(plan, edges)
+}
+
+// Reads the lines in the way that they were read for this file.
+fn commands_as_packed(lines: [[u8]], file: [u8]) -> Sequence {
+  forms = packet.open(file).forms()
+  for reading in take listing.readings(lines) {
+    if reading.forms == forms { return reading.commands }
+  }
+
+  panic("the file was packed from these lines")
 }
 
 // Returns the places where a part may end, in order.
