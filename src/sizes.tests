@@ -504,3 +504,27 @@ test "panoramas take no more than their nests, whatever decimal places each has"
 
   expect_no_larger(dictionary, program, rng.between(2, 4))
 }
+
+test "a panorama with 11 filters in each frame becomes one nest" {
+  set_time_limit(120s)
+  lines = frames_of(5, 13, (row, column) => {
+    shots = List.filled_by(11, k => {
+      image = 11 * (13 * row + column) + k
+      "FILTER {Char(u8(65 + k))}\nEXPOSE {20 + k * k * k % 97}\nSAVE img_{image.zero_pad(5)}"
+    })
+
+    "POINT az={6 * column} el={5 * row}\n" + shots.join("\n")
+  })
+
+  shown = outline_within(278, lines, 2).lines()
+  expect shown.size == 3 + 34
+    and shown[..7] == [
+      "# 2,210 commands in 278 bytes, with loops 2 deep",
+      "for i = 0 to 4:",
+      "  for j = 0 to 12:",
+      "    POINT az=\{0 + 6j} el=\{0 + 5i}",
+      "    FILTER A",
+      "    EXPOSE 20",
+      "    SAVE img_\{00000 + 143i + 11j}",
+    ]
+}
