@@ -25,7 +25,11 @@ fn command(form: Int, arguments: [List<Int>]) -> List<u8> {
   out
 }
 
-fn repeated(count: Int, body: [u8]) -> List<u8> { concat([[0, u8(count), u8(body.size)], body]) }
+fn repeated(count: Int, body: [u8]) -> List<u8> {
+  var out: List<u8> = [0, u8(count)]
+  leb128.put(edit out, u64(body.size))
+  out + body
+}
 
 // A panorama as someone would fold it by hand, with at least four turns in each loop.
 fn folded_by_hand(edit rng: random.Rng) -> List<u8> {
@@ -527,4 +531,33 @@ test "a panorama with 11 filters in each frame becomes one nest" {
       "    EXPOSE 20",
       "    SAVE img_\{00000 + 143i + 11j}",
     ]
+}
+
+// Numbered filters are the harder kind, since any two of them make a loop.
+type FilterNames = letters | numbers
+
+test "so do panoramas whose frames have up to 64 commands" {
+  set_time_limit(120s)
+  (filters, names) = (each(6, 11, 16, 21), each(FilterNames.all))
+  var rng = random.new(u64(filters + each(0..2))), dictionary = Dictionary {}
+  var program = List<u8>(), images = 0
+  for _ in 0..3 {
+    (rows, frames) = (rng.between(2, 4), rng.between(3, 9))
+    aim: List<List<Int>> = [[rng.below(180), 0, rng.between(1, 12)], [rng.between(-30, 50), 5]]
+    var frame = dictionary.command("POINT az=1 el=1", aim)
+    for k in 0..filters {
+      frame.extend(match names {
+        :letters => dictionary.command("FILTER {Char(u8(65 + k))}", [])
+        :numbers => dictionary.command("FILTER 1", [[k]])
+      })
+
+      frame.extend(dictionary.command("EXPOSE 1", [[rng.between(20, 400)]]))
+      frame.extend(dictionary.command("SAVE img_00001", [[images + k, frames * filters, filters]]))
+    }
+
+    program.extend(repeated(rows, repeated(frames, frame)))
+    images += rows * frames * filters
+  }
+
+  expect_no_larger(dictionary, program, rng.between(2, 4))
 }

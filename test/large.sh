@@ -61,6 +61,21 @@ round_trip 2582
 hundred_panoramas '2 + p % 7' 7 5 ''
 round_trip 2505
 
+# A hundred panoramas with 11 to 21 filters, and so up to 64 commands in a frame.
+awk 'BEGIN {
+  for (p = 0; p < 100; p++) {
+    for (row = 0; row < 2 + p % 3; row++) {
+      for (frame = 0; frame < 3 + 5 * p % 7; frame++) {
+        printf "POINT az=%d el=%d\n", p * p % 181 + frame * (1 + 5 * p % 12), p * p % 61 - 30 + 5 * row
+        for (k = 0; k < (p % 2 ? 21 : 11 + p % 10); k++) {
+          printf "FILTER %d\nEXPOSE %d\nSAVE img_%05d\n", k, 20 + (k + p) ^ 3 % 397, images++
+        }
+      }
+    }
+  }
+}' > commands
+round_trip 23981
+
 # These are nearly regular at every period, and would each take about a minute if the search had no limit.
 awk 'BEGIN { for (i = 0; i < 100000; i++) printf "SEEK %.0f 7\n", i * i }' > commands
 round_trip 700000
