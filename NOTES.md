@@ -12,7 +12,7 @@
 6. I'm never given a file or a part that's too large for the window that I stated.
 7. The outline that I sign off says what the rover will do, and hides no character.
 8. A plan with a zero byte is refused, and nothing is written.
-9. Before any filler, panoramas with no exceptions, put in one plan, pack no larger than one nest for each, apart from the three corners that README.md gives as limits.
+9. Before any filler, panoramas with no exceptions, put in one plan, pack no larger than one nest for each, apart from the three corners that README.md gives as limits, and frames of over 64 commands.
 10. Parts never run with one missing, repeated, out of order or from another split.
 11. The parts together give exactly the commands that I wrote, and are cut only where I allowed.
 12. Before any filler, a part is what its commands alone would pack into, plus a label of 6 bytes. A plan that fits whole has no label.

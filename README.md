@@ -118,8 +118,9 @@ A second pass allows no exceptions. It goes from the first command to the last, 
 just after each one that it has found (src/nests.stet, repeats). The file is the best mix of the two
 passes, by their real bytes (layout). So panoramas with no exceptions, put in one plan, pack no larger
 than one nest for each, even with a few other commands between them. A hundred panoramas of up to 8
-rows of 40 frames take up to about three seconds. That pass needs each frame and each row to have at
-most 32 commands besides one inner loop, and a panorama of one row to have at least three frames.
+rows of 40 frames take up to about three seconds. That pass needs each frame to have at most 64
+commands, or else at most 32 besides one inner loop. It needs each row to have at most 32 besides its
+frames, and a panorama of one row to have at least three frames.
 Other shapes are left to the first pass. So is the rest of any loop where the first is far ahead.
 
 A single row that carries straight on into the next panorama is taken as one longer row, which can

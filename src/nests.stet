@@ -11,9 +11,16 @@ import ./plain { Plain }
 import ./repeats { Finder, Repeat }
 import ./sequence { Sequence }
 
-// Plans of panoramas stay within this much work. The limit is there for noise.
+// Most plans of panoramas stay within this much work. The limit is there for noise.
 const least_work = 2_000_000
 const work_per_command = 256
+
+// A loop over frames has rank 1, and this is the rank of the loop around it.
+const rank_of_rows = 2
+
+// A frame this long is slow to price, so its loop is begun at only the first few of its commands.
+const min_long_frame = 16
+const max_shift = 2
 
 // A rival may begin and end partway through a panorama, which leaves up to two loops at each edge.
 const loops_at_edges = 4
@@ -31,6 +38,10 @@ pub fn find(
 
   var sweep = Sweep { commands, levels, finder: Finder.new(commands) }
   var budget = Budget.new(least_work + work_per_command * commands.size(), commands.size())
+
+  // If that runs out, this still pays for the rows of each panorama, from where the last one ended.
+  var reserve = copy budget
+
   var later_rivals = rivals, rival_end = 0, total_to_beat = 0
   for at in 0..commands.size() {
     if later_rivals.first() is some(rival) and rival.start == at {
@@ -40,10 +51,12 @@ pub fn find(
     }
 
     is_beaten = at < rival_end and sweep.total > total_to_beat
-    if not is_beaten and sweep.is_worth_a_look() and budget.allows(at) {
-      work_before = sweep.work()
-      sweep.look_at(at)
-      budget.charge(sweep.work() - work_before, at, at + 1)
+    if not is_beaten and sweep.is_worth_a_look() {
+      if budget.allows(at) {
+        sweep.look_within(edit budget, at, levels)
+      } else if sweep.is_at_edge(at) and reserve.allows(at) {
+        sweep.look_within(edit reserve, at, min(levels, rank_of_rows))
+      }
     }
 
     sweep.advance_to(at + 1, plain.between(at, at + 1).size)
@@ -90,6 +103,14 @@ fn Sweep.is_worth_a_look(self) -> Bool {
   })
 }
 
+// Whether a loop has just ended, and no long one has been found since. A panorama is likeliest to
+// begin there.
+fn Sweep.is_at_edge(self, at: Size) -> Bool {
+  at - @loop_end <= repeats.max_group and @pending.all(piece => {
+    piece.repeat.start < @loop_end or piece.repeat.size() <= repeats.max_frame
+  })
+}
+
 // Moves past one command, whose plain bytes have this size.
 fn Sweep.advance_to(edit self, at: Size, plain_size: Size) {
   @total += plain_size
@@ -100,10 +121,20 @@ fn Sweep.advance_to(edit self, at: Size, plain_size: Size) {
   }
 }
 
-fn Sweep.look_at(edit self, start: Size) {
-  for rank in 1..=@levels {
+fn Sweep.look_within(edit self, edit budget: Budget, start: Size, top_rank: Depth) {
+  require top_rank <= @levels
+
+  work_before = @work()
+  @look_at(start, top_rank)
+  budget.charge(@work() - work_before, start, start + 1)
+}
+
+fn Sweep.look_at(edit self, start: Size, top_rank: Depth) {
+  require top_rank <= @levels
+
+  for rank in 1..=top_rank {
     found = @finder.starting_at(start, rank)
-    if found.last() is some(last) and @is_out_of_step(last) { return }
+    if found.last() is some(last) and (@is_out_of_step(last) or @is_shifted_far(last)) { return }
 
     // Noise is full of chance pairs, and the search for exceptions is left to judge those.
     for repeat in found {
@@ -118,6 +149,18 @@ fn Sweep.is_out_of_step(self, repeat: Repeat) -> Bool {
   repeat.start != @loop_end and @pending.any(piece => {
     earlier = piece.repeat
     earlier.start >= @nest_end and earlier.period == repeat.period and earlier.end() > repeat.end()
+  })
+}
+
+// Whether it's only a loop of long frames that has been priced, begun well into a frame. Such a
+// loop needn't be cut short, since what follows it may be like the start of a frame.
+fn Sweep.is_shifted_far(self, repeat: Repeat) -> Bool {
+  is_long_frame = repeat.turns > 2 and min_long_frame <= repeat.period <= repeats.max_frame
+  is_long_frame and repeat.start != @loop_end and @pending.any(piece => {
+    earlier = piece.repeat
+    earlier.period == repeat.period
+      and (repeat.start - earlier.start) % repeat.period > max_shift
+      and repeat.end() < earlier.end() + earlier.period
   })
 }
 

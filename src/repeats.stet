@@ -7,7 +7,10 @@ import ./packet { Depth, max_depth }
 import ./seeds
 import ./sequence { Sequence }
 
-// The most commands that a turn may have besides its inner loop.
+// The most commands that the turn of an innermost loop may have.
+pub const max_frame = 64
+
+// The most commands that any other turn may have besides its inner loop.
 pub const max_group = 32
 
 // Turns that each step from the last by the same amounts. One command alone is a repeat of rank 0,
@@ -70,7 +73,7 @@ fn Finder.find_innermost(edit self, start: Size) {
   commands = @commands
   form = commands.at(start).form
   var best = Repeat { start }, has_paired = false
-  for period in 1..=min(max_group, (commands.size() - start) / 2) {
+  for period in 1..=min(max_frame, (commands.size() - start) / 2) {
     if commands.at(start + period).form != form { continue }
     if period < best.size() and period % best.period == 0 { continue }
 
