@@ -561,3 +561,36 @@ test "so do panoramas whose frames have up to 64 commands" {
 
   expect_no_larger(dictionary, program, rng.between(2, 4))
 }
+
+fn back_and_forth(columns: Int, step: Int, exposure: Int, first_image: Int) -> List<Text> {
+  frames_of(6, columns, (row, column) => {
+    azimuth = step * if row % 2 == 0 { column } else { columns - 1 - column }
+    image = first_image + columns * row + column
+    "POINT az={azimuth} el={5 * row}\nEXPOSE {exposure}\nSAVE img_{image.zero_pad(5)}"
+  })
+}
+
+test "two panoramas whose rows go back and forth become two loops over pairs of rows" {
+  expect outline_within(133, back_and_forth(12, 3, 100, 0) + back_and_forth(30, 4, 150, 72)) == """
+    # 756 commands in 133 bytes, with loops 2 deep
+    for i = 0 to 2:
+      for j = 0 to 11:
+        POINT az=\{0 + 3j} el=\{0 + 10i}
+        EXPOSE 100
+        SAVE img_\{00000 + 24i + j}
+      for j = 0 to 11:
+        POINT az=\{33 - 3j} el=\{5 + 10i}
+        EXPOSE 100
+        SAVE img_\{00012 + 24i + j}
+    for i = 0 to 2:
+      for j = 0 to 29:
+        POINT az=\{0 + 4j} el=\{0 + 10i}
+        EXPOSE 150
+        SAVE img_\{00072 + 60i + j}
+      for j = 0 to 29:
+        POINT az=\{116 - 4j} el=\{5 + 10i}
+        EXPOSE 150
+        SAVE img_\{00102 + 60i + j}
+
+    """
+}
