@@ -594,3 +594,59 @@ test "two panoramas whose rows go back and forth become two loops over pairs of 
 
     """
 }
+
+// A frame either points at an angle, or turns from the last by a step.
+type Aiming = absolute | relative
+
+// Returns the loop for one row, which goes back if its number is odd. If it `is_paired`, it also
+// stands for every second row after that.
+fn Mosaic.snaking_row(
+  self,
+  edit dictionary: Dictionary,
+  number: Int,
+  is_paired: Bool,
+  aiming: Aiming,
+) -> List<u8> {
+  (azimuth, step) = if number % 2 == 0 {
+    (@azimuth, @step)
+  } else {
+    (@azimuth + (@frames - 1) * @step, -@step)
+  }
+
+  (pair, elevation) = (Int(is_paired), @elevation + 5 * number)
+
+  // Each step in the loop over pairs is left out if there's no such loop.
+  level: List<Int> = [elevation] + List.filled(pair, 10)
+  sweep: List<Int> = [azimuth] + List.filled(pair, 0) + [step]
+  image: List<Int> = [number * @frames] + List.filled(pair, 2 * @frames) + [1]
+  (lead, aim): (List<u8>, List<u8>) = match aiming {
+    :absolute => ([], dictionary.command("POINT az=1 el=1", [sweep, level]))
+    :relative => (dictionary.command("TILT 1", [level]), dictionary.command("TURN 1", [[step]]))
+  }
+
+  shot = dictionary.command("EXPOSE 1", [[@exposure]]) + dictionary.command("SAVE 1", [image])
+  lead + repeated(@frames, aim + shot)
+}
+
+test "any such panoramas take no more than a loop over pairs for each, and one for an odd row" {
+  set_time_limit(120s)
+  var rng = random.new(u64(each(0..4))), dictionary = Dictionary {}, program = List<u8>()
+  (day, aiming) = (each(Day.all), each(Aiming.all))
+  count = rng.between(2, 6)
+  for drawn in random_day(edit rng, day, count) {
+    (rows, frames) = (rng.between(2, 8), if day is :tiny { drawn.frames } else { drawn.frames + 6 })
+    each = Mosaic { ..drawn, rows, frames }
+    paired = if rows >= 4 { rows - rows % 2 } else { 0 }
+    if paired > 0 {
+      there = each.snaking_row(edit dictionary, 0, is_paired: true, aiming)
+      back = each.snaking_row(edit dictionary, 1, is_paired: true, aiming)
+      program.extend(repeated(paired / 2, there + back))
+    }
+
+    for row in paired..rows {
+      program.extend(each.snaking_row(edit dictionary, row, is_paired: false, aiming))
+    }
+  }
+
+  expect_no_larger(dictionary, program, rng.between(2, 4))
+}

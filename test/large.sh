@@ -76,6 +76,21 @@ awk 'BEGIN {
 }' > commands
 round_trip 23981
 
+# A hundred whose rows go back and forth.
+awk 'BEGIN {
+  for (p = 0; p < 100; p++) {
+    frames = 6 + 11 * p % 35
+    for (row = 0; row < 2 + 3 * p % 7; row++) {
+      for (frame = 0; frame < frames; frame++) {
+        column = row % 2 ? frames - 1 - frame : frame
+        printf "POINT az=%d el=%d\n", p * p % 181 + column * (1 + 5 * p % 12), p * p % 61 - 30 + 5 * row
+        printf "EXPOSE %d\nSAVE img_%05d\n", 20 + p * p % 379, images++
+      }
+    }
+  }
+}' > commands
+round_trip 4925
+
 # These are nearly regular at every period, and would each take about a minute if the search had no limit.
 awk 'BEGIN { for (i = 0; i < 100000; i++) printf "SEEK %.0f 7\n", i * i }' > commands
 round_trip 700000
