@@ -2,7 +2,7 @@
 //
 // An innermost loop has a short period, so each of those is tried. The period of an outer loop is
 // the distance from its inner loop to the next copy of that, which is only a few commands further
-// on.
+// on. If the rows go back and forth, it's two rows on.
 import ./packet { Depth, max_depth }
 import ./seeds
 import ./sequence { Sequence }
@@ -103,15 +103,24 @@ fn Finder.find_outer(edit self, start: Size, inner_rank: Depth) -> Bool {
     if inner.rank != inner_rank { continue }
 
     tried = inner
-    outer = @around(start, inner) else continue
-    if outer.turns > 2 or @is_worth_pairing(inner, outer.period) {
-      @known[start].repeats.push_unique(outer)
-    }
+    one_row = @around(start, inner)
+    if one_row is some(outer) { @add_outer(outer, inner) }
 
-    if not inner.may_be_chance() { break }
+    // Any two rows of one shape make a pair, so that doesn't rule out their going back and forth.
+    may_alternate = not inner.may_be_chance() and (one_row?.turns else 2) == 2
+    two_rows = if may_alternate { @around_two_rows(start, inner) } else { none }
+    if two_rows is some(outer) { @add_outer(outer, inner) }
+
+    if not inner.may_be_chance() and (one_row else two_rows) is not none { break }
   }
 
   tried is not none
+}
+
+fn Finder.add_outer(edit self, outer: Repeat, inner: Repeat) {
+  if outer.turns > 2 or @is_worth_pairing(inner, outer.period) {
+    @known[outer.start].repeats.push_unique(outer)
+  }
 }
 
 // Returns the repeat from `start` whose period is the distance to the next copy of `inner`.
@@ -120,13 +129,37 @@ fn Finder.around(edit self, start: Size, inner: Repeat) -> Repeat? {
   longest = min(inner.size() + max_group, (@commands.size() - start) / 2)
   for period in inner.end() - start..=longest {
     if @commands.at(start + period).form != form { continue }
-    if @comes_again(inner, period) and @can_step(start, period) {
-      turns = 2 + @further_turns(start, period)
-      return Repeat { start, period, turns, rank: inner.rank + 1 }
+    if @with_period(start, inner, period) is some(outer) { return outer }
+  }
+
+  none
+}
+
+// Returns the repeat from `start` whose turn is two rows of one length. The first holds `inner`,
+// and the second goes another way.
+fn Finder.around_two_rows(edit self, start: Size, inner: Repeat) -> Repeat? {
+  form = @commands.at(start).form
+  longest = min(inner.size() + max_group, (@commands.size() - start) / 4)
+  for row in inner.end() - start..=longest {
+    if @commands.at(start + row).form != form { continue }
+    if @commands.at(start + 2 * row).form != form { continue }
+
+    is_like_next_rows = @steps_match(inner.start, inner.start + inner.period, row, row)
+    if is_like_next_rows { return none }
+
+    way_back = Repeat { ..inner, start: inner.start + row }
+    if @comes_again(way_back, 2 * row) and @with_period(start, inner, 2 * row) is some(outer) {
+      return outer
     }
   }
 
   none
+}
+
+// Returns the repeat from `start` that has this period, if `inner` is in both of its first turns.
+fn Finder.with_period(edit self, start: Size, inner: Repeat, period: Size) -> Repeat? {
+  if not (@comes_again(inner, period) and @can_step(start, period)) { return none }
+  Repeat { start, period, turns: 2 + @further_turns(start, period), rank: inner.rank + 1 }
 }
 
 // Two panoramas of one width would pair up from any of their rows, and pricing all of those would
