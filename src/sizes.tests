@@ -650,3 +650,22 @@ test "any such panoramas take no more than a loop over pairs for each, and one f
 
   expect_no_larger(dictionary, program, rng.between(2, 4))
 }
+
+test "three rows become one nest, though the first begins as its frames end" {
+  columns = each(30, 40)  // A row of 30 is short enough to be found as if it were one frame.
+  rows = List.filled_by(3, row => {
+    frames = List.filled_by(columns, column => "TURN {6 * column}\nEXPOSE {120 + 10 * row}")
+    "TILT {5 * row - 30}\nEXPOSE 120\n" + frames.join("\n")
+  })
+
+  expect outline_within(59, rows) == """
+    # {6 + 6 * columns} commands in 59 bytes, with loops 2 deep
+    for i = 0 to 2:
+      TILT \{-30 + 5i}
+      EXPOSE 120
+      for j = 0 to {columns - 1}:
+        TURN \{0 + 6j}
+        EXPOSE \{120 + 10i}
+
+    """
+}
