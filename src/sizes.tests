@@ -669,3 +669,33 @@ test "three rows become one nest, though the first begins as its frames end" {
 
     """
 }
+
+// Each row has commands of its own before and after its frames. In one row they happen to be just
+// what more frames would be, so that row's loop could begin sooner or end later than the others'.
+fn Mosaic.padded_nest(self, edit dictionary: Dictionary, edit rng: random.Rng) -> List<u8> {
+  exposure = @exposure + 10 * (if rng.chance(0.7) { 0 } else { rng.below(@rows) })
+  shot = dictionary.command("EXPOSE 1", [[exposure]])
+  (before, after) = (
+    dictionary.command("TURN 1", [[@azimuth - @step]]),
+    dictionary.command("TURN 1", [[@azimuth + @frames * @step]]),
+  )
+
+  (leads, trails): (List<List<u8>>, List<List<u8>>) =
+    ([[], shot, shot, before + shot], [[], [], after, after + shot])
+  frame = dictionary.command("TURN 1", [[@azimuth, 0, @step]])
+    + dictionary.command("EXPOSE 1", [[@exposure, 10]])
+  tilt = dictionary.command("TILT 1", [[@elevation, 5]])
+  repeated(@rows, tilt + leads[rng.below(4)] + repeated(@frames, frame) + trails[rng.below(4)])
+}
+
+test "any panoramas take no more than their nests, whatever leads up to a row or follows it" {
+  set_time_limit(120s)
+  var rng = random.new(u64(each(0..15))), dictionary = Dictionary {}, program = List<u8>()
+  (day, count) = (each(Day.all), rng.between(1, 5))
+  for drawn in random_day(edit rng, day, count) {
+    each = Mosaic { ..drawn, frames: drawn.frames + [1, 30][rng.below(2)] }
+    program.extend(each.padded_nest(edit dictionary, edit rng))
+  }
+
+  expect_no_larger(dictionary, program, rng.between(2, 4))
+}

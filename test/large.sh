@@ -91,6 +91,19 @@ awk 'BEGIN {
 }' > commands
 round_trip 4925
 
+# A hundred whose first rows each begin with the command that ends their frames.
+awk 'BEGIN {
+  for (p = 0; p < 100; p++) {
+    for (row = 0; row < 2 + 3 * p % 7; row++) {
+      printf "TILT %d\nEXPOSE %d\n", p * p % 61 - 30 + 5 * row, 20 + p * p % 379
+      for (frame = 0; frame < 6 + 11 * p % 35; frame++) {
+        printf "TURN %d\nEXPOSE %d\n", p * p % 181 + frame * (1 + 5 * p % 12), 20 + p * p % 379 + 10 * row
+      }
+    }
+  }
+}' > commands
+round_trip 2268
+
 # These are nearly regular at every period, and would each take about a minute if the search had no limit.
 awk 'BEGIN { for (i = 0; i < 100000; i++) printf "SEEK %.0f 7\n", i * i }' > commands
 round_trip 700000
