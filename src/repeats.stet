@@ -24,6 +24,13 @@ pub fn Repeat.size(self) -> Size { @turns * @period }
 // Any two groups with the same forms make two turns, so that alone is little evidence.
 pub fn Repeat.may_be_chance(self) -> Bool { @rank == 1 and @turns == 2 }
 
+// The commands around a loop may happen to fit it, so the turns at its ends may not be its own.
+// This leaves those out, as far as two turns remain.
+fn Repeat.middle(self) -> Repeat {
+  if @turns == 2 { return self }
+  Repeat { ..self, start: @start + @period, turns: max(@turns - 2, 2) }
+}
+
 // The repeats that begin at one command, up to some rank.
 type Known { rank: Depth = 0, repeats: List<Repeat> = [] }
 
@@ -139,15 +146,16 @@ fn Finder.around(edit self, start: Size, inner: Repeat) -> Repeat? {
 // and the second goes another way.
 fn Finder.around_two_rows(edit self, start: Size, inner: Repeat) -> Repeat? {
   form = @commands.at(start).form
+  middle = inner.middle()
   longest = min(inner.size() + max_group, (@commands.size() - start) / 4)
-  for row in inner.end() - start..=longest {
+  for row in middle.end() - start..=longest {
     if @commands.at(start + row).form != form { continue }
     if @commands.at(start + 2 * row).form != form { continue }
 
-    is_like_next_rows = @steps_match(inner.start, inner.start + inner.period, row, row)
+    is_like_next_rows = @steps_match(middle.start, middle.start + middle.period, row, row)
     if is_like_next_rows { return none }
 
-    way_back = Repeat { ..inner, start: inner.start + row }
+    way_back = Repeat { ..middle, start: middle.start + row }
     if @comes_again(way_back, 2 * row) and @with_period(start, inner, 2 * row) is some(outer) {
       return outer
     }
@@ -158,7 +166,13 @@ fn Finder.around_two_rows(edit self, start: Size, inner: Repeat) -> Repeat? {
 
 // Returns the repeat from `start` that has this period, if `inner` is in both of its first turns.
 fn Finder.with_period(edit self, start: Size, inner: Repeat, period: Size) -> Repeat? {
-  if not (@comes_again(inner, period) and @can_step(start, period)) { return none }
+  if not (@comes_again(inner.middle(), period) and @can_step(start, period)) { return none }
+
+  // The middle also matches a copy that's a turn out of line.
+  is_out_of_line = not @comes_again(inner, period)
+    and (@comes_again(inner, period - inner.period) or @comes_again(inner, period + inner.period))
+  if is_out_of_line { return none }
+
   Repeat { start, period, turns: 2 + @further_turns(start, period), rank: inner.rank + 1 }
 }
 
@@ -171,7 +185,8 @@ fn Finder.is_worth_pairing(edit self, inner: Repeat, distance: Size) -> Bool {
 
 // Whether there's a loop like this one, with the same steps, `distance` commands later.
 fn Finder.comes_again(edit self, repeat: Repeat, distance: Size) -> Bool {
-  @steps_match(repeat.start, repeat.end() - repeat.period, repeat.period, distance)
+  repeat.end() + distance <= @commands.size()
+    and @steps_match(repeat.start, repeat.end() - repeat.period, repeat.period, distance)
 }
 
 // Whether a group and the next can be two turns of a loop.
