@@ -699,3 +699,16 @@ test "any panoramas take no more than their nests, whatever leads up to a row or
 
   expect_no_larger(dictionary, program, rng.between(2, 4))
 }
+
+test "panoramas with only two frames in each row take no more than their nests" {
+  var rng = random.new(u64(each(0..40))), dictionary = Dictionary {}, program = List<u8>()
+  for each in random_day(edit rng, :tiny, 3) {
+    frame = dictionary.command("TURN 1", [[each.azimuth, 0, each.step]])
+      + dictionary.command("EXPOSE 1", [[each.exposure]])
+      + dictionary.command("SAVE 1", [[rng.below(1000), 2, 1]])
+    tilt = dictionary.command("TILT 1", [[each.elevation, 5]])
+    program.extend(repeated(each.rows, tilt + repeated(2, frame)))
+  }
+
+  expect_no_larger(dictionary, program, rng.between(2, 4))
+}
