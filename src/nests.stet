@@ -22,6 +22,9 @@ const rank_of_rows = 2
 const min_long_frame = 16
 const max_shift = 2
 
+// A pair of groups this long may be two rows of two frames, whose inner loop wasn't noticed.
+const min_paired_row = 5
+
 // A rival may begin and end partway through a panorama, which leaves up to two loops at each edge.
 const loops_at_edges = 4
 
@@ -136,9 +139,10 @@ fn Sweep.look_at(edit self, start: Size, top_rank: Depth) {
     found = @finder.starting_at(start, rank)
     if found.last() is some(last) and (@is_out_of_step(last) or @is_shifted_far(last)) { return }
 
-    // Noise is full of chance pairs, and the search for exceptions is left to judge those.
+    // Noise is full of short chance pairs, and the search for exceptions is left to judge those.
     for repeat in found {
-      if @commands.level > 0 or not repeat.may_be_chance() { @price(repeat) }
+      is_short_pair = repeat.may_be_chance() and repeat.period < min_paired_row
+      if @commands.level > 0 or not is_short_pair { @price(repeat) }
     }
   }
 }

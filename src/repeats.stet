@@ -89,7 +89,9 @@ fn Finder.find_innermost(edit self, start: Size) {
     if repeat.may_be_chance() {
       if best.rank > 0 or has_paired or not @can_step(start, period) { continue }
       has_paired = true
-      if not seeds.looks_regular(commands, start, period) { continue }
+
+      // In a body, it's evidence enough that their steps in the outer loops are the same.
+      if commands.level == 0 and not seeds.looks_regular(commands, start, period) { continue }
     }
 
     best = repeat
