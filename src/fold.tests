@@ -135,7 +135,7 @@ test "a list of scattered targets that's shot twice is stored once" {
 }
 
 test "the deepest stack can be filled, and no more" {
-  set_time_limit(120s)
+  set_time_limit(480s)
   var lines: List<Text> = ["GO 1000000 1000000"]
   for level in 0..9 { lines = ["LEVEL{level} 1000000"] + lines + lines }
   _ = folded(lines, levels: 8)

@@ -57,7 +57,7 @@ pub fn find(
     if not is_beaten and sweep.is_worth_a_look() {
       if budget.allows(at) {
         sweep.look_within(edit budget, at, levels)
-      } else if sweep.is_at_edge(at) and reserve.allows(at) {
+      } else if commands.level == 0 and sweep.is_at_edge(at) and reserve.allows(at) {
         sweep.look_within(edit reserve, at, min(levels, rank_of_rows))
       }
     }
