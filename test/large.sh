@@ -104,6 +104,21 @@ awk 'BEGIN {
 }' > commands
 round_trip 2268
 
+# A hundred of which every third is in tenths of a degree.
+awk 'BEGIN {
+  for (p = 0; p < 100; p++) {
+    unit = p % 3 == 1 ? 10 : 1
+    point = unit == 10 ? "POINT az=%.1f el=%.1f\n" : "POINT az=%d el=%d\n"
+    for (row = 0; row < 2 + 3 * p % 7; row++) {
+      for (frame = 0; frame < 6 + 11 * p % 35; frame++) {
+        printf point, (p * p % 181 + frame * (1 + 5 * p % 12)) / unit, (p * p % 61 - 30 + 7 * row) / unit
+        printf "EXPOSE %d\n", 20 + p * p % 379
+      }
+    }
+  }
+}' > commands
+round_trip 1704
+
 # These are nearly regular at every period, and would each take about a minute if the search had no limit.
 awk 'BEGIN { for (i = 0; i < 100000; i++) printf "SEEK %.0f 7\n", i * i }' > commands
 round_trip 700000
