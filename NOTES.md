@@ -1,7 +1,8 @@
 # Notes
 
 ## Open questions
-- What should `--block` do when the filler takes a file past `--window`? Rule 6 forbids that file, and the cuts have to be those without `--block`, so `pack` exits with 1 and writes nothing. It can't happen if the window is a whole number of blocks.
+- Does rule 9 cover panoramas that spell one argument differently in more than its places? One with `006` beside one with `6`, or one with `13.0` beside one with `7.5` and `15`, can take some 30 bytes more than their nests.
+- Does it have to hold to the byte for long frames, when a row has only two, or the commands between panoramas repeat the end of one? About one such drawn plan in a hundred takes a byte more.
 
 ## Rules that must always hold
 1. The rover runs exactly the commands that I wrote, with the same arguments, in the same order, and none of my comment lines.
@@ -17,7 +18,7 @@
 11. The parts together give exactly the commands that I wrote, and are cut only where I allowed.
 12. Before any filler, a part is what its commands alone would pack into, plus a label of 6 bytes. A plan that fits whole has no label.
 13. No two neighboring parts would fit the window as one part.
-14. Panoramas with no exceptions take no more parts than filling each part in turn with whole panoramas would, where those cuts are allowed, apart from the rare plans that README.md gives as a limit.
+14. Panoramas with no exceptions take no more parts than filling each part in turn with whole panoramas would, where those cuts are allowed, apart from the rare plans, and those of many tiny panoramas, that README.md gives as limits.
 15. A refused split prints no outline, and leaves all files as they were.
 16. With `--block`, every file that I'm given is a whole number of blocks, with less than one block of filler.
 17. A filled file gives the same commands as it would unfilled.
@@ -28,6 +29,7 @@
 - There's no window unless `--window` states one.
 - Panoramas may share a loop, or get an `except` line, where that makes the file smaller than one nest for each.
 - The window counts the whole file, including the text of the command names, any label, any filler and the checksum.
+- If the filler would take a file past the window, `pack` refuses, and doesn't look for other cuts.
 - Filler that's changed, lost or added on the way counts as damage.
 - A plan that's refused without `--block` gets the same message with it, so a size in that message leaves out the filler.
 - Digits in the name that begins a line aren't an argument, so `CAM1` and `CAM2` are different commands.

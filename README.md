@@ -53,6 +53,9 @@ blanks that begin any line, so plans that were saved with them can be joined.
 A plan can't have a zero byte, even in a comment, so one that's saved as UTF-16 is refused: save it
 as UTF-8. Every other byte is taken as it is, such as a Latin-1 degree sign.
 
+Numbers in aligned columns pack poorly, since a line with another number of spaces is another command.
+A panorama that takes 50 bytes with `POINT %.1f %.1f` can take ten times that with `POINT %6.1f %6.1f`.
+
 **The outline.** Braces hold a stepping argument. An `except` line belongs to the `for` at the same
 indent, and counts the commands that one turn of that loop gives, from 1. A `*` is an argument that
 the patch leaves alone. A formula that leaves 64 bits says `wrapping at N`, which means that its
@@ -88,6 +91,9 @@ Every part is on the disk before any file is replaced, so a refusal leaves all f
 kill or a failing disk during the final renames can still leave old parts among new ones. Higher
 parts from an earlier split aren't removed either. `expand` refuses both mixes.
 
+Packing to OUT without `--split` leaves all the parts of an earlier split. They're a whole set, so
+`expand OUT.*` gives the old plan with no warning. Remove them first.
+
 `expand` takes the parts in any order and under any names. Before it prints anything, it refuses a
 file that's damaged or too deep, then files that don't belong to one split, then a part that's given
 twice, and then one that's missing. `--part K` needs only parts 1 to K.
@@ -106,7 +112,7 @@ again with its block size and the other options as they were, and the new part r
 ones. The same part in two block sizes counts as given twice.
 
 The window has to hold the filler too. If any file would then be too large, `pack` exits with 1 and
-writes nothing. That can't happen if `--window` is a whole number of blocks.
+writes nothing. So round the window down to a whole number of blocks, and that can't happen.
 
 ## How it finds loops
 
@@ -117,15 +123,22 @@ price it (fold), and dynamic programming picks the cheapest mix of runs and plai
 A second pass allows no exceptions. It goes from the first command to the last, and looks for a nest
 just after each one that it has found (src/nests.stet, repeats). The file is the best mix of the two
 passes, by their real bytes (layout). So panoramas with no exceptions, put in one plan, pack no larger
-than one nest for each, even with a few other commands between them. A hundred panoramas of up to 8
-rows of 40 frames take up to about three seconds. That pass needs each frame to have at most 64
-commands, or else at most 32 besides one inner loop. It needs each row to have at most 32 besides its
-frames, and a panorama of one row to have at least three frames.
-Other shapes are left to the first pass. So is the rest of any loop where the first is far ahead.
+than one nest for each, even with a few other commands between them. If the rows go back and forth,
+the nest is a loop over pairs of rows, and an odd last row is a loop of its own. A hundred panoramas
+of up to 8 rows of 40 frames take up to about five seconds, or half a minute with 64 commands in each
+frame.
+
+**A frame may have up to 64 commands,** or more if all but 32 are in one inner loop. A row may have up
+to 32 besides its frames, and a panorama of one row needs at least three frames. Other shapes are left
+to the first pass. So is the rest of any loop where the first is far ahead.
+
+Whole degrees and tenths can share a spelling, or be stored as different commands. If a plan mixes
+them, it's packed both ways, and the smaller file is kept (listing.readings).
 
 A single row that carries straight on into the next panorama is taken as one longer row, which can
-cost a byte or two. And the nests share the plan's spelling of each argument, so a `POINT az=12.5`
-between panoramas of whole degrees has them all stored in tenths, at about a byte each.
+cost a byte or two. And a lone `POINT az=12.5` between panoramas of whole degrees has them all stored
+in tenths, at about a byte each. NOTES.md asks about two other kinds of plan that can be larger than
+their nests.
 
 The search is a heuristic with a limit on its work (budget), so the result isn't always the smallest
 possible. It's weakest on nests of two or three turns, and where several rows have an extra or
@@ -146,7 +159,8 @@ That isn't always the fewest possible, and a plan doesn't say where its panorama
 36,000 drawn splits of panoramas with no exceptions, most with few bytes to spare, seven took one
 part more than filling each with whole panoramas. Five were single rows that step evenly, at
 `--depth 1`, and two had a loop of filters in each frame. A plan that takes more than a byte for
-each command, and over 1,000 bytes, is taken for noise and gets only one try.
+each command, and over 1,000 bytes, is taken for noise and gets only one try. So a plan of many tiny
+panoramas may take a few parts more than by hand.
 
 On four cores, a hundred panoramas of up to 8 rows of 40 frames took 2 to 16 seconds to split, and
 up to 45 seconds of processor time. A panorama of a million commands with exceptions took one to two
@@ -217,7 +231,9 @@ Only tested:
   by hand, and one exception costs no more than its patch. Those with several exceptions, and nine
   other ordinary plans, may not grow beyond today's sizes. Noise around a panorama doesn't stop it
   from being folded, and one oddly spelled number in it costs no more than a patch. Random plans of
-  several panoramas, and four plans of a hundred (test/large.sh), take no more than one nest for each.
+  several panoramas, and eight plans of a hundred (test/large.sh), take no more than one nest for each.
+  They include mixed decimal places, frames of 64 commands, rows that go back and forth, and rows
+  whose own commands could pass for a frame's.
 - A part is what its commands alone would pack into, with a label. A stuck split names the right
   line, a refusal changes no file, and `expand` gives the first of its reasons.
 - Filler changes only the size in an outline's heading. A file whose filler was changed, lost or added
