@@ -24,7 +24,9 @@ pub spec fn script_of(text: [u8]) -> [u8] {
 pub fn pack(text: [u8], stack_depth: Depth, window: Size? = none) -> List<u8> {
   // No file is returned until an expander with the stated depth has given back the planner's
   // commands from it.
-  claim if succeeds { expansion(result, stack_depth) == script_of(text) }
+  claim if succeeds {
+    expansion(result, stack_depth) returns given and given == script_of(text)
+  }
 
   // No file is returned unless each of its loops is smaller than the commands that it gives.
   claim if succeeds {

@@ -180,8 +180,15 @@ fn pack(file: cli.FileOrDash, options: Pack) {
   claim before io.save_or_print(_, _) { codec.pack returned _ }
   claim if succeeds { write_packed returned _ }
 
-  unfilled = codec.pack(read_input(file, options.out.path()), options.depth, options.window)
+  text = read_input(file, options.out.path())
+  unfilled = codec.pack(text, options.depth, options.window)
   packed = codec.fill(unfilled, options.block, options.window)
+
+  // Filling keeps what was checked of the file.
+  prove codec.expansion(unfilled, options.depth) returns given and given == codec.script_of(text)
+  prove codec.expansion(packed, options.depth) returns same and same == codec.script_of(text)
+  prove audit.savings(packed).all(saving => saving > 0)
+
   shares_stream = is_standard_output(options.out)
   write_packed(options.out.path(), packed)
 
