@@ -62,6 +62,7 @@ fn trimmed(line: [u8]) -> [u8] {
 
   var rest = line
   loop {
+    // Nothing but blanks and marks has been taken off.
     invariant content_of(rest) == content_of(line)
 
     rest = rest.trim().strip_prefix(byte_order_mark) else return rest.trim()

@@ -46,7 +46,6 @@ pub proof fn plans_can_be_joined(first: [u8], line_end: u8, second: [u8]) {
   claim commands_in(first + [line_end] + second) == commands_in(first) + commands_in(second)
 
   lines_around(first, line_end, second)
-  among_both(lines_in(first), lines_in(second))
 }
 
 proof fn lines_around(before: [u8], line_end: u8, after: [u8]) {
@@ -55,9 +54,7 @@ proof fn lines_around(before: [u8], line_end: u8, after: [u8]) {
 
   claim lines_in(before + [line_end] + after) == lines_in(before) + lines_in(after)
 
-  whole = before + [line_end] + after
   if before.find_where(byte => byte is '\n' | '\r') is some(end) {
-    prove whole.find_where(byte => byte is '\n' | '\r') == end
     lines_around(before[end + 1..], line_end, after)
   }
 }
