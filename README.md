@@ -53,9 +53,6 @@ blanks that begin any line, so plans that were saved with them can be joined.
 A plan can't have a zero byte, even in a comment, so one that's saved as UTF-16 is refused: save it
 as UTF-8. Every other byte is taken as it is, such as a Latin-1 degree sign.
 
-Numbers in aligned columns pack poorly, since a line with another number of spaces is another command.
-A panorama that takes 50 bytes with `POINT %.1f %.1f` can take ten times that with `POINT %6.1f %6.1f`.
-
 **The outline.** Braces hold a stepping argument. An `except` line belongs to the `for` at the same
 indent, and counts the commands that one turn of that loop gives, from 1. A `*` is an argument that
 the patch leaves alone. A formula that leaves 64 bits says `wrapping at N`, which means that its
@@ -67,9 +64,6 @@ A backslash marks a command's own `{`, `*` or `\`, and a `for` or `except` that 
 can't be shown is written in hex, as in `\xb0`. So are the bytes of each character that Unicode lists
 as default ignorable, such as a zero-width space, and of each blank but a space or a tab. A tab is
 shown as a space.
-
-[FORMAT.md](FORMAT.md) describes the packed bytes. The onboard side is `packet.open`,
-src/decoder.stet and src/expander.stet. Its whole state is eight stack frames and one command.
 
 ## Splitting over several passes
 
@@ -87,12 +81,7 @@ file counts as part 1 of 1. With `--cut-before`, a later part begins only with a
 word, up to a space or tab, is one of the WORDs. If the commands between two neighboring allowed
 cuts don't fit a part, the message gives the line where they begin. Standard output can't be OUT.
 
-Every part is on the disk before any file is replaced, so a refusal leaves all files as they were. A
-kill or a failing disk during the final renames can still leave old parts among new ones. Higher
-parts from an earlier split aren't removed either. `expand` refuses both mixes.
-
-Packing to OUT without `--split` leaves all the parts of an earlier split. They're a whole set, so
-`expand OUT.*` gives the old plan with no warning. Remove them first.
+Every part is on the disk before any file is replaced, so a refusal leaves all files as they were.
 
 `expand` takes the parts in any order and under any names. Before it prints anything, it refuses a
 file that's damaged or too deep, then files that don't belong to one split, then a part that's given
@@ -114,58 +103,100 @@ ones. The same part in two block sizes counts as given twice.
 The window has to hold the filler too. If any file would then be too large, `pack` exits with 1 and
 writes nothing. So round the window down to a whole number of blocks, and that can't happen.
 
-## How it finds loops
+## Limits
 
-It guesses a period (src/seeds.stet), fits steps to a few turns by majority (pattern), and follows
-them through the list, noting exceptions (walk, run). Each run's body is folded in the same way, to
-price it (fold), and dynamic programming picks the cheapest mix of runs and plain commands (choose).
+The search for loops and cuts is a heuristic with a limit on its work, so its result isn't always the
+smallest possible. None of the limits on size or time changes which commands the rover runs.
 
-A second pass allows no exceptions. It goes from the first command to the last, and looks for a nest
-just after each one that it has found (src/nests.stet, repeats). The file is the best mix of the two
-passes, by their real bytes (layout). So panoramas with no exceptions, put in one plan, pack no larger
-than one nest for each, even with a few other commands between them. If the rows go back and forth,
-the nest is a loop over pairs of rows, and an odd last row is a loop of its own. A hundred panoramas
-of up to 8 rows of 40 frames take up to about five seconds, or half a minute with 64 commands in each
-frame.
+**Fixed limits**
+- Loops nest at most 8 deep, a split has at most 255 parts, and a block has at most 4,096 bytes.
+- Only the first 32 numbers of a line can step, and only those of up to 18 digits. Others are kept
+  exactly, as text.
 
-**A frame may have up to 64 commands,** or more if all but 32 are in one inner loop. A row may have up
-to 32 besides its frames, and a panorama of one row needs at least three frames. Other shapes are left
-to the first pass. So is the rest of any loop where the first is far ahead.
+**Panoramas with no exceptions** pack no larger than one nest for each, even with a few other commands
+between them. A *nest* is a loop over rows around a loop over frames. If the rows go back and forth,
+it's a loop over pairs of rows, and an odd last row is a loop of its own. These cases can be larger:
+- A frame has more than 64 commands, unless all but 32 of them are in one inner loop.
+- A row has more than 32 commands besides its frames.
+- A panorama is one row of only two frames.
+- A single row carries straight on into the next panorama. It's taken as one longer row, which can
+  cost a byte or two.
+- A command between panoramas has more decimal places than theirs. A lone `POINT az=12.5` between
+  panoramas of whole degrees has them all stored in tenths, at about a byte each.
+- Two panoramas spell an argument differently in more than its places. One with `006` beside one with
+  `6`, or one with `13.0` beside one with `7.5` and `15`, can take some 30 bytes more.
+- The frames are long, and either a row has only two, or the commands between panoramas repeat the end
+  of a frame. About one such plan in a hundred takes a byte more.
 
-Whole degrees and tenths can share a spelling, or be stored as different commands. If a plan mixes
-them, it's packed both ways, and the smaller file is kept (listing.readings).
+**Other plans**
+- Numbers in aligned columns pack poorly, since a line with another number of spaces is another
+  command. A panorama that takes 50 bytes with `POINT %.1f %.1f` can take ten times that with
+  `POINT %6.1f %6.1f`.
+- A number that's padded unlike most in the same argument, or has far more places, is stored as a
+  different command, so it takes a patch.
+- The search is weakest on nests of two or three turns, and where rows have an extra or missing
+  command. With four to eight rows, two of those make the program about 30% larger on average than one
+  that's folded by hand, and four make it about twice as large. Even one missing frame can cost 60
+  bytes more than its patch.
+- A larger `--depth` sometimes gives a larger file.
 
-A single row that carries straight on into the next panorama is taken as one longer row, which can
-cost a byte or two. And a lone `POINT az=12.5` between panoramas of whole degrees has them all stored
-in tenths, at about a byte each. NOTES.md asks about two other kinds of plan that can be larger than
-their nests.
+**Splits** of panoramas with no exceptions take no more parts than filling each part in turn with whole
+panoramas, where those cuts are allowed. These cases can take more:
+- A rare plan takes one part more. That happened in seven of some 36,000 drawn splits, most of which
+  had few bytes to spare. Five were single rows that step evenly, at `--depth 1`, and two had a loop of
+  filters in each frame.
+- A plan of many tiny panoramas may take a few parts more. A plan that takes more than a byte for each
+  command, and over 1,000 bytes, is taken for noise, and gets only one try.
 
-The search is a heuristic with a limit on its work (budget), so the result isn't always the smallest
-possible. It's weakest on nests of two or three turns, and where several rows have an extra or
-missing command. With four to eight rows, two of those make the program about 30% larger on average
-than one that's folded by hand, and four make it about twice as large. A panorama of thousands of
-commands packs in a fraction of a second, and one of a million in about two. Noise is slower: of
-those that we tried, 5,000 noisy commands took up to about 10 seconds, and a million took up to two
-minutes and 1.5 GB.
+**The files of a split**
+- A kill or a failing disk during the final renames can leave old parts among new ones, and so can two
+  splits to the same OUT at once. Higher parts from an earlier split aren't removed either. `expand`
+  refuses all of these mixes.
+- Packing to OUT without `--split` leaves all the parts of an earlier split. They're a whole set, so
+  `expand OUT.*` gives the old plan with no warning. Remove them first.
+- A split is refused if a part's name is a symbolic link, or if the system won't let it hold about two
+  files open for each part.
 
-## How it finds cuts
+**Time,** as measured on four cores
+- A panorama of thousands of commands packs in a fraction of a second, and one of a million in about
+  two seconds. With exceptions, the million took one to two minutes to split.
+- A hundred panoramas of up to 8 rows of 40 frames pack in up to about five seconds, or half a minute
+  with 64 commands in each frame. They took 2 to 16 seconds to split, and up to 45 seconds of processor
+  time. Splitting can take over a minute if their rows go back and forth, or are repeated for each
+  filter.
+- Noise is slower. Of the plans that we tried, 5,000 noisy commands took up to about 10 seconds to
+  pack, and a million took up to two minutes and 1.5 GB.
+- Noise that's nearly regular is slow to pack even in small pieces, so 20,000 such commands can take
+  several minutes to split. So can a large panorama that's aimed by rounded unit vectors.
 
-It ranks the places between commands by how much a cut there would break (src/seams.stet), and fills
-each part with whole items by trial packs (cuts). It cuts into a loop only if that wouldn't fit a
-part of its own. Panoramas may share a loop, so it tries up to seven rankings, on all cores, and
-keeps the fewest parts. Last, it joins any neighbors that fit as one.
+## How it works
 
-That isn't always the fewest possible, and a plan doesn't say where its panoramas begin. Of some
-36,000 drawn splits of panoramas with no exceptions, most with few bytes to spare, seven took one
-part more than filling each with whole panoramas. Five were single rows that step evenly, at
-`--depth 1`, and two had a loop of filters in each frame. A plan that takes more than a byte for
-each command, and over 1,000 bytes, is taken for noise and gets only one try. So a plan of many tiny
-panoramas may take a few parts more than by hand.
+This section is for whoever changes the code. [FORMAT.md](FORMAT.md) describes the packed bytes, and
+[NOTES.md](NOTES.md) has the rules that must always hold.
 
-On four cores, a hundred panoramas of up to 8 rows of 40 frames took 2 to 16 seconds to split, and
-up to 45 seconds of processor time. A panorama of a million commands with exceptions took one to two
-minutes. Noise that's nearly regular is slow to pack even in small pieces, so 20,000 such commands
-can take several minutes.
+**Reading.** src/listing.stet splits each line into its numbers and its form, which is everything else.
+Whole degrees and tenths can share a form, or be stored as different commands. If a plan mixes them,
+src/codec.stet packs both readings, and keeps the smaller file.
+
+**Finding loops.** There are two passes, and src/budget.stet limits the work of each.
+1. The first pass, in src/fold.stet, allows exceptions. src/seeds.stet guesses a period,
+   src/pattern.stet fits steps to a few turns by majority, and src/walk.stet and src/run.stet follow
+   those steps through the plan. Each run's body is folded in the same way, to price it. Then
+   src/choose.stet picks the cheapest mix of runs and plain commands by dynamic programming.
+2. The second pass, in src/nests.stet, allows none. It goes from the first command to the last, and
+   asks src/repeats.stet for a nest just after each one that it has found. It skips the rest of any loop
+   where the first pass is far ahead.
+
+src/layout.stet writes the best mix of the two passes, by their real bytes.
+
+**Finding cuts.** src/seams.stet ranks the places between commands by how much a cut there would break,
+and src/cuts.stet gives each part as many whole items as trial packs say will fit. It cuts into a loop
+only if that wouldn't fit a part of its own. A plan doesn't say where its panoramas begin, so it tries
+up to seven rankings, on all cores, and keeps the fewest parts. Last, it joins any neighbors that fit
+as one.
+
+**On board.** The rover needs only `packet.open`, src/decoder.stet and src/expander.stet. Their whole
+state is eight stack frames and one command.
 
 ## What's proved, checked and tested
 
