@@ -481,3 +481,67 @@ test "invisible characters stay in their commands, and the outline shows them" w
     expect run_command("expand packed").stdout == pasted
   })
 }
+
+// Eight rows of twenty frames. The second row has an extra command, and the seventh lacks a frame.
+fn flawed_panorama() -> Text {
+  var text = ""
+  for row in 0..8 {
+    text.add("TILT {5 * row - 20}\n")
+    for column in 0..20 {
+      if (row, column) == (1, 6) { text.add("CALIBRATE\n") }
+      if (row, column) != (6, 9) { text.add("TURN {9 * column}\nEXPOSE 120\n") }
+    }
+  }
+
+  text
+}
+
+test "a panorama with an extra command and a lost frame fits just its window" with scenarios {
+  with_tool(() => {
+    write_file("plan", flawed_panorama())
+    shown = """
+      # 327 commands in 72 bytes, with loops 2 deep
+      for i = 0 to 7:
+        TILT \{-20 + 5i}
+        for j = 0 to 19:
+          TURN \{0 + 9j}
+          EXPOSE 120
+      except at i = 1, command 14: first run CALIBRATE
+      except at i = 6, command 20: skip 2 commands
+
+      """
+
+    expect run_command("pack plan -o packed --window 72") == CommandResult { stdout: shown }
+    expect run_command("expand packed --depth 1")
+      == refusal(1, "the loops nest deeper than the expander's stack")
+    expect run_command("pack plan -o packed --window 71")
+      == refusal(1, "it packs into 72 bytes, but the window holds 71")
+    expect run_command("pack plan -o packed --window 95 --block 32")
+      == refusal(1, "72 bytes fill out to 96, but the window holds 95")
+    expect run_command("pack plan -o ./plan") == refusal(2, "the output would overwrite the input")
+    expect run_command("expand plan") == refusal(1, "this isn't a packed sequence")
+    expect run_command("expand packed --depth 2") == CommandResult { stdout: flawed_panorama() }
+  })
+}
+
+test "the outline marks commands that look like its own words, and shows padding" with scenarios {
+  with_tool(() => {
+    slots = List.filled_by(6, i => "SLOT {(12 - i).zero_pad(2)}\n").join("")
+    plan = "for each wheel\nDELETE *\nSET \{a}\n{"STOP\n".repeat(4)}{slots}"
+    shown = """
+      # 13 commands in 73 bytes, with loops 1 deep
+      \\for each wheel
+      DELETE \\*
+      SET \\\{a}
+      STOP
+      STOP
+      STOP
+      STOP
+      for i = 0 to 5:
+        SLOT \{12 - i, padded like 00}
+
+      """
+
+    expect run_command("pack - -o packed", input: plan) == CommandResult { stdout: shown }
+  })
+}
