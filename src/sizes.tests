@@ -1,64 +1,31 @@
 // Bounds the packed size of ordinary panoramas, so that the search can't get worse unnoticed.
 // The search is a heuristic, and isn't promised to do well on every input, so the seeds are fixed.
-import leb128
 import random
+import ./by_hand { Item, command, expect_no_larger, file_of, plan_of, repeated }
 import ./codec
-import ./listing { Form }
 import ./outline
 import ./packet { Depth }
 import ./samples { panorama }
 
-// An argument is its base, and then its step in each loop around it.
-fn command(form: Int, arguments: [List<Int>]) -> List<u8> {
-  has_steps = arguments.any(terms => terms[1..].any(step => step != 0))
-  var out: List<u8> = [u8(2 + 2 * form + Int(has_steps))]
-  for terms in arguments {
-    leb128.put_zigzag(edit out, terms[0])
-    if not has_steps { continue }
-    steps = terms[1..]
-    var mask = u8(0)
-    for level, step in steps { mask |= u8(step != 0) << level }
-    out.push(mask)
-    for step in steps.filter(step => step != 0) { leb128.put_zigzag(edit out, step) }
-  }
-
-  out
-}
-
-fn repeated(count: Int, body: [u8]) -> List<u8> {
-  var out: List<u8> = [0, u8(count)]
-  leb128.put(edit out, u64(body.size))
-  out + body
-}
-
 // A panorama as someone would fold it by hand, with at least four turns in each loop.
-fn folded_by_hand(edit rng: random.Rng) -> List<u8> {
-  forms = listing.parse(
-    listing.command_lines("HOME\nTILT 1\nPOINT 1 1\nFILTER 1\nEXPOSE 1\nSAVE 1")
-  ).forms
+fn random_panorama(edit rng: random.Rng) -> List<Item> {
   (rows, columns, filters) = (rng.between(4, 8), rng.between(4, 24), rng.between(4, 5))
   (tilt, tilt_step) = (rng.between(-60, 0), rng.between(1, 12))
   (turn, turn_step) = (rng.between(-180, 180), rng.between(1, 15))
   shot = if rng.chance(0.5) {
-    command(4, [[rng.between(20, 500)]])
+    command("EXPOSE 1", [[rng.between(20, 500)]])
   } else {
-    exposure = command(4, [[rng.between(20, 500), 0, 0, 10 * rng.below(3)]])
-    repeated(filters, command(3, [[1, 0, 0, 1]]) + exposure)
+    exposure = command("EXPOSE 1", [[rng.between(20, 500), 0, 0, 10 * rng.below(3)]])
+    repeated(filters, command("FILTER 1", [[1, 0, 0, 1]]) + exposure)
   }
 
-  point = command(2, [[turn, rng.below(3), turn_step], [tilt, tilt_step, 0]])
-  save = command(5, [[rng.below(1000), columns, 1]])
-  row = command(1, [[tilt, tilt_step]]) + repeated(columns, point + shot + save)
-  packet.seal(3, forms, command(0, []) + repeated(rows, row) + command(0, []))
+  point = command("POINT 1 1", [[turn, rng.below(3), turn_step], [tilt, tilt_step]])
+  save = command("SAVE 1", [[rng.below(1000), columns, 1]])
+  row = command("TILT 1", [[tilt, tilt_step]]) + repeated(columns, point + shot + save)
+  command("HOME") + repeated(rows, row) + command("HOME")
 }
 
-fn program_size(file: [u8]) -> Int { packet.open(file).program.size }
-
-fn lines_of(file: [u8]) -> List<Text> {
-  codec.expansion(file, 3).utf8_lossy().lines().map(line => copy line)
-}
-
-fn packed_size(lines: [Text]) -> Int { program_size(codec.pack(lines.join("\n"), 4)) }
+fn packed(lines: [Text]) -> List<u8> { codec.pack(lines.join("\n"), 4) }
 
 // The size is the most that the patch for one takes in these panoramas.
 table Exception | patch_size: Int {
@@ -67,31 +34,34 @@ table Exception | patch_size: Int {
   missing       | 2
 }
 
-fn add_exception(edit lines: List<Text>, edit rng: random.Rng, kind: Exception) {
-  at = rng.between(1, lines.size - 2)
-  match kind {
-    :changed => lines[at] = "EXPOSE {rng.between(600, 900)}"
-    :extra => lines.insert(at, "HOME")
-    :missing => _ = lines.remove(at)
+// Returns the lines that the items give, with this many exceptions.
+fn with_exceptions(items: [Item], edit rng: random.Rng, kind: Exception, count: Int) -> List<Text> {
+  var lines = plan_of(items).lines().map(line => copy line)
+  for _ in 0..count {
+    at = rng.between(1, lines.size - 2)
+    match kind {
+      :changed => lines[at] = "EXPOSE {rng.between(600, 900)}"
+      :extra => lines.insert(at, "HOME")
+      :missing => _ = lines.remove(at)
+    }
   }
+
+  lines
 }
 
 test "a panorama packs as small as it can be folded by hand" {
   var rng = random.new(u64(each(0..40)))
-  file = folded_by_hand(edit rng)
-  expect codec.pack(codec.expansion(file, 3), 3).size <= file.size
+  expect_no_larger(random_panorama(edit rng), 3)
 }
 
 test "one exception costs no more than its patch" {
   set_time_limit(120s)
   var rng = random.new(u64(each(40..60)))
-  kind = each(Exception.all)
-  file = folded_by_hand(edit rng)
-  var lines = lines_of(file)
-  add_exception(edit lines, edit rng, kind)
+  (kind, nest) = (each(Exception.all), random_panorama(edit rng))
+  lines = with_exceptions(nest, edit rng, kind, 1)
 
   // The loop's patches begin with their size, which takes a byte.
-  expect packed_size(lines) <= program_size(file) + 1 + kind.patch_size
+  expect packed(lines).size <= file_of(nest).size + 1 + kind.patch_size
 }
 
 // Returns the total size of twenty panoramas' programs, which each have this many exceptions.
@@ -99,9 +69,8 @@ fn total_size(kind: Exception, exceptions: Int) -> Int {
   var total = 0
   for seed in 60..80 {
     var rng = random.new(u64(seed))
-    var lines = lines_of(folded_by_hand(edit rng))
-    for _ in 0..exceptions { add_exception(edit lines, edit rng, kind) }
-    total += packed_size(lines)
+    nest = random_panorama(edit rng)
+    total += packet.open(packed(with_exceptions(nest, edit rng, kind, exceptions))).program.size
   }
 
   total
@@ -174,13 +143,11 @@ fn written_out(plan: Plan) -> List<Text> {
 
 test "ordinary plans take no more of the window than they did" {
   plan = each(Plan.all)
-  expect codec.pack(written_out(plan).join("\n"), 4).size <= plan.max_size
+  expect packed(written_out(plan)).size <= plan.max_size
 }
 
 // Returns how many TURN commands the packed program holds.
-fn stored_turns(lines: [Text]) -> Int {
-  outline.describe(codec.pack(lines.join("\n"), 4)).count("TURN ")
-}
+fn stored_turns(lines: [Text]) -> Int { outline.describe(packed(lines)).count("TURN ") }
 
 test "a panorama that follows a long noisy stretch is still folded" {
   set_time_limit(120s)
@@ -211,9 +178,9 @@ test "noise doesn't stop a panorama from being folded, wherever each of them is"
 // Expects that one TURN with this angle costs no more than an unrelated command would in its place.
 fn expect_one_patch(take lines: List<Text>, at: Int, angle: Str) {
   lines[at] = "SLEW {angle}"
-  unrelated = codec.pack(lines.join("\n"), 4)
+  unrelated = packed(lines)
   lines[at] = "TURN {angle}"
-  expect codec.pack(lines.join("\n"), 4).size <= unrelated.size
+  expect packed(lines).size <= unrelated.size
 }
 
 test "an angle that's typed with a leading zero costs one patch" {
@@ -236,7 +203,15 @@ test "one number's spelling costs no more than a patch, however the others are s
 }
 
 // One panorama of a day's plan. Its elevation rises by 5 with each row.
-data Mosaic { rows: Int, frames: Int, azimuth: Int, step: Int, elevation: Int, exposure: Int }
+data Mosaic {
+  rows: Int,
+  frames: Int,
+  azimuth: Int,
+  step: Int,
+  elevation: Int,
+  exposure: Int,
+  first_image: Int = 0,
+}
 
 fn mosaic(
   rows: Int,
@@ -249,39 +224,36 @@ fn mosaic(
   Mosaic { rows, frames, azimuth, step, elevation, exposure }
 }
 
-const frame_forms = "POINT az=1 el=1\nEXPOSE 1\nSAVE img_00001\nPAUSE 1"
-
-fn Mosaic.frame(self, first_image: Int) -> List<List<u8>> {
-  [
-    command(0, [[@azimuth, 0, @step], [@elevation, 5, 0]]),
-    command(1, [[@exposure]]),
-    command(2, [[first_image, @frames, 1]]),
-    command(3, [[2]]),
-  ]
+// Numbers the images straight through, from one panorama to the next.
+fn numbered(mosaics: [Mosaic]) -> List<Mosaic> {
+  List.filled_by(mosaics.size, i => {
+    Mosaic { ..mosaics[i], first_image: mosaics[..i].sum(each => each.rows * each.frames) }
+  })
 }
 
-// A panorama of one row needs only one loop.
-fn Mosaic.nest(self, first_image: Int) -> List<u8> {
-  if @rows > 1 {
-    return repeated(@rows, repeated(@frames, @frame(first_image).join([])))
-  }
-
-  point = command(0, [[@azimuth, @step], [@elevation, 0]])
-  save = command(2, [[first_image, 1]])
-  repeated(@frames, point + command(1, [[@exposure]]) + save + command(3, [[2]]))
+// A loop over its rows. Each has the `lead`, a loop over its frames, and the `trail`.
+fn Mosaic.nest(self, frame: [Item], lead: [Item] = [], trail: [Item] = []) -> List<Item> {
+  repeated(@rows, lead + repeated(@frames, frame) + trail)
 }
 
-// Returns the file that has one nest for each panorama, and the same other commands after each.
-fn one_nest_each(mosaics: [Mosaic], interlude: [u8] = []) -> List<u8> {
-  var program = List<u8>(), images = 0
-  for each in mosaics {
-    program.extend(each.nest(images))
-    program.extend(interlude)
-    images += each.rows * each.frames
-  }
+fn Mosaic.frame(self) -> List<Item> {
+  command("POINT az=1 el=1", [[@azimuth, 0, @step], [@elevation, 5]])
+    + @expose()
+    + @save()
+    + command("PAUSE 1", [[2]])
+}
 
-  lines = if interlude.is_empty() { "{frame_forms}" } else { "{frame_forms}\nDRIVE 1" }
-  packet.seal(2, listing.parse(listing.command_lines(lines)).forms, program)
+fn Mosaic.tilt(self) -> List<Item> { command("TILT 1", [[@elevation, 5]]) }
+
+fn Mosaic.turn(self) -> List<Item> { command("TURN 1", [[@azimuth, 0, @step]]) }
+
+fn Mosaic.expose(self) -> List<Item> { command("EXPOSE 1", [[@exposure]]) }
+
+fn Mosaic.save(self) -> List<Item> { command("SAVE img_00001", [[@first_image, @frames, 1]]) }
+
+// One nest for each panorama, with the same other commands after each.
+fn one_nest_each(mosaics: [Mosaic], interlude: [Item] = []) -> List<Item> {
+  numbered(mosaics).flat_map(each => each.nest(each.frame()) + interlude)
 }
 
 test "three panoramas in one plan become three nests, with no exceptions" {
@@ -297,17 +269,17 @@ test "three panoramas in one plan become three nests, with no exceptions" {
   )
 
   nests = one_nest_each(mosaics)
-  packed = codec.pack(codec.expansion(nests, 2), each(4, 2))
-  expect packed.size == size
-  expect outline.describe(packed) == outline.describe(nests)
+  file = codec.pack(plan_of(nests), each(4, 2))
+  expect file.size == size
+  expect outline.describe(file) == outline.describe(file_of(nests))
 }
 
 test "sixteen panoramas take no more than sixteen nests" {
   set_time_limit(120s)
   nests =
     one_nest_each(List.filled_by(16, p => mosaic(2 + 3 * p % 7, 10 + p, 10 * p, 5, -p, 100 + p)))
-  expect nests.size == 453
-  expect codec.pack(codec.expansion(nests, 2), 4).size <= 453
+  expect file_of(nests).size == 453
+  expect_no_larger(nests)
 }
 
 test "a panorama of one row doesn't hide where the next begins" {
@@ -317,23 +289,18 @@ test "a panorama of one row doesn't hide where the next begins" {
     mosaic(3, 26, 127, 10, -24, 106),
   ]
 
-  stow = command(0, [[0], [0]])
-  nests = one_nest_each(mosaics, stow + command(1, [[106]]) + command(3, [[30]]) + stow)
-  expect packed_size(lines_of(nests)) <= program_size(nests)
+  stow = command("POINT az=1 el=1", [[0], [0]])
+  interlude = stow + command("EXPOSE 1", [[106]]) + command("PAUSE 1", [[30]]) + stow
+  expect_no_larger(one_nest_each(mosaics, interlude))
 }
 
 test "nor does one that lines up with the next two by chance" {
-  var program = List<u8>(), images = 0
-  (lead, pause) = (command(0, []) + command(1, [[2]]), command(1, [[2]]))
-  for (rows, frames) in [(1, 33), (7, 37), (5, 28), (8, 19)] {
-    save = command(2, [if rows == 1 { [images, 1] } else { [images, frames, 1] }])
-    row = lead + repeated(frames, pause + save)
-    program.extend(if rows == 1 { row } else { repeated(rows, row) })
-    images += rows * frames
-  }
-
-  forms = listing.parse(listing.command_lines("HOME\nPAUSE 1\nSAVE img_00001")).forms
-  expect packed_size(lines_of(packet.seal(2, forms, program))) <= program.size
+  sizes = [(1, 33), (7, 37), (5, 28), (8, 19)]
+  mosaics = numbered(sizes.map(((rows, frames)) => mosaic(rows, frames, 0, 0, 0, 0)))
+  pause = command("PAUSE 1", [[2]])
+  expect_no_larger(
+    mosaics.flat_map(each => each.nest(pause + each.save(), command("HOME") + pause))
+  )
 }
 
 // How a plan's panoramas are related. The more they share, the harder it is to see where one ends.
@@ -379,13 +346,13 @@ fn random_day(edit rng: random.Rng, day: Day, count: Size) -> List<Mosaic> {
 }
 
 // A few commands for between two panoramas. Most of them could pass for part of a frame.
-fn random_interlude(edit rng: random.Rng) -> List<u8> {
+fn random_interlude(edit rng: random.Rng) -> List<Item> {
   choices = [
-    command(0, [[0], [0]]),
-    command(1, [[100]]),
-    command(3, [[2]]),
-    command(3, [[30]]),
-    command(4, [[rng.below(200)]]),
+    command("POINT az=1 el=1", [[0], [0]]),
+    command("EXPOSE 1", [[100]]),
+    command("PAUSE 1", [[2]]),
+    command("PAUSE 1", [[30]]),
+    command("DRIVE 1", [[rng.below(200)]]),
   ]
 
   List.filled_by(rng.below(5), _ => choices[rng.below(choices.size)]).join([])
@@ -393,23 +360,19 @@ fn random_interlude(edit rng: random.Rng) -> List<u8> {
 
 test "any panoramas in one plan take no more than one nest for each" (seed: u64, day: Day) {
   set_time_limit(120s)
-  var rng = random.new(seed), program = List<u8>(), images = 0, order = [0, 1, 2, 3]
+  var rng = random.new(seed), nests = List<Item>(), order = [0, 1, 2, 3]
   (has_interludes, has_tilts) = (rng.chance(0.5), rng.chance(0.25))
   if rng.chance(0.25) { rng.shuffle(edit order) }
   count = rng.between(2, 6)
-  for each in random_day(edit rng, day, count) {
-    frame = each.frame(images)
-    var row = List<u8>()
-    if has_tilts { row.extend(command(5, [[each.elevation, 5]])) }
-    row.extend(repeated(each.frames, order.flat_map(i => frame[i])))
-    program.extend(repeated(each.rows, row))
-    if has_interludes { program.extend(random_interlude(edit rng)) }
-    images += each.rows * each.frames
+  for each in numbered(random_day(edit rng, day, count)) {
+    frame = each.frame()
+    nests.extend(
+      each.nest(order.map(i => frame[i]), lead: if has_tilts { each.tilt() } else { [] })
+    )
+    if has_interludes { nests.extend(random_interlude(edit rng)) }
   }
 
-  forms = listing.parse(listing.command_lines("{frame_forms}\nDRIVE 1\nTILT 1")).forms
-  text = codec.expansion(packet.seal(2, forms, program), 2)
-  expect program_size(codec.pack(text, rng.between(2, 4))) <= program.size
+  expect_no_larger(nests, rng.between(2, 4))
 }
 
 // With the same step and the same commands after each, a loop can run from one into the next.
@@ -426,22 +389,20 @@ test "so do panoramas of any number of rows that are all taken alike" (seed: u64
     exposure,
   })
 
-  nests = one_nest_each(mosaics, random_interlude(edit rng) + random_interlude(edit rng))
-  expect packed_size(lines_of(nests)) <= program_size(nests)
+  expect_no_larger(one_nest_each(mosaics, random_interlude(edit rng) + random_interlude(edit rng)))
 }
 
 test "so do panoramas whose frames each hold a loop of filters" (seed: u64) {
   set_time_limit(120s)
-  var rng = random.new(seed), program = List<u8>()
+  var rng = random.new(seed), nests = List<Item>()
   for _ in 0..rng.between(2, 4) {
-    shot = command(2, [[1, 0, 0, 1]]) + command(3, [[rng.between(20, 400)]])
-    turn = command(1, [[rng.below(180), 0, rng.between(1, 12)]])
-    frames = repeated(rng.between(3, 8), turn + repeated(rng.between(2, 20), shot))
-    program.extend(repeated(rng.between(2, 3), command(0, [[rng.between(-30, 50), 5]]) + frames))
+    shot = command("FILTER 1", [[1, 0, 0, 1]]) + command("EXPOSE 1", [[rng.between(20, 400)]])
+    turn = command("TURN 1", [[rng.below(180), 0, rng.between(1, 12)]])
+    row = repeated(rng.between(3, 8), turn + repeated(rng.between(2, 20), shot))
+    nests.extend(repeated(rng.between(2, 3), command("TILT 1", [[rng.between(-30, 50), 5]]) + row))
   }
 
-  forms = listing.parse(listing.command_lines("TILT 1\nTURN 1\nFILTER 1\nEXPOSE 1")).forms
-  expect packed_size(lines_of(packet.seal(3, forms, program))) <= program.size
+  expect_no_larger(nests)
 }
 
 // Returns the outline of a plan that has to fit the window.
@@ -473,24 +434,9 @@ test "a panorama in whole degrees and one in tenths become two nests" {
     """
 }
 
-// The forms of a file that's made by hand. It lists only those that it uses.
-type Dictionary { forms: List<Form> = [] }
-
-// Returns a command that's spelled like the example.
-fn Dictionary.command(edit self, example: Str, arguments: [List<Int>]) -> List<u8> {
-  form = listing.parse([example.bytes]).forms[0]
-  @forms.push_unique(form)
-  command(@forms.find(form) else panic("it was just added"), arguments)
-}
-
-fn expect_no_larger(dictionary: Dictionary, program: [u8], stack_depth: Depth) {
-  by_hand = packet.seal(2, dictionary.forms, program)
-  expect codec.pack(codec.expansion(by_hand, 2), stack_depth).size <= by_hand.size
-}
-
 test "panoramas take no more than their nests, whatever decimal places each has" {
   set_time_limit(120s)
-  var rng = random.new(u64(each(0..15))), dictionary = Dictionary {}, program = List<u8>()
+  var rng = random.new(u64(each(0..15))), nests = List<Item>()
   day = each(Day.all)
   (count, has_tilts) = (rng.between(2, 6), rng.chance(0.5))
 
@@ -500,13 +446,12 @@ test "panoramas take no more than their nests, whatever decimal places each has"
     [az, el] = List.filled_by(2, _ => ["1", "1", "1.0", "1.00"][rng.below(4)]) else panic("two")
     azimuth: List<Int> = [unit * each.azimuth + offset, 0, unit * each.step]
     elevation: List<Int> = [unit * each.elevation + offset, unit * 5]
-    point = dictionary.command("POINT az={az} el={el}", [azimuth, elevation])
-    var row = repeated(each.frames, point + dictionary.command("EXPOSE 1", [[each.exposure]]))
-    if has_tilts { row = dictionary.command("TILT {el}", [elevation]) + row }
-    program.extend(repeated(each.rows, row))
+    point = command("POINT az={az} el={el}", [azimuth, elevation])
+    tilt = command("TILT {el}", [elevation])
+    nests.extend(each.nest(point + each.expose(), lead: if has_tilts { tilt } else { [] }))
   }
 
-  expect_no_larger(dictionary, program, rng.between(2, 4))
+  expect_no_larger(nests, rng.between(2, 4))
 }
 
 test "a panorama with 11 filters in each frame becomes one nest" {
@@ -539,27 +484,26 @@ type FilterNames = letters | numbers
 test "so do panoramas whose frames have up to 64 commands" {
   set_time_limit(120s)
   (filters, names) = (each(6, 11, 16, 21), each(FilterNames.all))
-  var rng = random.new(u64(filters + each(0..2))), dictionary = Dictionary {}
-  var program = List<u8>(), images = 0
+  var rng = random.new(u64(filters + each(0..2))), nests = List<Item>(), images = 0
   for _ in 0..3 {
     (rows, frames) = (rng.between(2, 4), rng.between(3, 9))
     aim: List<List<Int>> = [[rng.below(180), 0, rng.between(1, 12)], [rng.between(-30, 50), 5]]
-    var frame = dictionary.command("POINT az=1 el=1", aim)
+    var frame = command("POINT az=1 el=1", aim)
     for k in 0..filters {
       frame.extend(match names {
-        :letters => dictionary.command("FILTER {Char(u8(65 + k))}", [])
-        :numbers => dictionary.command("FILTER 1", [[k]])
+        :letters => command("FILTER {Char(u8(65 + k))}", [])
+        :numbers => command("FILTER 1", [[k]])
       })
 
-      frame.extend(dictionary.command("EXPOSE 1", [[rng.between(20, 400)]]))
-      frame.extend(dictionary.command("SAVE img_00001", [[images + k, frames * filters, filters]]))
+      frame.extend(command("EXPOSE 1", [[rng.between(20, 400)]]))
+      frame.extend(command("SAVE img_00001", [[images + k, frames * filters, filters]]))
     }
 
-    program.extend(repeated(rows, repeated(frames, frame)))
+    nests.extend(repeated(rows, repeated(frames, frame)))
     images += rows * frames * filters
   }
 
-  expect_no_larger(dictionary, program, rng.between(2, 4))
+  expect_no_larger(nests, rng.between(2, 4))
 }
 
 fn back_and_forth(columns: Int, step: Int, exposure: Int, first_image: Int) -> List<Text> {
@@ -598,57 +542,40 @@ test "two panoramas whose rows go back and forth become two loops over pairs of 
 // A frame either points at an angle, or turns from the last by a step.
 type Aiming = absolute | relative
 
-// Returns the loop for one row, which goes back if its number is odd. If it `is_paired`, it also
-// stands for every second row after that.
-fn Mosaic.snaking_row(
-  self,
-  edit dictionary: Dictionary,
-  number: Int,
-  is_paired: Bool,
-  aiming: Aiming,
-) -> List<u8> {
+// One row, which goes back if its number is odd. It's for a loop over pairs of rows.
+fn snaking_row(of: Mosaic, number: Int, aiming: Aiming) -> List<Item> {
   (azimuth, step) = if number % 2 == 0 {
-    (@azimuth, @step)
+    (of.azimuth, of.step)
   } else {
-    (@azimuth + (@frames - 1) * @step, -@step)
+    (of.azimuth + (of.frames - 1) * of.step, -of.step)
   }
 
-  (pair, elevation) = (Int(is_paired), @elevation + 5 * number)
-
-  // Each step in the loop over pairs is left out if there's no such loop.
-  level: List<Int> = [elevation] + List.filled(pair, 10)
-  sweep: List<Int> = [azimuth] + List.filled(pair, 0) + [step]
-  image: List<Int> = [number * @frames] + List.filled(pair, 2 * @frames) + [1]
-  (lead, aim): (List<u8>, List<u8>) = match aiming {
-    :absolute => ([], dictionary.command("POINT az=1 el=1", [sweep, level]))
-    :relative => (dictionary.command("TILT 1", [level]), dictionary.command("TURN 1", [[step]]))
+  elevation: List<Int> = [of.elevation + 5 * number, 10]
+  (lead, aim): (List<Item>, List<Item>) = match aiming {
+    :absolute => ([], command("POINT az=1 el=1", [[azimuth, 0, step], elevation]))
+    :relative => (command("TILT 1", [elevation]), command("TURN 1", [[step]]))
   }
 
-  shot = dictionary.command("EXPOSE 1", [[@exposure]]) + dictionary.command("SAVE 1", [image])
-  lead + repeated(@frames, aim + shot)
+  save = command("SAVE 1", [[number * of.frames, 2 * of.frames, 1]])
+  lead + repeated(of.frames, aim + of.expose() + save)
 }
 
 test "any such panoramas take no more than a loop over pairs for each, and one for an odd row" {
   set_time_limit(120s)
-  var rng = random.new(u64(each(0..4))), dictionary = Dictionary {}, program = List<u8>()
+  var rng = random.new(u64(each(0..4))), nests = List<Item>()
   (day, aiming) = (each(Day.all), each(Aiming.all))
   count = rng.between(2, 6)
   for drawn in random_day(edit rng, day, count) {
     (rows, frames) = (rng.between(2, 8), if day is :tiny { drawn.frames } else { drawn.frames + 6 })
     each = Mosaic { ..drawn, rows, frames }
-    paired = if rows >= 4 { rows - rows % 2 } else { 0 }
-    if paired > 0 {
-      there = each.snaking_row(edit dictionary, 0, is_paired: true, aiming)
-      back = each.snaking_row(edit dictionary, 1, is_paired: true, aiming)
-      program.extend(repeated(paired / 2, there + back))
-    }
-
-    for row in paired..rows {
-      program.extend(each.snaking_row(edit dictionary, row, is_paired: false, aiming))
+    pair = snaking_row(each, 0, aiming) + snaking_row(each, 1, aiming)
+    nests.extend(repeated(rows / 2, pair))
+    if rows % 2 == 1 {
+      nests.extend(repeated(1, snaking_row(each, rows - 1, aiming)))
     }
   }
 
-  expect_no_larger(dictionary, program, rng.between(2, 4))
+  expect_no_larger(nests, rng.between(2, 4))
 }
 
 test "three rows become one nest, though the first begins as its frames end" {
@@ -672,43 +599,36 @@ test "three rows become one nest, though the first begins as its frames end" {
 
 // Each row has commands of its own before and after its frames. In one row they happen to be just
 // what more frames would be, so that row's loop could begin sooner or end later than the others'.
-fn Mosaic.padded_nest(self, edit dictionary: Dictionary, edit rng: random.Rng) -> List<u8> {
-  exposure = @exposure + 10 * (if rng.chance(0.7) { 0 } else { rng.below(@rows) })
-  shot = dictionary.command("EXPOSE 1", [[exposure]])
-  (before, after) = (
-    dictionary.command("TURN 1", [[@azimuth - @step]]),
-    dictionary.command("TURN 1", [[@azimuth + @frames * @step]]),
-  )
-
-  (leads, trails): (List<List<u8>>, List<List<u8>>) =
-    ([[], shot, shot, before + shot], [[], [], after, after + shot])
-  frame = dictionary.command("TURN 1", [[@azimuth, 0, @step]])
-    + dictionary.command("EXPOSE 1", [[@exposure, 10]])
-  tilt = dictionary.command("TILT 1", [[@elevation, 5]])
-  repeated(@rows, tilt + leads[rng.below(4)] + repeated(@frames, frame) + trails[rng.below(4)])
+fn padded_nest(of: Mosaic, edit rng: random.Rng) -> List<Item> {
+  exposure = of.exposure + 10 * (if rng.chance(0.7) { 0 } else { rng.below(of.rows) })
+  shot = command("EXPOSE 1", [[exposure]])
+  before = command("TURN 1", [[of.azimuth - of.step]])
+  after = command("TURN 1", [[of.azimuth + of.frames * of.step]])
+  leads: List<List<Item>> = [[], shot, shot, before + shot]
+  trails: List<List<Item>> = [[], [], after, after + shot]
+  frame = of.turn() + command("EXPOSE 1", [[of.exposure, 10]])
+  of.nest(frame, lead: of.tilt() + leads[rng.below(4)], trail: trails[rng.below(4)])
 }
 
 test "any panoramas take no more than their nests, whatever leads up to a row or follows it" {
   set_time_limit(120s)
-  var rng = random.new(u64(each(0..15))), dictionary = Dictionary {}, program = List<u8>()
+  var rng = random.new(u64(each(0..15))), nests = List<Item>()
   (day, count) = (each(Day.all), rng.between(1, 5))
   for drawn in random_day(edit rng, day, count) {
     each = Mosaic { ..drawn, frames: drawn.frames + [1, 30][rng.below(2)] }
-    program.extend(each.padded_nest(edit dictionary, edit rng))
+    nests.extend(padded_nest(each, edit rng))
   }
 
-  expect_no_larger(dictionary, program, rng.between(2, 4))
+  expect_no_larger(nests, rng.between(2, 4))
 }
 
 test "panoramas with only two frames in each row take no more than their nests" {
-  var rng = random.new(u64(each(0..40))), dictionary = Dictionary {}, program = List<u8>()
-  for each in random_day(edit rng, :tiny, 3) {
-    frame = dictionary.command("TURN 1", [[each.azimuth, 0, each.step]])
-      + dictionary.command("EXPOSE 1", [[each.exposure]])
-      + dictionary.command("SAVE 1", [[rng.below(1000), 2, 1]])
-    tilt = dictionary.command("TILT 1", [[each.elevation, 5]])
-    program.extend(repeated(each.rows, tilt + repeated(2, frame)))
+  var rng = random.new(u64(each(0..40))), nests = List<Item>()
+  for drawn in random_day(edit rng, :tiny, 3) {
+    each = Mosaic { ..drawn, frames: 2 }
+    save = command("SAVE 1", [[rng.below(1000), 2, 1]])
+    nests.extend(each.nest(each.turn() + each.expose() + save, lead: each.tilt()))
   }
 
-  expect_no_larger(dictionary, program, rng.between(2, 4))
+  expect_no_larger(nests, rng.between(2, 4))
 }
