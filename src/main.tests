@@ -3,6 +3,7 @@ import server/scenarios {
   CommandResult, check_all_or_nothing, read_file, read_file_bytes, run_command, write_file,
 }
 import ./listing
+import ./mosaics { mosaic, numbered }
 import ./samples { counting }
 
 const sweep = "POWER on\nTURN 0\nTURN 7.5\nTURN 15\nTURN 22.5\nTURN 30\nTURN 37.5\nPOWER off\n"
@@ -199,31 +200,16 @@ test "expanding needs a file, a part from 1 up, and an output that's no input" w
   })
 }
 
-// One of the ticket's panoramas, with the drive that comes before it.
-fn site(
-  drive: Int,
-  rows: Int,
-  frames: Int,
-  azimuth: Int,
-  step: Int,
-  elevation: Int,
-  exposure: Int,
-  first_image: Int,
-) -> Text {
-  shots = List.filled_by(rows * frames, n => {
-    point = "POINT az={azimuth + n % frames * step} el={elevation + n / frames * 5}"
-    "{point}\nEXPOSE {exposure}\nSAVE img_{(first_image + n).zero_pad(5)}\n"
-  })
-
-  "DRIVE {drive}\n{shots.join("")}"
-}
-
+// Three panoramas, each with the drive that comes before it. The exposure is the second one's.
 fn sites(exposure: Int = 200) -> List<Text> {
-  [
-    site(12, 2, 4, 0, 10, -10, 120, 0),
-    site(7, 3, 4, 100, 5, 0, exposure, 8),
-    site(30, 1, 6, 40, 20, 15, 60, 20),
-  ]
+  drives = [12, 7, 30]
+  day = numbered([
+    mosaic(2, 4, 0, 10, -10, 120),
+    mosaic(3, 4, 100, 5, 0, exposure),
+    mosaic(1, 6, 40, 20, 15, 60),
+  ])
+
+  List.filled_by(day.size, i => "DRIVE {drives[i]}\n{day[i].text()}")
 }
 
 fn pack_day(name: Str, exposure: Int = 200, options: Str = "--window 92") -> CommandResult {

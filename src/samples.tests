@@ -21,6 +21,20 @@ pub fn panorama(rows: Int, columns: Int, filters: Int) -> List<Text> {
   lines
 }
 
+// Whether each row of a grid begins with a TILT.
+pub type Rows = tilted | bare
+
+// Rows of frames, where `frame` gives the text for a row and a column.
+pub fn grid(rows: Int, columns: Int, kind: Rows, frame: fn(Int, Int) -> Text) -> List<Text> {
+  var lines = List<Text>()
+  for row in 0..rows {
+    if kind is :tilted { lines.push("TILT {5 * row - 30}") }
+    for column in 0..columns { lines.push(frame(row, column)) }
+  }
+
+  lines
+}
+
 // Counts through every number of this many digits, with an argument for each digit.
 pub fn counting(base: Int, digits: Int) -> List<Text> {
   List.filled_by(base.pow(digits), n => {

@@ -3,9 +3,10 @@
 import random
 import ./by_hand { Item, command, expect_no_larger, file_of, plan_of, repeated }
 import ./codec
+import ./mosaics { Day, Mosaic, mosaic, numbered, random_day }
 import ./outline
 import ./packet { Depth }
-import ./samples { panorama }
+import ./samples { grid, panorama }
 
 // A panorama as someone would fold it by hand, with at least four turns in each loop.
 fn random_panorama(edit rng: random.Rng) -> List<Item> {
@@ -84,16 +85,6 @@ test "several exceptions cost no more than they did" {
   expect total_size(:missing, 2) <= 909 and total_size(:missing, 4) <= 1_742
 }
 
-fn grid(rows: Int, columns: Int, frame: fn(Int, Int) -> Text) -> List<Text> {
-  var lines = List<Text>()
-  for row in 0..rows {
-    lines.push("TILT {5 * row - 30}")
-    for column in 0..columns { lines.push(frame(row, column)) }
-  }
-
-  lines
-}
-
 table Plan           | max_size: Int {
   in_the_readme      | 72
   back_and_forth     | 81
@@ -109,10 +100,10 @@ table Plan           | max_size: Int {
 fn written_out(plan: Plan) -> List<Text> {
   var rng = random.new(1)
   match plan {
-    :in_the_readme => grid(12, 60, (row, column) => {
+    :in_the_readme => grid(12, 60, :tilted, (row, column) => {
       "TURN {6 * column}\nEXPOSE {if (row, column) == (3, 17) { 450 } else { 120 }}\nPAUSE 2.5"
     })
-    :back_and_forth => grid(9, 40, (row, column) => {
+    :back_and_forth => grid(9, 40, :tilted, (row, column) => {
       "TURN {9 * if row % 2 == 0 { column } else { 39 - column }}\nEXPOSE 120"
     })
     :narrowing => List.filled_by(8, row => {
@@ -121,21 +112,21 @@ fn written_out(plan: Plan) -> List<Text> {
     })
     :measured_exposures => {
       exposures = List.filled_by(6 * 30, _ => rng.between(80, 400))
-      grid(6, 30, (row, column) => {
+      grid(6, 30, :tilted, (row, column) => {
         "TURN {12 * column}\nEXPOSE {exposures[30 * row + column]}\nPAUSE 2"
       })
     }
-    :regular_checks => grid(8, 48, (_, column) => {
+    :regular_checks => grid(8, 48, :tilted, (_, column) => {
       "TURN {F64(column) * 7.5}\nEXPOSE 120{if column % 12 == 11 { "\nFOCUS" } else { "" }}"
     })
     :two_panoramas => panorama(6, 20, 4) + panorama(10, 36, 1)
-    :numbered_files => grid(10, 36, (row, column) => {
+    :numbered_files => grid(10, 36, :tilted, (row, column) => {
       "TURN az={(F64(column) * 9.75).to_fixed(2)}\nSAVE img_{(36 * row + column).zero_pad(4)}.raw"
     })
-    :lost_frames => grid(16, 30, (row, column) => {
+    :lost_frames => grid(16, 30, :tilted, (row, column) => {
       if row % 6 == 4 and column == row { "" } else { "TURN {12 * column}\nEXPOSE 120\nPAUSE 2" }
     })
-    :blocked_view => grid(10, 30, (row, column) => {
+    :blocked_view => grid(10, 30, :tilted, (row, column) => {
       if row == 3 and 10 <= column < 16 { "" } else { "TURN {12 * column}\nEXPOSE 120\nPAUSE 2" }
     })
   }
@@ -191,7 +182,7 @@ type Notation = shortest | three_places | three_digits
 
 test "one number's spelling costs no more than a patch, however the others are spelled" {
   notation = each(Notation.all)
-  lines = grid(6, 40, (_, column) => match notation {
+  lines = grid(6, 40, :tilted, (_, column) => match notation {
     :shortest => "TURN {F64(column) * 5.625}"
     :three_places => "TURN {(F64(column) * 7.5).to_fixed(3)}"
     :three_digits => "TURN {(6 * column).zero_pad(3)}"
@@ -202,62 +193,13 @@ test "one number's spelling costs no more than a patch, however the others are s
   expect_one_patch(lines, each(9, 100), "{whole}{fraction}")
 }
 
-// One panorama of a day's plan. Its elevation rises by 5 with each row.
-data Mosaic {
-  rows: Int,
-  frames: Int,
-  azimuth: Int,
-  step: Int,
-  elevation: Int,
-  exposure: Int,
-  first_image: Int = 0,
-}
-
-fn mosaic(
-  rows: Int,
-  frames: Int,
-  azimuth: Int,
-  step: Int,
-  elevation: Int,
-  exposure: Int,
-) -> Mosaic {
-  Mosaic { rows, frames, azimuth, step, elevation, exposure }
-}
-
-// Numbers the images straight through, from one panorama to the next.
-fn numbered(mosaics: [Mosaic]) -> List<Mosaic> {
-  List.filled_by(mosaics.size, i => {
-    Mosaic { ..mosaics[i], first_image: mosaics[..i].sum(each => each.rows * each.frames) }
-  })
-}
-
-// A loop over its rows. Each has the `lead`, a loop over its frames, and the `trail`.
-fn Mosaic.nest(self, frame: [Item], lead: [Item] = [], trail: [Item] = []) -> List<Item> {
-  repeated(@rows, lead + repeated(@frames, frame) + trail)
-}
-
-fn Mosaic.frame(self) -> List<Item> {
-  command("POINT az=1 el=1", [[@azimuth, 0, @step], [@elevation, 5]])
-    + @expose()
-    + @save()
-    + command("PAUSE 1", [[2]])
-}
-
-fn Mosaic.tilt(self) -> List<Item> { command("TILT 1", [[@elevation, 5]]) }
-
-fn Mosaic.turn(self) -> List<Item> { command("TURN 1", [[@azimuth, 0, @step]]) }
-
-fn Mosaic.expose(self) -> List<Item> { command("EXPOSE 1", [[@exposure]]) }
-
-fn Mosaic.save(self) -> List<Item> { command("SAVE img_00001", [[@first_image, @frames, 1]]) }
-
 // One nest for each panorama, with the same other commands after each.
-fn one_nest_each(mosaics: [Mosaic], interlude: [Item] = []) -> List<Item> {
-  numbered(mosaics).flat_map(each => each.nest(each.frame()) + interlude)
+fn one_nest_each(panoramas: [Mosaic], interlude: [Item] = []) -> List<Item> {
+  numbered(panoramas).flat_map(each => each.nest(each.frame()) + interlude)
 }
 
 test "three panoramas in one plan become three nests, with no exceptions" {
-  (size, mosaics) = each(
+  (size, panoramas) = each(
     (
       133,
       [mosaic(6, 8, 109, 9, 6, 53), mosaic(3, 35, 125, 6, -20, 58), mosaic(6, 37, 83, 3, -15, 293)],
@@ -268,7 +210,7 @@ test "three panoramas in one plan become three nests, with no exceptions" {
     ),
   )
 
-  nests = one_nest_each(mosaics)
+  nests = one_nest_each(panoramas)
   file = codec.pack(plan_of(nests), each(4, 2))
   expect file.size == size
   expect outline.describe(file) == outline.describe(file_of(nests))
@@ -283,7 +225,7 @@ test "sixteen panoramas take no more than sixteen nests" {
 }
 
 test "a panorama of one row doesn't hide where the next begins" {
-  mosaics = [
+  panoramas = [
     mosaic(1, 15, 0, 10, -24, 106),
     mosaic(1, 19, 150, 10, 8, 106),
     mosaic(3, 26, 127, 10, -24, 106),
@@ -291,58 +233,14 @@ test "a panorama of one row doesn't hide where the next begins" {
 
   stow = command("POINT az=1 el=1", [[0], [0]])
   interlude = stow + command("EXPOSE 1", [[106]]) + command("PAUSE 1", [[30]]) + stow
-  expect_no_larger(one_nest_each(mosaics, interlude))
+  expect_no_larger(one_nest_each(panoramas, interlude))
 }
 
 test "nor does one that lines up with the next two by chance" {
   sizes = [(1, 33), (7, 37), (5, 28), (8, 19)]
-  mosaics = numbered(sizes.map(((rows, frames)) => mosaic(rows, frames, 0, 0, 0, 0)))
+  day = numbered(sizes.map(((rows, frames)) => mosaic(rows, frames, 0, 0, 0, 0)))
   pause = command("PAUSE 1", [[2]])
-  expect_no_larger(
-    mosaics.flat_map(each => each.nest(pause + each.save(), command("HOME") + pause))
-  )
-}
-
-// How a plan's panoramas are related. The more they share, the harder it is to see where one ends.
-type Day = unrelated | one_shape | stepping | adjoining | tiny
-
-fn random_day(edit rng: random.Rng, day: Day, count: Size) -> List<Mosaic> {
-  var mosaics = List<Mosaic>()
-  for _ in 0..count {
-    drawn = Mosaic {
-      rows: rng.between(2, if day is :unrelated { 8 } else { 4 }),
-      frames: match day {
-        :unrelated => rng.between(6, 40)
-        :one_shape | :stepping | :adjoining => rng.between(6, 10)
-        :tiny => rng.between(2, 5)
-      },
-      azimuth: rng.below(180),
-      step: rng.between(1, 12),
-      elevation: rng.between(-30, 50),
-      exposure: rng.between(20, 400),
-    }
-
-    last = mosaics.last() else drawn
-    next = match day {
-      :unrelated | :tiny => drawn
-      :one_shape => Mosaic { ..drawn, rows: last.rows, frames: last.frames }
-      :stepping => Mosaic { ..last, rows: drawn.rows, azimuth: last.azimuth + 10 }
-
-      // It lines up with either side of the last one, or carries on from that one's last frame.
-      :adjoining => Mosaic {
-        ..last,
-        rows: drawn.rows,
-        frames: drawn.frames,
-        azimuth: last.azimuth
-          + last.step * [0, last.frames - drawn.frames, last.frames][rng.below(3)],
-        elevation: last.elevation + 5 * (last.rows - rng.below(2)),
-      }
-    }
-
-    mosaics.push(next)
-  }
-
-  mosaics
+  expect_no_larger(day.flat_map(each => each.nest(pause + each.save(), command("HOME") + pause)))
 }
 
 // A few commands for between two panoramas. Most of them could pass for part of a frame.
@@ -366,9 +264,8 @@ test "any panoramas in one plan take no more than one nest for each" (seed: u64,
   count = rng.between(2, 6)
   for each in numbered(random_day(edit rng, day, count)) {
     frame = each.frame()
-    nests.extend(
-      each.nest(order.map(i => frame[i]), lead: if has_tilts { each.tilt() } else { [] })
-    )
+    lead: List<Item> = if has_tilts { each.tilt() } else { [] }
+    nests.extend(each.nest(order.map(i => frame[i]), lead))
     if has_interludes { nests.extend(random_interlude(edit rng)) }
   }
 
@@ -380,7 +277,7 @@ test "so do panoramas of any number of rows that are all taken alike" (seed: u64
   set_time_limit(120s)
   var rng = random.new(seed)
   (step, exposure) = (rng.between(1, 12), rng.between(20, 400))
-  mosaics = List.filled_by(rng.between(2, 6), _ => Mosaic {
+  panoramas = List.filled_by(rng.between(2, 6), _ => Mosaic {
     rows: if rng.chance(0.5) { 1 } else { rng.between(2, 3) },
     frames: rng.between(3, 12),
     azimuth: rng.below(180),
@@ -389,7 +286,9 @@ test "so do panoramas of any number of rows that are all taken alike" (seed: u64
     exposure,
   })
 
-  expect_no_larger(one_nest_each(mosaics, random_interlude(edit rng) + random_interlude(edit rng)))
+  expect_no_larger(
+    one_nest_each(panoramas, random_interlude(edit rng) + random_interlude(edit rng))
+  )
 }
 
 test "so do panoramas whose frames each hold a loop of filters" (seed: u64) {
@@ -410,13 +309,9 @@ fn outline_within(window: Size, lines: [Text], stack_depth: Depth = 4) -> Text {
   outline.describe(codec.pack(lines.join("\n"), stack_depth, window))
 }
 
-fn frames_of(rows: Int, columns: Int, frame: fn(Int, Int) -> Text) -> List<Text> {
-  List.filled_by(rows * columns, n => frame(n / columns, n % columns))
-}
-
 test "a panorama in whole degrees and one in tenths become two nests" {
-  whole = frames_of(8, 60, (row, column) => "POINT az={6 * column} el={5 * row}\nEXPOSE 120")
-  tenths = frames_of(8, 40, (row, column) => {
+  whole = grid(8, 60, :bare, (row, column) => "POINT az={6 * column} el={5 * row}\nEXPOSE 120")
+  tenths = grid(8, 40, :bare, (row, column) => {
     "POINT az={(1.3 * F64(column)).to_fixed(1)} el={(0.7 * F64(row)).to_fixed(1)}\nEXPOSE 120"
   })
 
@@ -456,7 +351,7 @@ test "panoramas take no more than their nests, whatever decimal places each has"
 
 test "a panorama with 11 filters in each frame becomes one nest" {
   set_time_limit(120s)
-  lines = frames_of(5, 13, (row, column) => {
+  lines = grid(5, 13, :bare, (row, column) => {
     shots = List.filled_by(11, k => {
       image = 11 * (13 * row + column) + k
       "FILTER {Char(u8(65 + k))}\nEXPOSE {20 + k * k * k % 97}\nSAVE img_{image.zero_pad(5)}"
@@ -491,7 +386,7 @@ test "so do panoramas whose frames have up to 64 commands" {
     var frame = command("POINT az=1 el=1", aim)
     for k in 0..filters {
       frame.extend(match names {
-        :letters => command("FILTER {Char(u8(65 + k))}", [])
+        :letters => command("FILTER {Char(u8(65 + k))}")
         :numbers => command("FILTER 1", [[k]])
       })
 
@@ -506,16 +401,9 @@ test "so do panoramas whose frames have up to 64 commands" {
   expect_no_larger(nests, rng.between(2, 4))
 }
 
-fn back_and_forth(columns: Int, step: Int, exposure: Int, first_image: Int) -> List<Text> {
-  frames_of(6, columns, (row, column) => {
-    azimuth = step * if row % 2 == 0 { column } else { columns - 1 - column }
-    image = first_image + columns * row + column
-    "POINT az={azimuth} el={5 * row}\nEXPOSE {exposure}\nSAVE img_{image.zero_pad(5)}"
-  })
-}
-
 test "two panoramas whose rows go back and forth become two loops over pairs of rows" {
-  expect outline_within(133, back_and_forth(12, 3, 100, 0) + back_and_forth(30, 4, 150, 72)) == """
+  day = numbered([mosaic(6, 12, 0, 3, 0, 100), mosaic(6, 30, 0, 4, 0, 150)])
+  expect outline_within(133, day.map(each => each.text(goes_back: true))) == """
     # 756 commands in 133 bytes, with loops 2 deep
     for i = 0 to 2:
       for j = 0 to 11:

@@ -1,4 +1,5 @@
 import random
+import ./mosaics { Mosaic, mosaic, numbered }
 import ./packet { label_size }
 import ./parts
 
@@ -13,7 +14,7 @@ fn begins_with_one_of(commands: Str, words: [Text]) -> Bool {
     or words.any(word => [" ", "\t", "\n"].any(end => commands.starts_with(word + end)))
 }
 
-// Splits a plan that has only commands, and checks the ticket's rules for the parts.
+// Splits a plan that has only commands, and checks the parts against the rules in NOTES.md.
 fn checked_split(
   text: Str,
   window: Size,
@@ -136,35 +137,16 @@ test "any plan is split by the rules, or is stuck where it says" (seed: u64) {
   }
 }
 
-// What a day's panoramas may have in common, with any commands that lead up to each or follow it.
-data Shape {
-  rows: Int,
-  frames: Int,
-  step: Int,
-  has_tilts: Bool = false,
-  before: Text = "",
-  after: Text = "",
-}
+// What a planner writes for each of a day's panoramas, besides its frames.
+data Routine { has_tilts: Bool = false, before: Text = "", after: Text = "" }
 
 const stow = "POINT az=0 el=0\nPAUSE 2\n"
 
-// The aim is the first azimuth, the first elevation and the exposure.
-fn Shape.panorama(self, aim: (Int, Int, Int), edit images: Int) -> Text {
-  (azimuth, elevation, exposure) = aim
-  var text = ""
-  for row in 0..@rows {
-    if @has_tilts { text.add("TILT {elevation + 5 * row}\n") }
-    for frame in 0..@frames {
-      text.add("POINT az={azimuth + frame * @step} el={elevation + 5 * row}\n")
-      text.add("EXPOSE {exposure}\nSAVE img_{images.zero_pad(5)}\nPAUSE 2\n")
-      images += 1
-    }
-  }
-
-  "{@before}{text}{@after}"
+fn Routine.texts(self, day: [Mosaic]) -> List<Text> {
+  numbered(day).map(each => "{@before}{each.text(@has_tilts, has_pauses: true)}{@after}")
 }
 
-// The ticket's yardstick is to fill each part in turn with whole panoramas.
+// The yardstick is to fill each part in turn with whole panoramas.
 fn expect_no_more_parts(panoramas: [Text], window: Size, words: [Text], stack_depth: Depth) {
   var count = 1, part = ""
   for panorama in panoramas {
@@ -180,23 +162,30 @@ type Day = unrelated | alike | stepping
 
 test "panoramas take no more parts than filling each with whole ones" (seed: u64, day: Day) {
   set_time_limit(120s)
-  var rng = random.new(seed), panoramas = List<Text>(), images = 0, aim = (0, 0, 0)
+  var rng = random.new(seed), drawn = List<Mosaic>(), next = mosaic(0, 0, 0, 0, 0, 0)
   (before, after) = [("", ""), ("DRIVE 5\n", ""), ("", stow)][rng.below(3)]
-  var shape = Shape { rows: 0, frames: 0, step: 0, has_tilts: rng.chance(0.25), before, after }
+  routine = Routine { has_tilts: rng.chance(0.25), before, after }
   for p in 0..rng.between(3, 6) {
     if p == 0 or day is :unrelated {
-      shape = Shape {
-        ..shape,
+      next = Mosaic {
+        ..next,
         rows: rng.between(1, 3),
         frames: rng.between(3, 6),
         step: rng.between(1, 12),
       }
     }
 
-    drawn = (rng.below(180), rng.between(-30, 50), rng.between(20, 400))
-    aim = if p > 0 and day is :stepping { (aim.0 + 100, aim.1, aim.2) } else { drawn }
-    panoramas.push(shape.panorama(aim, edit images))
+    (azimuth, elevation, exposure) = (rng.below(180), rng.between(-30, 50), rng.between(20, 400))
+    next = if p > 0 and day is :stepping {
+      Mosaic { ..next, azimuth: next.azimuth + 100 }
+    } else {
+      Mosaic { ..next, azimuth, elevation, exposure }
+    }
+
+    drawn.push(next)
   }
+
+  panoramas = routine.texts(drawn)
 
   // The window is just large enough for some of them, so there's no byte to spare.
   first = rng.below(panoramas.size)
@@ -207,35 +196,32 @@ test "panoramas take no more parts than filling each with whole ones" (seed: u64
 }
 
 test "so do panoramas whose smallest loops hide where they begin" {
-  (shape, window, stack_depth, aims): (Shape, Size, Depth, List<(Int, Int, Int)>) = each(
+  (routine, window, stack_depth, day): (Routine, Size, Depth, List<Mosaic>) = each(
     // The loop that they share begins partway through a frame.
-    (
-      Shape { rows: 2, frames: 5, step: 10 },
-      116,
-      2,
-      List.filled_by(6, p => (123 + 100 * p, -25, 108)),
-    ),
+    (Routine {}, 116, 2, List.filled_by(6, p => mosaic(2, 5, 123 + 100 * p, 10, -25, 108))),
 
     // They pair up only if the cut is between the stow and the tilt.
     (
-      Shape { rows: 1, frames: 6, step: 3, has_tilts: true, after: stow },
+      Routine { has_tilts: true, after: stow },
       113,
       4,
-      [(24, 48, 378), (33, 24, 100), (61, 26, 88), (114, 0, 332), (121, 23, 151)],
+      [(24, 48, 378), (33, 24, 100), (61, 26, 88), (114, 0, 332), (121, 23, 151)].map(
+        ((azimuth, elevation, exposure)) => mosaic(1, 6, azimuth, 3, elevation, exposure)
+      ),
     ),
 
     // Any two could pass for the rows of one.
     (
-      Shape { rows: 1, frames: 3, step: 11 },
+      Routine {},
       112,
       4,
-      [(37, 50, 235), (112, 15, 235), (144, 37, 225), (127, 31, 92), (17, -14, 180)],
+      [(37, 50, 235), (112, 15, 235), (144, 37, 225), (127, 31, 92), (17, -14, 180)].map(
+        ((azimuth, elevation, exposure)) => mosaic(1, 3, azimuth, 11, elevation, exposure)
+      ),
     ),
   )
 
-  var panoramas = List<Text>(), images = 0
-  for aim in aims { panoramas.push(shape.panorama(aim, edit images)) }
-  expect_no_more_parts(panoramas, window, [], stack_depth)
+  expect_no_more_parts(routine.texts(day), window, [], stack_depth)
 }
 
 test "a loop that's too large for any part is cut between its turns" {
