@@ -26,7 +26,7 @@ test "an inner loop is measured once, however much the loop around it saves" {
   expect savings_of([0, 100, 8, 0, 2, 5, 5, 10, 0b11, 20, 1]) == [2 * 4 - 8, 588 - 11]
 }
 
-test "it agrees with a plain reading of the format" (seed: u64) {
+test "the audit agrees with a plain reading of the format" (seed: u64) {
   program = random_program(seed)
   expect savings_of(program) == model.unroll(program, arities).savings
 }

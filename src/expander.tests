@@ -66,7 +66,7 @@ test "a patch that doesn't suit its loop is refused" {
   expect run([1, 2, 3, 2, 0, 2, 1, 2]) fails :bad_program        // It holds a loop.
 }
 
-test "it agrees with a plain reading of the format" (seed: u64) {
+test "the expander agrees with a plain reading of the format" (seed: u64) {
   program = random_program(seed)
   lines = model.unroll(program, arities).lines
   expect run(program)

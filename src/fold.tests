@@ -215,7 +215,7 @@ test "a panorama with many exceptions isn't searched all over again for nests wi
 // its first few loops is small beside what it spends on each command.
 type Flaw = changed_commands | lost_commands | rounded_angles | wrapped_angles
 
-test "nor is any other plan that the first pass folds well" {
+test "a plan that the first pass folds well isn't searched all over again by the second" {
   set_time_limit(120s)
   var rng = random.new(u64(each(0..3)))
   (rate, step) = (F64(rng.between(2, 50)) / 1000.0, rng.between(3, 17))

@@ -18,13 +18,13 @@ test "a run spreads both ways from its seed" {
   expect run.solid == run.whole
 }
 
-test "it carries on past exceptions, and lists them in order" {
+test "a run carries on past exceptions, and lists them in order" {
   run = run_from(sweep(0, 4) + "A 99;B;" + sweep(5, 16) + "A 16;C;" + sweep(17, 25), 20, 2)
   expect run.edits.map(each => each.place.at) == [8, 33]
   expect run.solid.start.at == 0 and run.solid.end.at == 50
 }
 
-test "it gets back in step after extra or missing commands, on either side of its seed" {
+test "a run gets back in step after extra or missing commands, on either side of its seed" {
   text = sweep(0, 8) + "X;Y;" + sweep(8, 16) + sweep(17, 30)
   run = run_from(text, each(2, 22, 44), 2)
   expect run.whole.start.at == 0 and run.whole.end.at == 60
@@ -47,7 +47,7 @@ test "a second vote mends a pattern that two turns got wrong" {
   expect second.edits.map(each => each.place.at) == [45, 80] and second.size() == 241
 }
 
-test "it stops soon after a sweep starts again" {
+test "a run stops soon after a sweep starts again" {
   run = run_from(sweep(0, 30).repeat(3), 70, 2)
   expect run.solid.start.at == 59 and run.solid.end.at == 120
   expect run.whole.start.at > 50 and run.whole.end.at < 130

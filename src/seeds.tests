@@ -18,7 +18,7 @@ test "a loop counts as one item" {
   expect seeds_in("T 0;A;A;A;A;A;T 5;A;A;A;A;A", 2, loops) == [Seed { start: 0, period: 6 }]
 }
 
-test "but each turn of a short loop is a landmark" {
+test "each turn of a short loop is a landmark" {
   commands = samples.commands("T;A;B;A;B;A;B;T")
   found = landmarks(commands, [Folded { start: 1, end: 7, period: 2 }])
   expect found.map(item => (item.at, item.period)) == [(0, 0), (1, 2), (3, 0), (5, 0), (7, 0)]

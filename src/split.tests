@@ -195,7 +195,7 @@ test "panoramas take no more parts than filling each with whole ones" (seed: u64
   expect_no_more_parts(panoramas, window, words, 4)
 }
 
-test "so do panoramas whose smallest loops hide where they begin" {
+test "panoramas take no more parts than whole ones, even if their loops hide where they begin" {
   (routine, window, stack_depth, day): (Routine, Size, Depth, List<Mosaic>) = each(
     // The loop that they share begins partway through a frame.
     (Routine {}, 116, 2, List.filled_by(6, p => mosaic(2, 5, 123 + 100 * p, 10, -25, 108))),
