@@ -5,10 +5,9 @@ import ./sequence { Command }
 
 const every_argument = u64.max_value()
 
-// Writes a command that's inside `level` loops.
-pub fn put_command(edit out: List<u8>, command: Command, level: Size) {
-  has_steps = put_tag(edit out, command, level, every_argument)
-  put_arguments(edit out, command, level, every_argument, has_steps)
+pub fn put_command(edit out: List<u8>, command: Command) {
+  has_steps = put_tag(edit out, command, every_argument)
+  put_arguments(edit out, command, every_argument, has_steps)
 }
 
 // Writes a loop if it's smaller than the bytes that it would replace, and returns whether it did.
@@ -50,25 +49,25 @@ fn put_part(edit out: List<u8>, part: [u8]) {
   out.extend(part)
 }
 
-// The patches of a loop that's inside `level` others. A position counts the commands that the
-// loop's body has given, and they have to come in order.
-pub type Patches { level: Size, pub readonly bytes: List<u8> = [], passed: Int = 0 }
+// The patches of a loop. A position counts the commands that the loop's body has given, and they
+// have to come in order.
+pub type Patches { pub readonly bytes: List<u8> = [], passed: Int = 0 }
 
-pub fn Patches.new(level: Size) -> Patches { Patches { level } }
+pub fn Patches.new() -> Patches { Patches {} }
 
 pub fn Patches.skip(edit self, position: Int) { @begin(position, :skip) }
 
 pub fn Patches.insert(edit self, position: Int, command: Command) {
   @begin(position, :insert)
-  put_command(edit @bytes, command, @level)
+  put_command(edit @bytes, command)
 }
 
 // Turns the command that the body gives into the one that's wanted, in the shorter of the two ways.
 pub fn Patches.change(edit self, position: Int, given: Command, wanted: Command) {
   var whole = List<u8>(), partial = List<u8>()
-  put_command(edit whole, wanted, @level)
-  can_amend = given.form == wanted.form and wanted.terms.size > @level + 1
-  if can_amend { put_amendment(edit partial, given, wanted, @level) }
+  put_command(edit whole, wanted)
+  can_amend = given.form == wanted.form and wanted.has_several_arguments()
+  if can_amend { put_amendment(edit partial, given, wanted) }
 
   is_amended = can_amend and partial.size < whole.size
   @begin(position, if is_amended { :amend } else { :replace })
@@ -80,31 +79,30 @@ fn Patches.begin(edit self, position: Int, kind: PatchKind) {
   @passed = if kind is :insert { position } else { position + 1 }
 }
 
-fn put_amendment(edit out: List<u8>, given: Command, wanted: Command, level: Size) {
+fn put_amendment(edit out: List<u8>, given: Command, wanted: Command) {
   var changed = u64(0)
   for i, term in wanted.terms {
-    if term != given.terms[i] { changed |= u64(1) << (i / (level + 1)) }
+    if term != given.terms[i] { changed |= u64(1) << wanted.argument_of(i) }
   }
 
-  has_steps = put_tag(edit out, wanted, level, changed)
+  has_steps = put_tag(edit out, wanted, changed)
   leb128.put(edit out, changed)
-  put_arguments(edit out, wanted, level, changed, has_steps)
+  put_arguments(edit out, wanted, changed, has_steps)
 }
 
 // Calls `visit` with the base and the steps of each argument whose bit is set in `chosen`.
-fn each_argument(command: Command, level: Size, chosen: u64, visit: fn(Int, [Int])) {
-  var rest = command.terms, bits = chosen
-  while not rest.is_empty() {
-    if bits & 1 == 1 { visit(rest[0], rest[1..level + 1]) }
-    rest = rest[level + 1..]
+fn each_chosen(command: Command, chosen: u64, visit: fn(Int, [Int])) {
+  var bits = chosen
+  command.each_argument((base, steps) => {
+    if bits & 1 == 1 { visit(base, steps) }
     bits >>= 1
-  }
+  })
 }
 
 // Returns whether any of the chosen arguments has a step.
-fn put_tag(edit out: List<u8>, command: Command, level: Size, chosen: u64) -> Bool {
+fn put_tag(edit out: List<u8>, command: Command, chosen: u64) -> Bool {
   var has_steps = false
-  each_argument(command, level, chosen, (_, steps) => {
+  each_chosen(command, chosen, (_, steps) => {
     if steps.any(step => step != 0) { has_steps = true }
   })
 
@@ -112,8 +110,8 @@ fn put_tag(edit out: List<u8>, command: Command, level: Size, chosen: u64) -> Bo
   has_steps
 }
 
-fn put_arguments(edit out: List<u8>, command: Command, level: Size, chosen: u64, has_steps: Bool) {
-  each_argument(command, level, chosen, (base, steps) => {
+fn put_arguments(edit out: List<u8>, command: Command, chosen: u64, has_steps: Bool) {
+  each_chosen(command, chosen, (base, steps) => {
     leb128.put_zigzag(edit out, base)
     if not has_steps { return }
 

@@ -2,7 +2,7 @@ import ./model
 
 fn encoded(form: Int, terms: [Int], level: Size) -> List<u8> {
   var out = List<u8>()
-  put_command(edit out, Command { form, terms }, level)
+  put_command(edit out, Command { form, terms, level })
   out
 }
 
@@ -17,11 +17,13 @@ test "a command reads back the same" (first: [Int; 3], second: [Int; 3]) {
   expect lines == [model.Line { form: 0, arguments: [copy first[..], copy second[..]] }]
 }
 
+fn outside_loops(form: Int, terms: [Int]) -> Command { Command { form, terms, level: 0 } }
+
 test "a change is written in the shorter way" {
-  var patches = Patches.new(0)
-  patches.change(1, Command { form: 0, terms: [1, 2] }, Command { form: 0, terms: [1, 3] })
-  patches.change(2, Command { form: 0, terms: [900, 2] }, Command { form: 0, terms: [900, 3] })
-  patches.insert(5, Command { form: 1, terms: [] })
+  var patches = Patches.new()
+  patches.change(1, outside_loops(0, [1, 2]), outside_loops(0, [1, 3]))
+  patches.change(2, outside_loops(0, [900, 2]), outside_loops(0, [900, 3]))
+  patches.insert(5, outside_loops(1, []))
   patches.skip(5)
   expect patches.bytes == [4 + 2, 2, 2, 6, 3, 2, 0b10, 6, 2 * 4 + 1, 4, 0]
 }

@@ -31,7 +31,7 @@ const work_for_outermost_round = 2_000_000
 const lags_that_share = 8
 
 fn work_allowance(commands: Sequence) -> Int {
-  least = if commands.level == 0 { work_for_outermost_round } else { work_for_inner_round }
+  least = if commands.is_whole_plan() { work_for_outermost_round } else { work_for_inner_round }
   least + work_per_command * commands.size()
 }
 
@@ -49,7 +49,7 @@ pub fn fold(commands: Sequence, levels: Depth) -> Program {
   var pieces = List<Piece>()
   for chosen in search.find_loops() { pieces.push(search.piece_of(chosen)) }
 
-  if commands.level == 0 {
+  if commands.is_whole_plan() {
     exact = nests.find(commands, search.plain, levels, pieces, edit search.work)
     pieces = layout.best_of(search.plain, pieces, exact)
   }

@@ -57,7 +57,7 @@ pub fn find(
     if not is_beaten and sweep.is_worth_a_look() {
       if budget.allows(at) {
         sweep.look_within(edit budget, at, levels)
-      } else if commands.level == 0 and sweep.is_at_edge(at) and reserve.allows(at) {
+      } else if commands.is_whole_plan() and sweep.is_at_edge(at) and reserve.allows(at) {
         sweep.look_within(edit reserve, at, min(levels, rank_of_rows))
       }
     }
@@ -142,7 +142,7 @@ fn Sweep.look_at(edit self, start: Size, top_rank: Depth) {
     // Noise is full of short chance pairs, and the search for exceptions is left to judge those.
     for repeat in found {
       is_short_pair = repeat.may_be_chance() and repeat.period < min_paired_row
-      if @commands.level > 0 or not is_short_pair { @price(repeat) }
+      if not @commands.is_whole_plan() or not is_short_pair { @price(repeat) }
     }
   }
 }

@@ -40,8 +40,7 @@ pub fn fit(commands: Sequence, start: Size, period: Size, turns: Size) -> Patter
         samples.push(Sample { turn, value: commands.at(first + turn * period).terms[term] })
       }
 
-      // Only an argument's base can step. Its steps in the outer loops have to stay the same.
-      pattern.lines.push(vote(samples, may_step: term % (commands.level + 1) == 0))
+      pattern.lines.push(vote(samples, typical.may_step(term)))
     }
 
     pattern.offsets.push(pattern.lines.size)
@@ -145,17 +144,12 @@ pub fn Pattern.predict(self, slot: Int, edit terms: List<Int>) -> Int {
 
 // Returns the body of a loop whose first turn begins at `first_slot`.
 pub fn Pattern.body(self, first_slot: Int) -> Sequence {
-  width = @level + 1
   var body = Sequence.new(@level + 1), terms = List<Int>()
   for slot in first_slot..first_slot + @period {
     (turn, form, lines) = @locate(slot)
     terms.clear()
-    for argument in lines.chunks(width) {
-      for line in argument { terms.push(line.at(turn)) }
-      terms.push(argument[0].step)
-    }
-
-    body.push(form, terms)
+    for line in lines { terms.push(line.at(turn)) }
+    body.push_stepping(Command { form, terms, level: @level }, term => lines[term].step)
   }
 
   body

@@ -13,7 +13,7 @@ pub fn Plain.new(commands: Sequence) -> Plain {
 
   var bytes = List<u8>(), offsets: List<Int> = [0]
   for at in 0..commands.size() {
-    encoder.put_command(edit bytes, commands.at(at), commands.level)
+    encoder.put_command(edit bytes, commands.at(at))
     offsets.push(bytes.size)
   }
 

@@ -91,7 +91,7 @@ fn Finder.find_innermost(edit self, start: Size) {
       has_paired = true
 
       // In a body, it's evidence enough that their steps in the outer loops are the same.
-      if commands.level == 0 and not seeds.looks_regular(commands, start, period) { continue }
+      if commands.is_whole_plan() and not seeds.looks_regular(commands, start, period) { continue }
     }
 
     best = repeat
@@ -236,9 +236,7 @@ pub fn step_matches(commands: Sequence, at: Size, period: Size, distance: Size) 
   for i, term in from.terms {
     step = to.terms[i] -% term
     if later_to.terms[i] -% later_from.terms[i] != step { return false }
-
-    // Only an argument's base can step. Its steps in the outer loops have to stay the same.
-    if step != 0 and i % (commands.level + 1) != 0 { return false }
+    if step != 0 and not from.may_step(i) { return false }
   }
 
   true

@@ -96,7 +96,7 @@ pub fn Run.first_slots(self) -> List<Int> {
 
 // Returns the size of the first n edits' patches, for each n.
 pub fn Run.patch_bytes(self, commands: Sequence) -> List<Int> {
-  var sizes: List<Int> = [0], patches = Patches.new(commands.level)
+  var sizes: List<Int> = [0], patches = Patches.new()
   for each in @edits {
     @add_patch(each, commands, @whole.start.slot, edit patches)
     sizes.push(patches.bytes.size)
@@ -132,7 +132,7 @@ pub fn Run.extras_before(self, slot: Int) -> Size { @edits_before_cut(slot) - @e
 
 // Returns the patches of a loop that covers these slots.
 pub fn Run.patches(self, commands: Sequence, first_slot: Int, end_slot: Int) -> List<u8> {
-  var patches = Patches.new(commands.level)
+  var patches = Patches.new()
   for each in @edits_between(first_slot, end_slot) {
     @add_patch(each, commands, first_slot, edit patches)
   }
@@ -160,7 +160,8 @@ fn Run.add_patch(self, change: Edit, commands: Sequence, first_slot: Int, edit p
     :change => {
       var terms = List<Int>()
       form = @pattern.predict(slot, edit terms)
-      patches.change(slot - first_slot, Command { form, terms }, commands.at(at))
+      given = Command { form, terms, level: commands.level }
+      patches.change(slot - first_slot, given, commands.at(at))
     }
   }
 }

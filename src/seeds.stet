@@ -140,11 +140,11 @@ fn regularity(commands: Sequence, at: Size, period: Size) -> Int? {
   third = if at + 2 * period < commands.size() { commands.at(at + 2 * period) } else { second }
 
   var balance = 0
-  for base in 0..first.terms.size by commands.level + 1 {
+  first.each_base(base => {
     step = second.terms[base] -% first.terms[base]
     is_steady = third.form == first.form and third.terms[base] -% second.terms[base] == step
     balance += if step == 0 or is_steady { 1 } else { -1 }
-  }
+  })
 
   balance
 }
