@@ -25,6 +25,12 @@ const max_shift = 2
 // A pair of groups this long may be two rows of two frames, whose inner loop wasn't noticed.
 const min_paired_row = 5
 
+// A piece of up to this many commands may well have formed by chance.
+const max_short_piece = 32
+
+// A panorama is likeliest to begin within this many commands of the end of a loop.
+const max_edge_distance = 32
+
 // A rival may begin and end partway through a panorama, which leaves up to two loops at each edge.
 const loops_at_edges = 4
 
@@ -102,14 +108,14 @@ fn Sweep.work(self) -> Int { @finder.work + @work_in_bodies }
 fn Sweep.is_worth_a_look(self) -> Bool {
   @pending.all(piece => {
     margin = if piece.repeat.start < @loop_end { piece.size } else { 0 }
-    piece.repeat.size() <= repeats.max_group or @total <= piece.total + margin
+    piece.repeat.size() <= max_short_piece or @total <= piece.total + margin
   })
 }
 
 // Whether a loop has just ended, and no long one has been found since. A panorama is likeliest to
 // begin there.
 fn Sweep.is_at_edge(self, at: Size) -> Bool {
-  at - @loop_end <= repeats.max_group and @pending.all(piece => {
+  at - @loop_end <= max_edge_distance and @pending.all(piece => {
     piece.repeat.start < @loop_end or piece.repeat.size() <= repeats.max_frame
   })
 }

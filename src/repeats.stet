@@ -11,7 +11,10 @@ import ./sequence { Sequence }
 pub const max_frame = 64
 
 // The most commands that any other turn may have besides its inner loop.
-pub const max_group = 32
+const max_besides_inner = 32
+
+// A steady stretch that's no longer than this is cheap enough to measure again.
+const max_forgotten_stretch = 32
 
 // Turns that each step from the last by the same amounts. One command alone is a repeat of rank 0,
 // and a repeat that was found around another has the next rank.
@@ -21,13 +24,15 @@ pub fn Repeat.end(self) -> Size { @start + @size() }
 
 pub fn Repeat.size(self) -> Size { @turns * @period }
 
+pub fn Repeat.is_pair(self) -> Bool { @turns == 2 }
+
 // Any two groups with the same forms make two turns, so that alone is little evidence.
-pub fn Repeat.may_be_chance(self) -> Bool { @rank == 1 and @turns == 2 }
+pub fn Repeat.may_be_chance(self) -> Bool { @rank == 1 and @is_pair() }
 
 // The commands around a loop may happen to fit it, so the turns at its ends may not be its own.
 // This leaves those out, as far as two turns remain.
 fn Repeat.middle(self) -> Repeat {
-  if @turns == 2 { return self }
+  if @is_pair() { return self }
   Repeat { ..self, start: @start + @period, turns: max(@turns - 2, 2) }
 }
 
@@ -101,33 +106,60 @@ fn Finder.find_innermost(edit self, start: Size) {
 
 // Tries nearby loops of this rank as the inner one, and returns whether there were any.
 fn Finder.find_outer(edit self, start: Size, inner_rank: Depth) -> Bool {
-  var at = start, tried: Repeat? = none
-  while at < min(start + max_group, @commands.size()) {
-    inner = @outermost(at, inner_rank)
+  var scan = Scan { at: start, end: min(start + max_besides_inner, @commands.size()) }
+  while @next_inner(edit scan, inner_rank) is some(inner) {
+    if inner.may_be_chance() {
+      // It's too little evidence to end the search, or to look for rows that go back and forth.
+      if @around(start, inner) is some(outer) { @add_outer(outer, inner) }
+    } else if @add_rows_around(start, inner) {
+      break
+    }
+  }
+
+  scan.last_found is not none
+}
+
+// A search for inner loops that begin from `at` up to `end`.
+type Scan { at: Size, end: Size, last_found: Repeat? = none }
+
+fn Finder.next_inner(edit self, edit scan: Scan, rank: Depth) -> Repeat? {
+  while scan.at < scan.end {
+    inner = @outermost(scan.at, rank)
     @work += 1
 
     // A chance pair may hide the real inner loop, so look inside it for one that's shorter.
-    at = if inner.may_be_chance() { at + 1 } else { inner.end() }
-    if inner.may_be_chance() and tried is some(last) and last.size() <= inner.size() { continue }
-    if inner.rank != inner_rank { continue }
-
-    tried = inner
-    one_row = @around(start, inner)
-    if one_row is some(outer) { @add_outer(outer, inner) }
-
-    // Any two rows of one shape make a pair, so that doesn't rule out their going back and forth.
-    may_alternate = not inner.may_be_chance() and (one_row?.turns else 2) == 2
-    two_rows = if may_alternate { @around_two_rows(start, inner) } else { none }
-    if two_rows is some(outer) { @add_outer(outer, inner) }
-
-    if not inner.may_be_chance() and (one_row else two_rows) is not none { break }
+    scan.at = if inner.may_be_chance() { scan.at + 1 } else { inner.end() }
+    if inner.rank == rank and scan.is_worth_trying(inner) {
+      scan.last_found = inner
+      return inner
+    }
   }
 
-  tried is not none
+  none
+}
+
+// A chance pair is only tried if it's the first loop, or shorter than the last.
+fn Scan.is_worth_trying(self, inner: Repeat) -> Bool {
+  not (inner.may_be_chance() and @last_found is some(last) and last.size() <= inner.size())
+}
+
+// Adds the repeats from `start` whose turn is one row or two, and returns whether it met either.
+fn Finder.add_rows_around(edit self, start: Size, inner: Repeat) -> Bool {
+  one_row = @around(start, inner)
+  if one_row is some(outer) {
+    @add_outer(outer, inner)
+
+    // Any two rows of one shape make a pair, so it takes a third to rule out going back and forth.
+    if not outer.is_pair() { return true }
+  }
+
+  two_rows = @around_two_rows(start, inner)
+  if two_rows is some(outer) { @add_outer(outer, inner) }
+  one_row is not none or two_rows is not none
 }
 
 fn Finder.add_outer(edit self, outer: Repeat, inner: Repeat) {
-  if outer.turns > 2 or @is_worth_pairing(inner, outer.period) {
+  if not outer.is_pair() or @is_worth_pairing(inner, outer.period) {
     @known[outer.start].repeats.push_unique(outer)
   }
 }
@@ -135,7 +167,7 @@ fn Finder.add_outer(edit self, outer: Repeat, inner: Repeat) {
 // Returns the repeat from `start` whose period is the distance to the next copy of `inner`.
 fn Finder.around(edit self, start: Size, inner: Repeat) -> Repeat? {
   form = @commands.at(start).form
-  longest = min(inner.size() + max_group, (@commands.size() - start) / 2)
+  longest = min(inner.size() + max_besides_inner, (@commands.size() - start) / 2)
   for period in inner.end() - start..=longest {
     if @commands.at(start + period).form != form { continue }
     if @with_period(start, inner, period) is some(outer) { return outer }
@@ -149,7 +181,7 @@ fn Finder.around(edit self, start: Size, inner: Repeat) -> Repeat? {
 fn Finder.around_two_rows(edit self, start: Size, inner: Repeat) -> Repeat? {
   form = @commands.at(start).form
   middle = inner.middle()
-  longest = min(inner.size() + max_group, (@commands.size() - start) / 4)
+  longest = min(inner.size() + max_besides_inner, (@commands.size() - start) / 4)
   for row in middle.end() - start..=longest {
     if @commands.at(start + row).form != form { continue }
     if @commands.at(start + 2 * row).form != form { continue }
@@ -211,7 +243,7 @@ fn Finder.further_turns(edit self, start: Size, period: Size) -> Size {
     end += 1
   }
 
-  if end - start > max_group { @steady[period] = Stretch { start, end } }
+  if end - start > max_forgotten_stretch { @steady[period] = Stretch { start, end } }
   (end - start) / period
 }
 

@@ -7,11 +7,14 @@ import ./expander { Expander }
 import ./nests
 import ./packet { Depth, max_depth }
 import ./plain { Plain }
-import ./repeats { max_group, step_matches }
+import ./repeats { step_matches }
 import ./sequence { Sequence }
 
 // A file that's larger than this, and has more than a byte for each command, is mostly noise.
 const min_noise_bytes = 1000
+
+// A gap between panoramas that has more commands than this is work of its own.
+const max_short_gap = 32
 
 data Span { start: Size, end: Size }
 
@@ -108,11 +111,11 @@ fn loop_ranks(file: [u8]) -> List<Int> {
   }
 }
 
-// Only the places in gaps have rank 0. A long gap is work of its own, and may be cut anywhere.
+// Only the places in gaps have rank 0. A long gap may be cut anywhere.
 fn gap_ranks(by_loops: [Int], gaps: [Span], cut: CutInGap, commands: Sequence) -> List<Int> {
   var ranks = by_loops.map(rank => max(rank, 1))
   for gap in gaps {
-    match if gap.size() > max_group { CutInGap.anywhere } else { cut } {
+    match if gap.size() > max_short_gap { CutInGap.anywhere } else { cut } {
       :at_start => ranks[gap.start] = 0
       :before_lead_in => ranks[gap.end - lead_in_size(gap, gaps[0], commands)] = 0
       :anywhere => ranks[gap.start..gap.end + 1].fill(0)
