@@ -46,26 +46,11 @@ pub fn find(
   claim every piece in result { piece.body.depth < levels }
 
   var sweep = Sweep { commands, levels, finder: Finder.new(commands) }
-  var budget = Budget.new(least_work + work_per_command * commands.size(), commands.size())
-
-  // If that runs out, this still pays for the rows of each panorama, from where the last one ended.
-  var reserve = copy budget
-
-  var later_rivals = rivals, rival_end = 0, total_to_beat = 0
+  var race = Race { later_rivals: rivals }, funds = Funds.new(commands)
   for at in 0..commands.size() {
-    if later_rivals.first() is some(rival) and rival.start == at {
-      rival_end = rival.end
-      total_to_beat = sweep.total + rival.size() + loops_at_edges * rival.body.bytes.size
-      later_rivals = later_rivals[1..]
-    }
-
-    is_beaten = at < rival_end and sweep.total > total_to_beat
-    if not is_beaten and sweep.is_worth_a_look() {
-      if budget.allows(at) {
-        sweep.look_within(edit budget, at, levels)
-      } else if commands.is_whole_plan() and sweep.is_at_edge(at) and reserve.allows(at) {
-        sweep.look_within(edit reserve, at, min(levels, rank_of_rows))
-      }
+    race.advance_to(at, sweep.total)
+    if not race.is_lost(at, sweep.total) and sweep.is_worth_a_look() {
+      sweep.look_if_funded(edit funds, at)
     }
 
     sweep.advance_to(at + 1, plain.between(at, at + 1).size)
@@ -82,6 +67,30 @@ fn fold(commands: Sequence, levels: Depth) -> Program {
   var work: Int = commands.size()
   pieces = find(commands, plain, levels, [], edit work)
   layout.write(plain, pieces, work)
+}
+
+// How the sweep is doing against the last rival that it has reached.
+type Race { later_rivals: [Piece], rival_end: Size = 0, total_to_beat: Int = 0 }
+
+// `total` is the size of the sweep's program up to `at`.
+fn Race.advance_to(edit self, at: Size, total: Int) {
+  if @later_rivals.first() is some(rival) and rival.start == at {
+    @rival_end = rival.end
+    @total_to_beat = total + rival.size() + loops_at_edges * rival.body.bytes.size
+    @later_rivals = @later_rivals[1..]
+  }
+}
+
+fn Race.is_lost(self, at: Size, total: Int) -> Bool { at < @rival_end and total > @total_to_beat }
+
+// The work that a sweep may do. If a whole plan's budget runs out, its reserve still pays for the
+// rows of each panorama, from where the last one ended. A body has no reserve.
+type Funds { budget: Budget, reserve: Budget? }
+
+fn Funds.new(commands: Sequence) -> Funds {
+  budget = Budget.new(least_work + work_per_command * commands.size(), commands.size())
+  reserve: Budget? = if commands.is_whole_plan() { budget } else { none }
+  Funds { budget, reserve }
 }
 
 // A piece that the sweep is partway through. `total` is the size of the program up to its end.
@@ -130,6 +139,14 @@ fn Sweep.advance_to(edit self, at: Size, plain_size: Size) {
   }
 }
 
+fn Sweep.look_if_funded(edit self, edit funds: Funds, at: Size) {
+  if funds.budget.allows(at) {
+    @look_within(edit funds.budget, at, @levels)
+  } else if edit funds.reserve is some(reserve) and @is_at_edge(at) and reserve.allows(at) {
+    @look_within(edit reserve, at, min(@levels, rank_of_rows))
+  }
+}
+
 fn Sweep.look_within(edit self, edit budget: Budget, start: Size, top_rank: Depth) {
   require top_rank <= @levels
 
@@ -143,35 +160,42 @@ fn Sweep.look_at(edit self, start: Size, top_rank: Depth) {
 
   for rank in 1..=top_rank {
     found = @finder.starting_at(start, rank)
-    if found.last() is some(last) and (@is_out_of_step(last) or @is_shifted_far(last)) { return }
+    if found.last() is some(longest) and @is_priced_already(longest) { return }
 
-    // Noise is full of short chance pairs, and the search for exceptions is left to judge those.
     for repeat in found {
-      is_short_pair = repeat.may_be_chance() and repeat.period < min_paired_row
-      if not @commands.is_whole_plan() or not is_short_pair { @price(repeat) }
+      if not @is_left_to_first_pass(repeat) { @price(repeat) }
     }
   }
 }
 
-// Whether it's only a loop that has been priced, begun partway through a turn and so cut short.
-// Just where a loop has ended, it may be the earlier one that's out of step.
-fn Sweep.is_out_of_step(self, repeat: Repeat) -> Bool {
+// Noise is full of short chance pairs, and the search for exceptions is left to judge those. But a
+// body gets no such search.
+fn Sweep.is_left_to_first_pass(self, repeat: Repeat) -> Bool {
+  @commands.is_whole_plan() and repeat.may_be_chance() and repeat.period < min_paired_row
+}
+
+// Whether it's only a loop that has been priced, begun partway through a turn. Just where a loop
+// has ended, it may be the earlier one that's out of step.
+fn Sweep.is_priced_already(self, repeat: Repeat) -> Bool {
   repeat.start != @loop_end and @pending.any(piece => {
     earlier = piece.repeat
-    earlier.start >= @nest_end and earlier.period == repeat.period and earlier.end() > repeat.end()
+    earlier.period == repeat.period
+      and (@is_cut_short(repeat, earlier) or is_shifted_far(repeat, earlier))
   })
 }
 
-// Whether it's only a loop of long frames that has been priced, begun well into a frame. Such a
-// loop needn't be cut short, since what follows it may be like the start of a frame.
-fn Sweep.is_shifted_far(self, repeat: Repeat) -> Bool {
-  is_long_frame = repeat.turns > 2 and min_long_frame <= repeat.period <= repeats.max_frame
-  is_long_frame and repeat.start != @loop_end and @pending.any(piece => {
-    earlier = piece.repeat
-    earlier.period == repeat.period
-      and (repeat.start - earlier.start) % repeat.period > max_shift
-      and repeat.end() < earlier.end() + earlier.period
-  })
+// A loop that's begun partway through a turn usually ends sooner than the real one.
+fn Sweep.is_cut_short(self, repeat: Repeat, earlier: Repeat) -> Bool {
+  earlier.start >= @nest_end and repeat.end() < earlier.end()
+}
+
+// A loop of long frames that's begun well into a frame needn't be cut short, since what follows it
+// may be like the start of a frame.
+fn is_shifted_far(repeat: Repeat, earlier: Repeat) -> Bool {
+  has_long_frames = not repeat.is_pair() and min_long_frame <= repeat.period <= repeats.max_frame
+  has_long_frames
+    and (repeat.start - earlier.start) % repeat.period > max_shift
+    and repeat.end() < earlier.end() + earlier.period
 }
 
 // The last turn may belong to the next panorama, so the loop is also offered without it.
