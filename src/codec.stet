@@ -6,6 +6,10 @@ import ./expander { Expander }
 import ./fold
 import ./listing
 import ./packet { BlockSize, Depth }
+import ./sequence { Sequence }
+
+// A packed file, and the commands that its lines were read as.
+pub data Encoding { file: List<u8>, commands: Sequence }
 
 pub data TooLarge { size: Size, window: Size }
 
@@ -43,16 +47,22 @@ pub fn pack(text: [u8], stack_depth: Depth, window: Size? = none) -> List<u8> {
     succeeds or text.has(0)
   }
 
-  if text.has(0) { fail ZeroByte {} }
-
-  lines = listing.command_lines(text)
-  file = encode(lines, stack_depth)
-  check(file, stack_depth, lines)
+  file = checked_encoding(text, stack_depth).file
   if window is some(limit) and file.size > limit {
     fail TooLarge { size: file.size, window: limit }
   }
 
   file
+}
+
+// Does all of `pack` but for the window, and also says how the commands were read.
+pub fn checked_encoding(text: [u8], stack_depth: Depth) -> Encoding {
+  if text.has(0) { fail ZeroByte {} }
+
+  lines = listing.command_lines(text)
+  encoding = encode(lines, stack_depth)
+  check(encoding.file, stack_depth, lines)
+  encoding
 }
 
 // `filled` is `file` in whole blocks, with less than one block of filler. It has the same label and
@@ -89,14 +99,21 @@ pub fn fill(file: [u8], block: BlockSize, window: Size?) -> List<u8> {
   filled
 }
 
-// Returns the file for some commands. It has to go through `check` before it's given to anyone.
-pub fn encode(lines: [[u8]], stack_depth: Depth) -> List<u8> {
-  files = parallel.map(listing.readings(lines), parsed => {
-    program = fold.fold(parsed.commands, stack_depth)
-    packet.seal(program.depth, parsed.forms, program.bytes)
+// Packs each reading of some commands, and keeps the smallest. Its file has to go through `check`
+// before it's given to anyone.
+pub fn encode(lines: [[u8]], stack_depth: Depth) -> Encoding {
+  var readings = listing.readings(lines)
+  files = parallel.map(readings, reading => {
+    program = fold.fold(reading.commands, stack_depth)
+    packet.seal(program.depth, reading.forms, program.bytes)
   })
 
-  files.min_by(file => file.size) else panic("there's always a reading")
+  best = files.find_min_by(file => file.size) else panic("there's always a reading")
+
+  // Beside a padded 090.0, the readings may give 100.0 different forms, and yet list the same ones.
+  // The first reading stands for both then, and where a split is cut can depend on that.
+  reading = if readings[best].forms == readings[0].forms { 0 } else { best }
+  Encoding { file: files[best], commands: readings.remove(reading).commands }
 }
 
 // The file gives exactly these commands, and each of its loops saves bytes.

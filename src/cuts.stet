@@ -23,7 +23,7 @@ data Seam { at: Size, rank: Int }
 pub fn Plan.fits(self, start: Size, end: Size) -> Bool {
   claim start <= end <= @lines.size
 
-  codec.encode(@lines[start..end], @stack_depth).size + label_size <= @window
+  codec.encode(@lines[start..end], @stack_depth).file.size + label_size <= @window
 }
 
 // The cuts begin with the plan, are in order and allowed, and leave parts that fit.

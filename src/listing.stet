@@ -2,7 +2,7 @@
 // arguments, and its form, which is everything else. `TURN az=12.5` has the form `TURN az=…`.
 part proofs/listing
 
-import ./numeral { Numeral, Style, Survey }
+import ./numeral { DigitCount, Numeral, Style, Survey }
 import ./sequence { Sequence }
 
 // The expander holds one command's arguments at a time. Any further numbers stay in the form.
@@ -11,10 +11,7 @@ pub const max_arguments = 32
 // There's a piece of text before each argument, and one after the last.
 pub data Form { pieces: List<List<u8>>, styles: List<Style> } where pieces.size == styles.size + 1
 
-pub data Listing { forms: List<Form>, commands: Sequence, has_mixed_places: Bool = false }
-
-// How the planner spells one argument.
-data Habit { style: Style, has_mixed_places: Bool }
+pub data Listing { forms: List<Form>, commands: Sequence }
 
 const name_bytes = ascii_set_where(c => c is 'a'..='z' | 'A'..='Z' | '0'..='9' | '_')
 const byte_order_mark: [u8; 3] = [0xef, 0xbb, 0xbf]
@@ -86,36 +83,70 @@ pub fn line_number(text: [u8], command: Size) -> Int {
 // Returns the ways to read the lines that may pack smallest. If whole degrees and tenths share a
 // style, that saves a form, but it makes the degrees longer, and leaves out a number like 13.0.
 pub fn readings(lines: [[u8]]) -> List<Listing> {
-  var found: List<Listing> = [parse(lines)]
-  if found[0].has_mixed_places { found.push_unique(parse(lines, keeps_places: true)) }
+  shapes = Shapes.new(lines)
+  var found: List<Listing> = [shapes.read(lines, one_style)]
+  if shapes.has_mixed_places() { found.push_unique(shapes.read(lines, places_apart)) }
   found
 }
 
-// The numbers in one argument share a style, as far as it can spell them. But with `keeps_places`,
-// those in an argument that has mixed places each keep their own.
-pub fn parse(lines: [[u8]], keeps_places: Bool = false) -> Listing {
-  habits = survey(lines)
-  has_mixed_places = habits.any((_, arguments) => arguments.any(each => each.has_mixed_places))
-  var form_numbers = Map<(Int, List<Style>), Int>(), shape_numbers = Map<List<u8>, Int>()
-  var listing = Listing { forms: [], commands: Sequence.new(), has_mixed_places }
-  var split = SplitLine {}, values = List<Int>()
+// Returns just the first of the readings, in which the numbers in each argument share a style.
+pub fn parse(lines: [[u8]]) -> Listing { Shapes.new(lines).read(lines, one_style) }
+
+// How the numbers in one argument are stored, as far as that can spell them.
+type Convention = shared(Style) | own_places(width: DigitCount)
+
+fn one_style(seen: Survey) -> Convention { :shared(seen.style()) }
+
+fn places_apart(seen: Survey) -> Convention {
+  if seen.has_mixed_places() { :own_places(seen.style().width) } else { one_style(seen) }
+}
+
+fn Convention.style_for(self, number: Numeral) -> Style {
+  match self {
+    :shared(style) => style
+    :own_places(width) => Style { ..number.style, width }
+  }
+}
+
+// Each shape of line in a plan has a number, and a survey of each of its arguments.
+type Shapes { numbers: Map<List<u8>, Size> = Map(), surveys: List<List<Survey>> = [] }
+
+fn Shapes.new(lines: [[u8]]) -> Shapes {
+  var shapes = Shapes {}, split = SplitLine {}
   for line in lines {
     split.read(line)
-    arguments = habits.get(split.shape) else panic("every line was surveyed")
-    var styles = arguments.map(habit => habit.style)
+    shape = shapes.numbers.get_or_insert(split.shape, shapes.surveys.size)
+    if shape == shapes.surveys.size {
+      shapes.surveys.push(List.filled(split.numerals.size, Survey.new()))
+    }
+
+    for i, number in split.numerals { shapes.surveys[shape][i].add(number) }
+  }
+
+  shapes
+}
+
+fn Shapes.has_mixed_places(self) -> Bool {
+  @surveys.any(arguments => arguments.any(seen => seen.has_mixed_places()))
+}
+
+fn Shapes.read(self, lines: [[u8]], convention_for: fn(Survey) -> Convention) -> Listing {
+  conventions = @surveys.map(arguments => arguments.map(seen => convention_for(seen)))
+  var listing = Listing { forms: [], commands: Sequence.new() }
+  var form_numbers = Map<(Int, List<Style>), Int>(), split = SplitLine {}, values = List<Int>()
+  for line in lines {
+    split.read(line)
+    shape = @numbers.get(split.shape) else panic("every line was surveyed")
+    var styles = List<Style>()
     values.clear()
     for i, number in split.numerals {
-      if keeps_places and arguments[i].has_mixed_places {
-        styles[i] = Style { ..number.style, width: styles[i].width }
-      }
-
       // A number that's spelled unlike its neighbors keeps its spelling, in a form of its own.
-      scaled = number.in_style(styles[i])
-      if scaled is none { styles[i] = number.style }
+      usual = conventions[shape][i].style_for(number)
+      scaled = number.in_style(usual)
+      styles.push(if scaled is none { number.style } else { usual })
       values.push(scaled else number.value)
     }
 
-    shape = shape_numbers.get_or_insert(split.shape, shape_numbers.size)
     form = form_numbers.get_or_insert((shape, styles), listing.forms.size)
     if form == listing.forms.size {
       listing.forms.push(Form { pieces: split.shape.split(hole).map(piece => copy piece), styles })
@@ -125,24 +156,6 @@ pub fn parse(lines: [[u8]], keeps_places: Bool = false) -> Listing {
   }
 
   listing
-}
-
-// Returns the habit of each argument, for each shape of line.
-fn survey(lines: [[u8]]) -> Map<List<u8>, List<Habit>> {
-  var surveys = Map<List<u8>, List<Survey>>(), split = SplitLine {}
-  for line in lines {
-    split.read(line)
-    edit arguments =
-      surveys.get_or_insert_by(split.shape, () => List.filled(split.numerals.size, Survey.new()))
-
-    for i, number in split.numerals { arguments[i].add(number) }
-  }
-
-  Map.of_pairs(surveys.map((shape, arguments) => (shape, arguments.map(each => habit_of(each)))))
-}
-
-fn habit_of(seen: Survey) -> Habit {
-  Habit { style: seen.style(), has_mixed_places: seen.has_mixed_places() }
 }
 
 // A line's shape is its text, with a hole in place of each of its numbers.

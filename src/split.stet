@@ -7,7 +7,6 @@ import ./cuts { Plan }
 import ./listing
 import ./packet { Depth, Label, max_parts }
 import ./seams
-import ./sequence { Sequence }
 
 // The commands from this line up to the next allowed cut don't fit a part.
 pub data Stuck { line_number: Int }
@@ -57,30 +56,20 @@ pub fn pack(text: [u8], stack_depth: Depth, window: Size, words: [List<u8>]) -> 
       and plan.window == window
   }
 
-  whole = codec.pack(text, stack_depth)
-  if whole.size <= window { return [whole] }
+  whole = codec.checked_encoding(text, stack_depth)
+  if whole.file.size <= window { return [whole.file] }
 
   lines = listing.command_lines(text)
-  if lines.is_empty() { fail codec.TooLarge { size: whole.size, window } }
+  if lines.is_empty() { fail codec.TooLarge { size: whole.file.size, window } }
 
   allowed = allowed_ends(lines, words)
-  plan = Plan { lines, allowed, stack_depth, window, whole_size: whole.size }
-  rankings = seams.rankings(whole, commands_as_packed(lines, whole))
+  plan = Plan { lines, allowed, stack_depth, window, whole_size: whole.file.size }
+  rankings = seams.rankings(whole.file, whole.commands)
   edges = cuts.choose(plan, rankings) catch cuts.Stuck(stuck) {
     fail Stuck { line_number: listing.line_number(text, stuck.command) }
   }
 
   labeled_parts(plan, edges)
-}
-
-// Reads the lines in the way that they were read for this file.
-fn commands_as_packed(lines: [[u8]], file: [u8]) -> Sequence {
-  forms = packet.open(file).forms()
-  for reading in take listing.readings(lines) {
-    if reading.forms == forms { return reading.commands }
-  }
-
-  panic("the file was packed from these lines")
 }
 
 // Returns the places where a part may end, in order.
@@ -113,7 +102,7 @@ fn labeled_parts(plan: Plan, edges: [Size]) -> List<List<u8>> {
   count = edges.size - 1
   files = parallel.filled_by(
     count,
-    i => codec.encode(plan.lines[edges[i]..edges[i + 1]], plan.stack_depth),
+    i => codec.encode(plan.lines[edges[i]..edges[i + 1]], plan.stack_depth).file,
   )
   split_id = id_of(files)
   var parts = List<List<u8>>()

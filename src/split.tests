@@ -2,6 +2,7 @@ import random
 import ./mosaics { Mosaic, mosaic, numbered }
 import ./packet { label_size }
 import ./parts
+import ./samples { grid }
 
 fn commands_of(part: [u8]) -> Text { codec.expansion(part, 8).utf8_lossy() }
 
@@ -228,4 +229,17 @@ test "a loop that's too large for any part is cut between its turns" {
   sweep = List.filled_by(200, n => "TURN {3 * n}\nSHOT {if n % 5 == 0 { n * n } else { 7 }}\n")
   texts = checked_split("POWER on\n{sweep.join("")}", 100)
   expect texts.size <= 4 and texts[1..].all(commands => commands.starts_with("TURN"))
+}
+
+test "a plan whose two readings have the same forms is cut as the first of them suggests" {
+  // These give both readings the same three forms. Only the second lets 100.0 share one with 090.0.
+  lead = "TURN 005\nTURN 012.0\nTURN 5.0\n"
+  sweeps = [(1, 6, 80, 10, ".0"), (2, 6, 95, 5, ""), (1, 4, 90, 10, ".0")]
+  lines = sweeps.flat_map(((rows, frames, azimuth, step, tenths)) => {
+    grid(rows, frames, :bare, (row, column) => {
+      "TURN {(azimuth + step * column).zero_pad(3)}{tenths}\nEXPOSE {100 + row}\n"
+    })
+  })
+
+  expect checked_split(lead + lines.join(""), 69).map(part => part.lines().size) == [5, 22, 20]
 }
