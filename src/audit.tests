@@ -1,9 +1,9 @@
-import ./listing
 import ./model
 import ./programs { arities, random_program }
+import ./samples { forms_of }
 
 fn savings_of(program: [u8]) -> List<Int> {
-  savings(packet.seal(3, listing.parse(listing.command_lines("A\nB 1\nC 1 2")).forms, program))
+  savings(packet.seal(3, forms_of("A\nB 1\nC 1 2"), program))
 }
 
 test "savings, worked by hand" {

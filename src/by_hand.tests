@@ -4,6 +4,7 @@ import leb128
 import ./codec
 import ./listing { Form }
 import ./packet { Depth, max_depth }
+import ./samples { forms_of }
 
 pub type Item = command(example: Text, List<List<Int>>) | repeated(turns: Int, body: List<Item>)
 
@@ -57,7 +58,7 @@ fn Writer.bytes_of(edit self, items: [Item], around: [Int]) -> List<u8> {
 }
 
 fn Writer.form_like(edit self, example: Str) -> Int {
-  form = listing.parse([example.bytes]).forms[0]
+  form = forms_of(example)[0]
   @forms.push_unique(form)
   @forms.find(form) else panic("it was just added")
 }

@@ -1,8 +1,9 @@
 import ./outline
+import ./samples { forms_of }
 
 // This has nested loops, decimal places and each kind of patch.
 fn patched_panorama() -> List<u8> {
-  forms = listing.parse(listing.command_lines("STOP\nTILT 1.5\nSHOT 01 t=2")).forms
+  forms = forms_of("STOP\nTILT 1.5\nSHOT 01 t=2")
   patches: [u8; 10] = [4, 4 + 1, 2, 2, 4, 20, 4 + 3, 6, 0b10, 16]
   body: [u8; 14] = [5, 5, 1, 49, 0, 3, 7, 7, 2, 0b11, 6, 2, 0, 0]
   packet.seal(2, forms, concat([[1, 4, 10], patches, [14], body, [2]]))
@@ -64,7 +65,7 @@ test "the check notices a changed, missing, extra or misplaced command" {
 }
 
 test "the check notices a loop that only breaks even, wherever it is" {
-  forms = listing.parse(["STOP".bytes]).forms
+  forms = forms_of("STOP")
   expect every_loop_pays(packet.seal(2, forms, [0, 5, 1, 2, 0, 9, 4, 0, 5, 1, 2]))
   expect not every_loop_pays(packet.seal(2, forms, [0, 4, 1, 2, 0, 9, 4, 0, 5, 1, 2]))
   expect not every_loop_pays(packet.seal(2, forms, [0, 5, 1, 2, 0, 9, 4, 0, 4, 1, 2]))

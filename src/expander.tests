@@ -1,9 +1,10 @@
 import ./model
 import ./programs { arities, random_program }
+import ./samples { forms_of }
 
 // Returns each command as its form, followed by its arguments.
 fn run(program: [u8], depth: Depth = 3, stack_depth: Depth = 3) -> List<List<Int>> {
-  file = packet.seal(depth, listing.parse(listing.command_lines("A\nB 1\nC 1 2")).forms, program)
+  file = packet.seal(depth, forms_of("A\nB 1\nC 1 2"), program)
   var machine = Expander.new(packet.open(file), stack_depth), commands = List<List<Int>>()
   loop {
     match machine.step() {

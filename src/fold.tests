@@ -7,7 +7,7 @@ import ./samples { counting, panorama }
 // Folds the lines, checks the spec's three rules by a plain reading of the bytes, and returns the
 // outline without its heading.
 fn folded(lines: [Text], levels: Depth = 4) -> Text {
-  parsed = listing.parse(lines.map(line => line.bytes))
+  parsed = listing.readings(lines.map(line => line.bytes))[0]
   program = fold(parsed.commands, levels)
   reading = model.unroll(program.bytes, parsed.forms.map(form => u8(form.styles.size)))
 
@@ -198,7 +198,7 @@ test "the rules hold for noise" (commands: List<(Tiny, Tiny)>, levels: Depth) {
 
 // Expects that both passes together look at no more than twice the commands that the first does.
 fn expect_cheap_second_pass(lines: [Text]) {
-  commands = listing.parse(lines.map(line => line.bytes)).commands
+  commands = listing.readings(lines.map(line => line.bytes))[0].commands
   var first_pass = Search.new(commands, 4)
   _ = first_pass.find_loops()
   expect fold(commands, 4).work <= 2 * first_pass.work

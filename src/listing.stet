@@ -89,9 +89,6 @@ pub fn readings(lines: [[u8]]) -> List<Listing> {
   found
 }
 
-// Returns just the first of the readings, in which the numbers in each argument share a style.
-pub fn parse(lines: [[u8]]) -> Listing { Shapes.new(lines).read(lines, one_style) }
-
 // How the numbers in one argument are stored, as far as that can spell them.
 type Convention = shared(Style) | own_places(width: DigitCount)
 

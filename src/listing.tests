@@ -1,4 +1,4 @@
-fn parsed(text: Str) -> Listing { parse(command_lines(text)) }
+fn parsed(text: Str) -> Listing { readings(command_lines(text))[0] }
 
 fn Listing.lines(self) -> List<List<u8>> {
   List.filled_by(@commands.size(), i => {
@@ -102,7 +102,7 @@ test "every line is spelled as it was written" (tokens: List<Token>) {
 
 test "a line may hold any bytes" (text: List<u8>) {
   lines = command_lines(text)
-  expect parse(lines).lines() == lines.map(line => copy line)
+  expect readings(lines)[0].lines() == lines.map(line => copy line)
 }
 
 test "lines are numbered as an editor does, whichever ends they have" {

@@ -2,9 +2,8 @@
 import server/scenarios {
   CommandResult, check_all_or_nothing, read_file, read_file_bytes, run_command, write_file,
 }
-import ./listing
 import ./mosaics { mosaic, numbered }
-import ./samples { counting }
+import ./samples { counting, forms_of }
 
 const sweep = "POWER on\nTURN 0\nTURN 7.5\nTURN 15\nTURN 22.5\nTURN 30\nTURN 37.5\nPOWER off\n"
 
@@ -128,7 +127,7 @@ test "the depth is 4 unless another is stated" with scenarios {
 test "a refusal leaves an earlier output as it was" with scenarios {
   with_tool(() => {
     // The fault comes after a command, and the checksum is right.
-    write_file("forged", packet.seal(0, listing.parse(["STOP".bytes]).forms, [2, 4]))
+    write_file("forged", packet.seal(0, forms_of("STOP"), [2, 4]))
     write_file("out", "earlier")
     command = each("pack sweep --window 0", "expand sweep", "expand forged")
     expect run_command("{command} -o out").exit_code == 1

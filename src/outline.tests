@@ -4,10 +4,10 @@ import ./codec
 import ./model
 import ./planner
 import ./programs { arities, random_program }
-import ./samples { panorama }
+import ./samples { forms_of, panorama }
 
 fn outline_of(program: [u8], depth: Depth = 2) -> Text {
-  forms = listing.parse(listing.command_lines("STOP\nTILT 1.5\nSHOT 01 t=2\nSAY\t\u{1b}[m")).forms
+  forms = forms_of("STOP\nTILT 1.5\nSHOT 01 t=2\nSAY\t\u{1b}[m")
   describe(packet.seal(depth, forms, program))
 }
 
@@ -122,7 +122,7 @@ fn expect_truthful(file: [u8], depth: Depth) {
 test "the outline of any program says what the expander does" (seed: u64) {
   program = random_program(seed)
   depth = model.unroll(program, arities).depth
-  forms = listing.parse(listing.command_lines("STOP\nTILT 1.0\nSHOT 01 t=0.25")).forms
+  forms = forms_of("STOP\nTILT 1.0\nSHOT 01 t=0.25")
   expect_truthful(packet.seal(depth, forms, program), depth)
 }
 
@@ -199,7 +199,7 @@ test "each of the eight levels has a counter of its own" {
   // Each loop has two turns, and the argument steps by a different power of two with each.
   var program: List<u8> = [5, 0, 0xff, 2, 4, 8, 16, 32, 64, 128, 1, 128, 2]
   for _ in 0..8 { program = concat([[0, 2, u8(program.size)], program]) }
-  expect_truthful(packet.seal(8, listing.parse(["STOP".bytes, "GO 1".bytes]).forms, program), 8)
+  expect_truthful(packet.seal(8, forms_of("STOP\nGO 1"), program), 8)
 }
 
 test "a count of commands that doesn't fit in 63 bits is refused" {

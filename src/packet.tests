@@ -1,4 +1,4 @@
-fn forms_of(text: Str) -> List<Form> { listing.parse(listing.command_lines(text)).forms }
+import ./samples { forms_of }
 
 fn with_checksum(contents: [u8]) -> List<u8> {
   concat([contents, crc.crc32(0, contents).le_bytes()])

@@ -1,5 +1,5 @@
 // Inputs that several modules' tests use.
-import ./listing
+import ./listing { Form }
 import ./sequence { Sequence }
 
 // Rows of frames, each taken through some filters.
@@ -44,5 +44,8 @@ pub fn counting(base: Int, digits: Int) -> List<Text> {
 
 // Reads commands that are separated by semicolons.
 pub fn commands(text: Str) -> Sequence {
-  listing.parse(listing.command_lines(text.replace(";", "\n"))).commands
+  listing.readings(listing.command_lines(text.replace(";", "\n")))[0].commands
 }
+
+// Returns the forms of some lines, in the order that they first come.
+pub fn forms_of(text: Str) -> List<Form> { listing.readings(listing.command_lines(text))[0].forms }

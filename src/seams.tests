@@ -1,10 +1,9 @@
 import ./codec
-import ./listing
 
 // Returns the places that have rank 0, for each ranking.
 fn best_places(text: Str) -> List<List<Int>> {
-  commands = listing.parse(listing.command_lines(text)).commands
-  rankings(codec.pack(text, 4), commands).map(ranks => {
+  whole = codec.checked_encoding(text, 4)
+  rankings(whole.file, whole.commands).map(ranks => {
     List.filled_by(ranks.size, at => at).filter(at => ranks[at] == 0)
   })
 }
