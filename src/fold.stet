@@ -9,7 +9,7 @@
 // goes to `nests`, which allows none, and the result is the best mix of the two by their real
 // bytes.
 import ./budget { Budget }
-import ./choose { Choice, Cut, Offer }
+import ./choose { Boundary, Choice, Offer }
 import ./encoder
 import ./layout { Piece, Program }
 import ./nests
@@ -57,16 +57,16 @@ pub fn fold(commands: Sequence, levels: Depth) -> Program {
   layout.write(search.plain, pieces, search.work)
 }
 
-// An offer is one run, cut into turns from one slot.
+// An offer is one run, divided into turns from one slot.
 data Origin { run: Size, first_slot: Int }
 
 // A run that has no price yet. Its promise is the most that it could save, divided by its period.
-data Prospect { run: Run, cuttings: List<Cutting>, promise: F64 }
+data Prospect { run: Run, alignments: List<Alignment>, promise: F64 }
 
-// One way to cut a run into turns. Its body has to cost less than `saving` to be any use.
-data Cutting { first_slot: Int, cuts: List<Cut>, saving: Int }
+// One way to divide a run into turns. Its body has to cost less than `saving` to be any use.
+data Alignment { first_slot: Int, boundaries: List<Boundary>, saving: Int }
 
-// A loop in a plan is the part of a run between two slots.
+// A chosen loop is the stretch of a run between two slots.
 data Loop { run: Size, first_slot: Int, end_slot: Int, place: Folded }
 
 type Search {
@@ -104,10 +104,10 @@ fn Search.find_loops(edit self) -> List<Loop> {
     last_lag = min(last_lag * lag_growth, commands.size())
     if @offers.size == offers_before { continue }
 
-    plan = choose.cheapest(@plain.offsets, @offers)
-    if plan.bytes < bytes {
+    selection = choose.cheapest(@plain.offsets, @offers)
+    if selection.bytes < bytes {
       // The items are new, so the short lags are worth another look.
-      (loops, bytes) = (plan.loops.map(choice => @loop_of(choice)), plan.bytes)
+      (loops, bytes) = (selection.loops.map(choice => @loop_of(choice)), selection.bytes)
       items =
         seeds.landmarks(commands, loops.filter(each => @is_tidy(each)).map(each => each.place))
       first_lag = 1
@@ -118,17 +118,17 @@ fn Search.find_loops(edit self) -> List<Loop> {
 }
 
 fn Search.loop_of(self, choice: Choice) -> Loop {
-  cuts = @offers[choice.offer].cuts
+  boundaries = @offers[choice.offer].boundaries
   origin = @origins[choice.offer]
   found = @runs[origin.run]
   period = found.pattern.period
-  end_slot = origin.first_slot + choice.last_cut * period
-  end = cuts[choice.last_cut].at - found.extras_before(end_slot)
+  end_slot = origin.first_slot + choice.last_boundary * period
+  end = boundaries[choice.last_boundary].at - found.extras_before(end_slot)
   Loop {
     run: origin.run,
-    first_slot: origin.first_slot + choice.first_cut * period,
+    first_slot: origin.first_slot + choice.first_boundary * period,
     end_slot,
-    place: Folded { start: cuts[choice.first_cut].at, end, period },
+    place: Folded { start: boundaries[choice.first_boundary].at, end, period },
   }
 }
 
@@ -193,18 +193,18 @@ fn Search.follow(edit self, seed: Seed) -> (Int, Int)? {
   @cover(found, is_weak)
 
   patch_bytes = found.patch_bytes(@commands)
-  var cuttings = List<Cutting>(), best = 0
+  var alignments = List<Alignment>(), best = 0
   for first_slot in found.first_slots() {
-    cuts = found.cuts(first_slot, patch_bytes)
-    saving = @best_saving(cuts)
-    if cuts.size < 3 or saving <= encoder.loop_size(2, 1) { continue }
-    cuttings.push(Cutting { first_slot, cuts, saving })
+    boundaries = found.boundaries(first_slot, patch_bytes)
+    saving = @best_saving(boundaries)
+    if boundaries.size < 3 or saving <= encoder.loop_size(2, 1) { continue }
+    alignments.push(Alignment { first_slot, boundaries, saving })
     best = max(best, saving)
   }
 
   extent = (found.whole.start.at, found.whole.end.at)
-  if not cuttings.is_empty() {
-    @prospects.push(Prospect { run: found, cuttings, promise: F64(best) / F64(seed.period) })
+  if not alignments.is_empty() {
+    @prospects.push(Prospect { run: found, alignments, promise: F64(best) / F64(seed.period) })
   }
 
   extent
@@ -245,13 +245,13 @@ fn Search.price_prospects(edit self) {
 fn Search.price(edit self, take prospect: Prospect) {
   offers_before = @offers.size
   period = prospect.run.pattern.period
-  for cutting in take prospect.cuttings {
-    body = fold(prospect.run.pattern.body(cutting.first_slot.floor_mod(period)), @levels - 1)
+  for alignment in take prospect.alignments {
+    body = fold(prospect.run.pattern.body(alignment.first_slot.floor_mod(period)), @levels - 1)
     @work += body.work
-    fixed_bytes = encoder.loop_size(cutting.cuts.size - 1, body.bytes.size)
-    if fixed_bytes < cutting.saving {
-      @origins.push(Origin { run: @runs.size, first_slot: cutting.first_slot })
-      @offers.push(Offer { fixed_bytes, cuts: cutting.cuts })
+    fixed_bytes = encoder.loop_size(alignment.boundaries.size - 1, body.bytes.size)
+    if fixed_bytes < alignment.saving {
+      @origins.push(Origin { run: @runs.size, first_slot: alignment.first_slot })
+      @offers.push(Offer { fixed_bytes, boundaries: alignment.boundaries })
     }
   }
 
@@ -259,10 +259,10 @@ fn Search.price(edit self, take prospect: Prospect) {
 }
 
 // Returns the most by which any stretch's patches are smaller than its plain commands.
-fn Search.best_saving(self, cuts: [Cut]) -> Int {
+fn Search.best_saving(self, boundaries: [Boundary]) -> Int {
   var best = 0, ending_here = 0
-  for turn in 1..cuts.size {
-    (from, to) = (cuts[turn - 1], cuts[turn])
+  for turn in 1..boundaries.size {
+    (from, to) = (boundaries[turn - 1], boundaries[turn])
     saved = @plain.offsets[to.at] - @plain.offsets[from.at] - (to.patch_bytes - from.patch_bytes)
     ending_here = max(ending_here, 0) + saved
     best = max(best, ending_here)

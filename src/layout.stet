@@ -1,5 +1,5 @@
 // Writes a program from its loops, with the commands between them written plainly.
-import ./choose { Cut, Offer }
+import ./choose { Boundary, Offer }
 import ./encoder
 import ./packet { Depth }
 import ./plain { Plain }
@@ -50,8 +50,8 @@ pub fn cheapest(plain: Plain, pieces: [Piece]) -> List<Piece> {
 
   offers = pieces.map(piece => {
     // An offer of just two turns is taken whole or not at all.
-    cuts = [piece.start, piece.end, piece.end].map(at => Cut { at, patch_bytes: 0 })
-    Offer { fixed_bytes: piece.size(), cuts }
+    boundaries = [piece.start, piece.end, piece.end].map(at => Boundary { at, patch_bytes: 0 })
+    Offer { fixed_bytes: piece.size(), boundaries }
   })
 
   choose.cheapest(plain.offsets, offers).loops.map(choice => pieces[choice.offer])

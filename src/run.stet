@@ -1,6 +1,6 @@
 // A run is a pattern, the stretch of commands that follows it, and the exceptions in that stretch.
 // Any two or more of its turns can become a loop.
-import ./choose { Cut }
+import ./choose { Boundary }
 import ./encoder { Patches }
 import ./pattern { Pattern }
 import ./sequence { Command, Sequence }
@@ -42,7 +42,7 @@ pub fn Run.refitted(self, commands: Sequence) -> Run? {
   if @edits_between(first_slot, end_slot).all(each => each.kind is :change) { return none }
 
   voters = @lined_up(commands, first_slot, end_slot)
-  follow(commands, pattern.fit(voters, 0, period, turns), @cut_at(first_slot))
+  follow(commands, pattern.fit(voters, 0, period, turns), @boundary_at(first_slot))
 }
 
 // Whether it has fewer edits for its length.
@@ -53,7 +53,7 @@ pub fn Run.is_cleaner_than(self, other: Run) -> Bool {
 // Returns the command in each of these slots. The pattern stands in for any that's missing.
 fn Run.lined_up(self, commands: Sequence, first_slot: Int, end_slot: Int) -> Sequence {
   var lined_up = Sequence.new(commands.level), terms = List<Int>()
-  var edits = @edits_between(first_slot, end_slot), at = @cut_at(first_slot)
+  var edits = @edits_between(first_slot, end_slot), at = @boundary_at(first_slot)
   for slot in first_slot..end_slot {
     var is_missing = false
     while edits.first() is some(next) and next.place.slot == slot {
@@ -74,9 +74,9 @@ fn Run.lined_up(self, commands: Sequence, first_slot: Int, end_slot: Int) -> Seq
   lined_up
 }
 
-// Returns how many commands come before the cut at a slot.
-fn Run.cut_at(self, slot: Int) -> Int {
-  drift = @edits[..@edits_before_cut(slot)].sum(each => each.kind.drift)
+// Returns how many commands come before the boundary at a slot.
+fn Run.boundary_at(self, slot: Int) -> Int {
+  drift = @edits[..@edits_before_boundary(slot)].sum(each => each.kind.drift)
   @whole.start.at + (slot - @whole.start.slot) + drift
 }
 
@@ -105,30 +105,32 @@ pub fn Run.patch_bytes(self, commands: Sequence) -> List<Int> {
   sizes
 }
 
-// Returns the cuts between whole turns, from `first_slot` on. Extra commands between two turns come
-// before the cut, so that no loop begins with a patch for them.
-pub fn Run.cuts(self, first_slot: Int, patch_bytes: [Int]) -> List<Cut> {
-  var cuts = List<Cut>(), passed = 0
+// Returns the boundaries between whole turns, from `first_slot` on. Extra commands between two
+// turns come before the boundary, so that no loop begins with a patch for them.
+pub fn Run.boundaries(self, first_slot: Int, patch_bytes: [Int]) -> List<Boundary> {
+  var boundaries = List<Boundary>(), passed = 0
   var offset = @whole.start.at - @whole.start.slot
   for slot in first_slot..=@whole.end.slot by @pattern.period {
-    while passed < @edits.size and is_before_cut(@edits[passed], slot) {
+    while passed < @edits.size and is_before_boundary(@edits[passed], slot) {
       offset += @edits[passed].kind.drift
       passed += 1
     }
 
-    cuts.push(Cut { at: slot + offset, patch_bytes: patch_bytes[passed] })
+    boundaries.push(Boundary { at: slot + offset, patch_bytes: patch_bytes[passed] })
   }
 
-  cuts
+  boundaries
 }
 
-fn is_before_cut(change: Edit, slot: Int) -> Bool {
+fn is_before_boundary(change: Edit, slot: Int) -> Bool {
   change.place.slot < slot or (change.place.slot == slot and change.kind is :insert)
 }
 
-// Returns how many extra commands come just before the cut at a slot. A loop that ends there leaves
-// them to be written plainly.
-pub fn Run.extras_before(self, slot: Int) -> Size { @edits_before_cut(slot) - @edits_before(slot) }
+// Returns how many extra commands come just before the boundary at a slot. A loop that ends there
+// leaves them to be written plainly.
+pub fn Run.extras_before(self, slot: Int) -> Size {
+  @edits_before_boundary(slot) - @edits_before(slot)
+}
 
 // Returns the patches of a loop that covers these slots.
 pub fn Run.patches(self, commands: Sequence, first_slot: Int, end_slot: Int) -> List<u8> {
@@ -141,15 +143,15 @@ pub fn Run.patches(self, commands: Sequence, first_slot: Int, end_slot: Int) -> 
 }
 
 pub fn Run.edits_between(self, first_slot: Int, end_slot: Int) -> [Edit] {
-  @edits[@edits_before_cut(first_slot)..@edits_before(end_slot)]
+  @edits[@edits_before_boundary(first_slot)..@edits_before(end_slot)]
 }
 
 fn Run.edits_before(self, slot: Int) -> Size {
   @edits.partition_point(each => each.place.slot < slot)
 }
 
-fn Run.edits_before_cut(self, slot: Int) -> Size {
-  @edits.partition_point(each => is_before_cut(each, slot))
+fn Run.edits_before_boundary(self, slot: Int) -> Size {
+  @edits.partition_point(each => is_before_boundary(each, slot))
 }
 
 fn Run.add_patch(self, change: Edit, commands: Sequence, first_slot: Int, edit patches: Patches) {

@@ -30,9 +30,9 @@ test "a run gets back in step after extra or missing commands, on either side of
   expect run.whole.start.at == 0 and run.whole.end.at == 60
   expect run.edits.map(each => each.kind) == [:insert, :insert, :skip, :skip]
 
-  cuts = run.cuts(run.whole.start.slot, run.patch_bytes(samples.commands(text)))
-  expect cuts[7..=10].map(cut => cut.at) == [14, 18, 20, 22]
-  expect cuts.size == 31 and cuts[30].at == 60
+  boundaries = run.boundaries(run.whole.start.slot, run.patch_bytes(samples.commands(text)))
+  expect boundaries[7..=10].map(boundary => boundary.at) == [14, 18, 20, 22]
+  expect boundaries.size == 31 and boundaries[30].at == 60
 }
 
 test "a second vote mends a pattern that two turns got wrong" {

@@ -1,18 +1,18 @@
 // Guesses where a group of commands may repeat. A guess is cheap and may be wrong.
 //
 // Trying every period everywhere would take quadratic time. So periods are measured between the
-// items of the best plan so far. Once each row of a panorama is one loop, the next row is only an
-// item or two away, however many commands lie between.
+// items of the best selection so far. Once each row of a panorama is one loop, the next row is only
+// an item or two away, however many commands lie between.
 import ./sequence { Sequence }
 import ./walk { Edit }
 
 // A group of `period` commands that begins at `start`, and has room for a second turn.
 pub data Seed { start: Size, period: Size }
 
-// A loop in the best plan so far, which covers the commands from `start` to `end`.
+// A loop in the best selection so far, which covers the commands from `start` to `end`.
 pub data Folded { start: Size, end: Size, period: Size }
 
-// Where an item of that plan begins. The period is 0 unless the item is a loop.
+// Where an item of that selection begins. The period is 0 unless the item is a loop.
 pub data Landmark { at: Size, form: Int, period: Size = 0 }
 
 const items_to_compare = 4
