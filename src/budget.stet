@@ -1,5 +1,5 @@
 // The work that a search may still do. It goes to whoever asks first, but each stretch of the
-// commands is sure of its own part, so that noise in one place can't starve a panorama in another.
+// commands is sure of its own share, so that noise in one place can't starve a panorama in another.
 
 const max_stretches = 64
 const min_stretch_size = 256

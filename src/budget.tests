@@ -1,4 +1,4 @@
-test "one stretch may use all of the work, and the others still get their parts" {
+test "one stretch may use all of the work, and the others still get their shares" {
   var budget = Budget.new(400, 1024)
   budget.charge(399, 0, 256)
   expect budget.allows(0)

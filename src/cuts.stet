@@ -4,9 +4,10 @@ import parallel
 import ./codec
 import ./packet { Depth, label_size, max_parts }
 
-pub data Plan {
+// A plan's commands, and all that decides which of them can make a part.
+pub data Splitter {
   lines: [[u8]],
-  allowed: [Size],  // Where a part may end, in order. The last is the plan's end.
+  allowed: [Size],  // Where a part may end, in order. The last is the splitter's end.
   stack_depth: Depth,
   window: Size,
   whole_size: Size,
@@ -20,54 +21,54 @@ pub data Stuck { command: Size }
 // A place where a part may end. The lower its rank, the less a cut there breaks.
 data Seam { at: Size, rank: Int }
 
-pub fn Plan.fits(self, start: Size, end: Size) -> Bool {
+pub fn Splitter.fits(self, start: Size, end: Size) -> Bool {
   claim start <= end <= @lines.size
 
   codec.encode(@lines[start..end], @stack_depth).file.size + label_size <= @window
 }
 
 // The cuts begin with the plan, are in order and allowed, and leave parts that fit.
-pub spec fn Plan.can_cut_at(self, cuts: [Size]) -> Bool {
+pub spec fn Splitter.can_cut_at(self, cuts: [Size]) -> Bool {
   1 <= cuts.size <= max_parts + 1
     and cuts[0] == 0
     and every i in 1..cuts.size { @is_part(cuts[i - 1], cuts[i]) }
 }
 
-pub spec fn Plan.is_part(self, start: Size, end: Size) -> Bool {
+pub spec fn Splitter.is_part(self, start: Size, end: Size) -> Bool {
   start < end <= @lines.size and @allowed.has(end) and @fits(start, end)
 }
 
-pub spec fn Plan.is_too_large(self, start: Size, end: Size) -> Bool {
+pub spec fn Splitter.is_too_large(self, start: Size, end: Size) -> Bool {
   if @fits(start, end) returns does_fit { not does_fit }
 }
 
-spec fn Plan.allows(self, seams: [Seam]) -> Bool {
+spec fn Splitter.allows(self, seams: [Seam]) -> Bool {
   every seam in seams { @allowed.has(seam.at) }
 }
 
-// Returns where each part begins, and then the plan's end. It fills the parts once for each ranking
-// of the places, and keeps the fewest.
-pub fn choose(plan: Plan, rankings: [List<Int>]) -> List<Size> {
+// Returns where each part begins, and then the plan's end. It cuts the plan once for each ranking
+// of the places, and keeps the fewest parts.
+pub fn choose(splitter: Splitter, rankings: [List<Int>]) -> List<Size> {
   claim if succeeds {
-    plan.can_cut_at(result) and result[result.size - 1] == plan.lines.size
+    splitter.can_cut_at(result) and result[result.size - 1] == splitter.lines.size
   }
 
   // No two neighbors would fit as one part.
   claim if succeeds {
-    every i in 1..result.size - 1 { plan.is_too_large(result[i - 1], result[i + 1]) }
+    every i in 1..result.size - 1 { splitter.is_too_large(result[i - 1], result[i + 1]) }
   }
 
   var distinct = List<List<Seam>>()
   for ranks in rankings {
-    invariant every seams in distinct { plan.allows(seams) }
+    invariant every seams in distinct { splitter.allows(seams) }
 
-    distinct.push_unique(seams_at(plan.allowed, ranks))
+    distinct.push_unique(seams_at(splitter.allowed, ranks))
   }
 
-  tries = parallel.map(distinct, seams => plan.fill(seams))
+  tries = parallel.map(distinct, seams => splitter.cut_along(seams))
   best = tries.min_by(cuts => (-cuts[cuts.size - 1], cuts.size)) else panic("there's no ranking")
   reached = best[best.size - 1]
-  if reached == plan.lines.size { return plan.join_neighbors(best) }
+  if reached == splitter.lines.size { return splitter.join_neighbors(best) }
   if best.size > max_parts { fail TooManyParts {} }
   fail Stuck { command: reached }
 }
@@ -83,8 +84,8 @@ fn seams_at(allowed: [Size], ranks: [Int]) -> List<Seam> {
   })
 }
 
-// Fills each part in turn, until the plan ends, it's stuck or there can be no more parts.
-fn Plan.fill(self, seams: [Seam]) -> List<Size> {
+// Cuts off each part in turn, until the plan ends, it's stuck or there can be no more parts.
+fn Splitter.cut_along(self, seams: [Seam]) -> List<Size> {
   claim if @allows(seams) { @can_cut_at(result) }
 
   var cuts: List<Size> = [0], start = Seam { at: 0, rank: 0 }
@@ -103,9 +104,9 @@ fn Plan.fill(self, seams: [Seam]) -> List<Size> {
   cuts
 }
 
-// Fills a part with whole items, such as panoramas. It only cuts into the next item if that
+// Gives a part whole items, such as panoramas. It only cuts into the next item if that
 // wouldn't fit a part of its own, and then takes its rows, frames or commands in the same way.
-fn Plan.end_of_part(self, start: Seam, seams: [Seam], edit guess: Int) -> Seam? {
+fn Splitter.end_of_part(self, start: Seam, seams: [Seam], edit guess: Int) -> Seam? {
   claim if @allows(seams) and result is some(end) { @is_part(start.at, end.at) }
 
   var end = start, limit = @lines.size + 1
@@ -144,7 +145,7 @@ fn item_ends(seams: [Seam], start: Seam, limit: Int) -> List<Seam> {
 
 // Returns how many of the ends a part from `start` can get through. The last of those fits, and the
 // next doesn't. It takes growing strides from the guess, and then halves what's left.
-fn Plan.count_fitting(self, start: Size, ends: [Seam], guess: Int) -> Size {
+fn Splitter.count_fitting(self, start: Size, ends: [Seam], guess: Int) -> Size {
   claim result <= ends.size
   claim if result > 0 {
     ends[result - 1].at <= @lines.size and @fits(start, ends[result - 1].at)
@@ -167,8 +168,8 @@ fn Plan.count_fitting(self, start: Size, ends: [Seam], guess: Int) -> Size {
   low
 }
 
-// More commands can pack into fewer bytes, so filling may have made a cut that isn't needed.
-fn Plan.join_neighbors(self, take cuts: List<Size>) -> List<Size> {
+// More commands can pack into fewer bytes, so `cut_along` may have made a cut that isn't needed.
+fn Splitter.join_neighbors(self, take cuts: List<Size>) -> List<Size> {
   proved require @can_cut_at(cuts)
 
   claim @can_cut_at(result) and result[result.size - 1] == old cuts[cuts.size - 1]
@@ -186,7 +187,7 @@ fn Plan.join_neighbors(self, take cuts: List<Size>) -> List<Size> {
 }
 
 // Returns the first cut, from the one at `first` on, whose two parts would fit as one.
-fn Plan.first_needless(self, cuts: [Size], first: Int) -> Int? {
+fn Splitter.first_needless(self, cuts: [Size], first: Int) -> Int? {
   require first >= 1
 
   claim if result is some(i) {

@@ -2,7 +2,7 @@ import ./listing
 
 test "neighbors that fit as one are joined, again and again" {
   text = List.filled_by(9, n => "C{n.zero_pad(3)}\n").join("")
-  plan = Plan {
+  splitter = Splitter {
     lines: listing.command_lines(text),
     allowed: [],
     stack_depth: 4,
@@ -10,9 +10,9 @@ test "neighbors that fit as one are joined, again and again" {
     whole_size: 71,
   }
 
-  expect plan.join_neighbors([0, 1, 2, 3, 4, 5, 6, 7, 8, 9]) == [0, 4, 8, 9]
-  expect plan.join_neighbors([0, 3, 6, 7, 9]) == [0, 3, 7, 9]
-  expect plan.count_fitting(0, List.filled_by(9, n => Seam { at: n + 1, rank: 0 }), each(0..12))
+  expect splitter.join_neighbors([0, 1, 2, 3, 4, 5, 6, 7, 8, 9]) == [0, 4, 8, 9]
+  expect splitter.join_neighbors([0, 3, 6, 7, 9]) == [0, 3, 7, 9]
+  expect splitter.count_fitting(0, List.filled_by(9, n => Seam { at: n + 1, rank: 0 }), each(0..12))
     == 4
 }
 

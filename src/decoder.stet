@@ -35,8 +35,8 @@ pub fn Reader.next_loop(edit self) -> Loop? {
   if tag >= first_command_tag { return none }
 
   count = ahead.varint()
-  patches = if tag == patched_loop_tag { ahead.part() } else { Reader {} }
-  body = ahead.part()
+  patches = if tag == patched_loop_tag { ahead.sized() } else { Reader {} }
+  body = ahead.sized()
   if count < 2 or body.is_done() { fail Damage.bad_program }
   self = ahead
   Loop { last_turn: count - 1, patches, body }
@@ -80,12 +80,12 @@ pub fn Reader.argument(edit self, head: Head, level: Depth) -> Argument {
 }
 
 // Reads a size, and then that many bytes.
-fn Reader.part(edit self) -> Reader {
+fn Reader.sized(edit self) -> Reader {
   size = @varint()
   if size > u64(@rest.size) { fail Damage.bad_program }
-  part = Reader { rest: @rest[..Int(size)] }
+  field = Reader { rest: @rest[..Int(size)] }
   @rest = @rest[Int(size)..]
-  part
+  field
 }
 
 fn Reader.varint(edit self) -> u64 {

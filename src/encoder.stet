@@ -29,8 +29,8 @@ pub fn put_loop_if_smaller(
   var item = List<u8>()
   item.push(if patches.is_empty() { loop_tag } else { patched_loop_tag })
   leb128.put(edit item, u64(count))
-  if not patches.is_empty() { put_part(edit item, patches) }
-  put_part(edit item, body)
+  if not patches.is_empty() { put_sized(edit item, patches) }
+  put_sized(edit item, body)
   if item.size >= replaced.size { return false }
 
   out.extend(item)
@@ -38,15 +38,16 @@ pub fn put_loop_if_smaller(
 }
 
 pub fn loop_size(count: Size, body_size: Size, patches_size: Size = 0) -> Int {
-  patch_part = if patches_size == 0 { 0 } else { varint_size(patches_size) + patches_size }
-  1 + varint_size(count) + patch_part + varint_size(body_size) + body_size
+  patch_field = if patches_size == 0 { 0 } else { varint_size(patches_size) + patches_size }
+  1 + varint_size(count) + patch_field + varint_size(body_size) + body_size
 }
 
 fn varint_size(n: Size) -> Int { max(u64(n).bit_width(), 1).ceil_div(7) }
 
-fn put_part(edit out: List<u8>, part: [u8]) {
-  leb128.put(edit out, u64(part.size))
-  out.extend(part)
+// Writes a size, and then that many bytes.
+fn put_sized(edit out: List<u8>, field: [u8]) {
+  leb128.put(edit out, u64(field.size))
+  out.extend(field)
 }
 
 // The patches of a loop. A position counts the commands that the loop's body has given, and they

@@ -14,7 +14,7 @@ test "a piece's size is what writing it takes" {
   expect write(plain, [whole], 0).bytes.size == whole.size()
 }
 
-test "each part of the commands gets the better of two ways" {
+test "each stretch of the commands gets the better of two ways" {
   best = best_of(twelve(), [piece(0, 6, 2), piece(6, 12, 5)], [piece(0, 6, 5), piece(6, 12, 2)])
   expect best == [piece(0, 6, 2), piece(6, 12, 2)]
 }

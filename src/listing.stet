@@ -41,10 +41,10 @@ spec fn content_of(line: [u8]) -> [u8] {
 pub fn command_lines(text: [u8]) -> List<[u8]> {
   claim result == commands_in(text)
 
-  parts = text.split_where(byte => byte is '\n' | '\r')
+  all_lines = text.split_where(byte => byte is '\n' | '\r')
   var lines = List<[u8]>()
-  for at, untrimmed in parts {
-    invariant lines == commands_among(parts[..at])
+  for at, untrimmed in all_lines {
+    invariant lines == commands_among(all_lines[..at])
 
     line = trimmed(untrimmed)
     if is_command(line) { lines.push(line) }

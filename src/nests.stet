@@ -60,7 +60,8 @@ pub fn find(
   layout.cheapest(plain, sweep.pieces)
 }
 
-fn fold(commands: Sequence, levels: Depth) -> Program {
+// Returns a body as a program whose loops have no patches.
+fn exact_program(commands: Sequence, levels: Depth) -> Program {
   claim result.depth <= levels
 
   plain = Plain.new(commands)
@@ -200,7 +201,8 @@ fn is_shifted_far(repeat: Repeat, earlier: Repeat) -> Bool {
 
 // The last turn may belong to the next panorama, so the loop is also offered without it.
 fn Sweep.price(edit self, longest: Repeat) {
-  body = fold(pattern.fit(@commands, longest.start, longest.period, 2).body(0), @levels - 1)
+  commands = pattern.fit(@commands, longest.start, longest.period, 2).body(0)
+  body = exact_program(commands, @levels - 1)
   @work_in_bodies += body.work
   for turns in max(longest.turns - 1, 2)..=longest.turns {
     repeat = Repeat { ..longest, turns }

@@ -96,7 +96,7 @@ pub fn after_filler(file: [u8]) -> [u8] {
   file[file.find_where(byte => byte != filler) else file.size..]
 }
 
-// The part of a file that describes its forms.
+// The bytes of a file that describe its forms.
 fn dictionary(forms: [Form]) -> List<u8> {
   var spellings = List<u8>()
   for form in forms {

@@ -3,7 +3,7 @@ import crc
 import parallel
 import ./audit
 import ./codec
-import ./cuts { Plan }
+import ./cuts { Splitter }
 import ./listing
 import ./packet { Depth, Label, max_parts }
 import ./seams
@@ -50,10 +50,10 @@ pub fn pack(text: [u8], stack_depth: Depth, window: Size, words: [List<u8>]) -> 
   }
 
   // So what's claimed of the cuts is about these commands, this depth and this window.
-  claim before cuts.choose(plan, _) {
-    plan.lines == listing.commands_in(text)
-      and plan.stack_depth == stack_depth
-      and plan.window == window
+  claim before cuts.choose(splitter, _) {
+    splitter.lines == listing.commands_in(text)
+      and splitter.stack_depth == stack_depth
+      and splitter.window == window
   }
 
   whole = codec.checked_encoding(text, stack_depth)
@@ -63,13 +63,13 @@ pub fn pack(text: [u8], stack_depth: Depth, window: Size, words: [List<u8>]) -> 
   if lines.is_empty() { fail codec.TooLarge { size: whole.file.size, window } }
 
   allowed = allowed_ends(lines, words)
-  plan = Plan { lines, allowed, stack_depth, window, whole_size: whole.file.size }
+  splitter = Splitter { lines, allowed, stack_depth, window, whole_size: whole.file.size }
   rankings = seams.rankings(whole.file, whole.commands)
-  edges = cuts.choose(plan, rankings) catch cuts.Stuck(stuck) {
+  edges = cuts.choose(splitter, rankings) catch cuts.Stuck(stuck) {
     fail Stuck { line_number: listing.line_number(text, stuck.command) }
   }
 
-  labeled_parts(plan, edges)
+  labeled_parts(splitter, edges)
 }
 
 // Returns the places where a part may end, in order.
@@ -91,24 +91,24 @@ fn first_word(line: [u8]) -> [u8] {
   line[..line.find_where(byte => byte is ' ' | '\t') else line.size]
 }
 
-fn labeled_parts(plan: Plan, edges: [Size]) -> List<List<u8>> {
-  proved require plan.can_cut_at(edges)
+fn labeled_parts(splitter: Splitter, edges: [Size]) -> List<List<u8>> {
+  proved require splitter.can_cut_at(edges)
 
   claim result.size == edges.size - 1 and every i in 0..result.size {
-    result[i].size <= plan.window
-      and codec.is_sound(result[i], plan.stack_depth, plan.lines[edges[i]..edges[i + 1]])
+    result[i].size <= splitter.window
+      and codec.is_sound(result[i], splitter.stack_depth, splitter.lines[edges[i]..edges[i + 1]])
   }
 
   count = edges.size - 1
   files = parallel.filled_by(
     count,
-    i => codec.encode(plan.lines[edges[i]..edges[i + 1]], plan.stack_depth).file,
+    i => codec.encode(splitter.lines[edges[i]..edges[i + 1]], splitter.stack_depth).file,
   )
   split_id = id_of(files)
   var parts = List<List<u8>>()
   for i, file in files {
     part = packet.with_label(file, Label { number: i + 1, count, split_id })
-    codec.check(part, plan.stack_depth, plan.lines[edges[i]..edges[i + 1]])
+    codec.check(part, splitter.stack_depth, splitter.lines[edges[i]..edges[i + 1]])
     parts.push(part)
   }
 
