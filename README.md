@@ -1,7 +1,15 @@
 # roverloop
 
-Packs a flat list of rover commands into nested loops with stepping arguments, for a short uplink
-window, and expands it again. Exceptions become patches that change, add or skip single commands.
+A rover's planners write out every turn, exposure and pause of a panorama, which makes thousands of
+nearly identical commands. That list is a *plan*, and it has to reach the rover in a short uplink
+*window* of so many bytes.
+
+roverloop packs a plan into nested loops whose arguments step with each turn. An exception becomes a
+*patch* that changes, adds or skips a single command. It prints an *outline* of the packed file for the
+planner to sign off, and a small expander on the rover turns the file back into exactly the same
+commands.
+
+Build it with this command:
 
     stet build -o roverloop
 
@@ -30,15 +38,19 @@ Packing it writes the bytes for the uplink, and prints their outline:
         PAUSE 2.5
     except at i = 3, command 54: use EXPOSE 450
 
+Expanding the file gives the plan back, so this comparison prints nothing:
+
     $ ./roverloop expand panorama.bin | cmp - panorama.txt
+
+## Commands
 
 | Command | What it does |
 |-|-|
-| `pack FILE -o OUT [--depth N] [--window BYTES]` | Packs the commands, and prints the outline. If they don't fit the window, it writes nothing |
-| `pack FILE -o OUT --window BYTES --split [--cut-before WORD]...` | Packs them into parts that each fit the window, and prints each one's outline |
-| `pack ... --block BYTES` | Fills the file, or each part, out to whole radio blocks |
-| `expand FILE... [-o OUT] [--depth N] [--part K]` | Prints the commands, using the onboard expander |
-| `outline FILE` | Prints the outline of a packed file or a part |
+| `pack FILE -o OUT [--depth N] [--window BYTES]` | It packs the commands, and prints the outline. If they don't fit the window, it writes nothing. |
+| `pack FILE -o OUT --window BYTES --split [--cut-before WORD]...` | It packs them into parts that each fit the window, and prints each one's outline. |
+| `pack ... --block BYTES` | It fills the file, or each part, out to whole radio blocks. |
+| `expand FILE... [-o OUT] [--depth N] [--part K]` | It prints the commands, using the onboard expander. |
+| `outline FILE` | It prints the outline of a packed file or a part. |
 
 `--depth` is how many loops the expander's stack holds, from 0 to 8, and is 4 by default. FILE may
 be `-` for standard input. The exit code is 1 if a packed file is damaged, too deep or too large for
@@ -67,13 +79,34 @@ shown as a space.
 
 ## Splitting over several passes
 
-    $ ./roverloop pack day.txt -o day.bin --window 92 --split --cut-before DRIVE | grep '^#'
-    # part 1 of 3: 25 commands in 91 bytes, with loops 2 deep
-    # part 2 of 3: 37 commands in 92 bytes, with loops 2 deep
-    # part 3 of 3: 19 commands in 85 bytes, with loops 1 deep
+A plan that's too large for one window can go up in *parts*, one for each pass. Write a day's plan of
+three small panoramas, each after a drive:
 
-    $ ./roverloop expand day.bin.*                       # the whole plan
-    $ ./roverloop expand day.bin.1 day.bin.2 --part 2    # what the rover runs after the second pass
+    for site in 1 2 3; do
+      echo "DRIVE $((7 * site * site))"
+      for row in $(seq 0 "$site"); do
+        for column in $(seq 0 $((site + 3))); do
+          echo "POINT az=$((40 * site + 5 * column)) el=$((5 * row))"
+          echo "EXPOSE $((100 * site))"
+        done
+      done
+    done > day.txt
+
+Split it for a window of 80 bytes, with cuts only before a drive:
+
+    $ ./roverloop pack day.txt -o day.bin --window 80 --split --cut-before DRIVE | grep '^#'
+    # part 1 of 3: 21 commands in 72 bytes, with loops 2 deep
+    # part 2 of 3: 37 commands in 73 bytes, with loops 2 deep
+    # part 3 of 3: 57 commands in 73 bytes, with loops 2 deep
+
+All the parts together give the whole plan, and `--part 2` gives what the rover runs after the second
+pass:
+
+    $ ./roverloop expand day.bin.* | cmp - day.txt
+    $ ./roverloop expand day.bin.1 day.bin.2 --part 2 | sed -n 1,3p
+    DRIVE 28
+    POINT az=80 el=0
+    EXPOSE 200
 
 The parts are OUT.1, OUT.2 and so on, up to 255 of them. Each is what its commands alone would pack
 into, plus a label of 6 bytes. A plan that fits whole goes into OUT.1 with no label, and any unsplit
@@ -88,6 +121,8 @@ file that's damaged or too deep, then files that don't belong to one split, then
 twice, and then one that's missing. `--part K` needs only parts 1 to K.
 
 ## Filling out to radio blocks
+
+If a ground station sends only whole blocks, `--block` adds *filler* to the file:
 
     $ ./roverloop pack panorama.txt -o panorama.bin --block 32 | grep '^#'
     # 2,172 commands in 96 bytes, with loops 2 deep
@@ -162,45 +197,15 @@ panoramas, where those cuts are allowed. These cases can take more:
   two seconds. With exceptions, the million took one to two minutes to split.
 - A hundred panoramas of up to 8 rows of 40 frames pack in up to about five seconds, or half a minute
   with 64 commands in each frame. They took 2 to 16 seconds to split, and up to 45 seconds of processor
-  time. Splitting can take over a minute if their rows go back and forth, or are repeated for each
-  filter.
+  time. If their rows go back and forth, splitting can take half a minute or more.
 - Noise is slower. Of the plans that we tried, 5,000 noisy commands took up to about 10 seconds to
   pack, and a million took up to two minutes and 1.5 GB.
 - Noise that's nearly regular is slow to pack even in small pieces, so 20,000 such commands can take
   several minutes to split. So can a large panorama that's aimed by rounded unit vectors.
 
-## How it works
-
-This section is for whoever changes the code. [FORMAT.md](FORMAT.md) describes the packed bytes, and
-[NOTES.md](NOTES.md) has the rules that must always hold.
-
-**Reading.** src/listing.stet splits each line into its numbers and its form, which is everything else.
-Whole degrees and tenths can share a form, or be stored as different commands. If a plan mixes them,
-src/codec.stet packs both readings, and keeps the smaller file.
-
-**Finding loops.** There are two passes, and src/budget.stet limits the work of each.
-1. The first pass, in src/fold.stet, allows exceptions. src/seeds.stet guesses a period,
-   src/pattern.stet fits steps to a few turns by majority, and src/walk.stet and src/run.stet follow
-   those steps through the plan. Each run's body is folded in the same way, to price it. Then
-   src/choose.stet picks the cheapest mix of runs and plain commands by dynamic programming.
-2. The second pass, in src/nests.stet, allows none. It goes from the first command to the last, and
-   asks src/repeats.stet for a nest just after each one that it has found. It skips the rest of any loop
-   where the first pass is far ahead.
-
-src/layout.stet writes the best mix of the two passes, by their real bytes.
-
-**Finding cuts.** src/seams.stet ranks the places between commands by how much a cut there would break,
-and src/cuts.stet gives each part as many whole items as trial packs say will fit. It cuts into a loop
-only if that wouldn't fit a part of its own. A plan doesn't say where its panoramas begin, so it tries
-up to seven rankings, on all cores, and keeps the fewest parts. Last, it joins any neighbors that fit
-as one.
-
-**On board.** The rover needs only `packet.open`, src/decoder.stet and src/expander.stet. Their whole
-state is eight stack frames and one command.
-
 ## What's proved, checked and tested
 
-Proved:
+These are proved:
 - The commands that are read from a text are exactly its lines, less what **Input** above says is
   dropped. From a text with no `#` and no byte order mark, nothing but blanks is lost. Two texts
   that are joined by a line end give the commands of the first, and then those of the second.
@@ -232,23 +237,22 @@ Proved:
   added. Any outline that it prints is made from the bytes that it saves.
 
 The proofs leave two things to the tests:
-- Making good use of the window. No proof says that a plan that could fit, whole or in parts, is
+- No proof says that the window is used well: that a plan that could fit, whole or in parts, is
   accepted, or that it gets the fewest parts.
-- Parsing the command line, saving and printing. No proof says that every part reaches the disk, or
-  that every outline and every command is printed.
+- No proof says that the command line is parsed rightly, that every part reaches the disk, or that
+  every outline and every command is printed.
 
-Checked on every `pack`, with a proof that the check can't be skipped. If either fails, the program
-panics and writes nothing:
+Two rules are checked on every `pack`, with a proof that the checks can't be skipped. If either fails,
+the program panics and writes nothing:
 - The finished file is expanded at the stated depth, and has to give exactly the input's commands,
   in order. So does each part, for its share of them, and the shares are proved to leave nothing
   out. The comparison is proved, and the expansion is by the code that `expand` runs.
 - Each loop in the finished file, with its patches, has to be smaller than the commands that it gives
   would be without it. An inner loop is measured once, as part of the body around it. The measuring
-  (src/audit.stet) uses nothing of the search or the encoder, and is only tested.
+  is in src/audit.stet, uses nothing of the search or the encoder, and is only tested.
 
-Only tested:
-- That those checks pass, so that any text with no zero byte can be packed, and that a sound file is
-  accepted.
+These are only tested:
+- Those checks pass, so any text with no zero byte can be packed, and a sound file is accepted.
 - The expander follows FORMAT.md, and loops are measured rightly, by comparison with a separate plain
   reading of random programs. That reading also confirms, for random nests and noise, that the
   commands come back, that each loop saves bytes and that the depth is kept.
@@ -256,20 +260,53 @@ Only tested:
   as a planner would, for random programs and panoramas, and has to get the expander's commands and
   the heading's counts. Every byte has to match, except that a tab counts as a space. Each character
   of Unicode is tried, and has to be in hex if it's invisible, and otherwise as it is.
-- Dynamic programming finds the cheapest plan at the prices that it's given, by comparison with
-  trying every plan.
-- How small the result is (src/sizes.tests). A fixed set of panoramas packs as small as when folded
-  by hand, and one exception costs no more than its patch. Those with several exceptions, and nine
-  other ordinary plans, may not grow beyond today's sizes. Noise around a panorama doesn't stop it
-  from being folded, and one oddly spelled number in it costs no more than a patch. Random plans of
-  several panoramas, and eight plans of a hundred (test/large.sh), take no more than one nest for each.
-  They include mixed decimal places, frames of 64 commands, rows that go back and forth, and rows
-  whose own commands could pass for a frame's.
+- Dynamic programming finds the cheapest mix of loops at the prices that it's given, by comparison
+  with trying every mix.
+- A fixed set of panoramas packs as small as when folded by hand, and one exception costs no more than
+  its patch. Those with several exceptions, and nine other ordinary plans, may not grow beyond today's
+  sizes. Noise around a panorama doesn't stop it from being folded, and one oddly spelled number in it
+  costs no more than a patch. These tests are in src/sizes.tests.
+- Random plans of several panoramas, and eight plans of a hundred, take no more than one nest for each.
+  They include mixed decimal places, frames of 64 commands, rows that go back and forth, and rows whose
+  own commands could pass for a frame's. These tests are in src/nest_sizes.tests and test/large.sh.
 - A part is what its commands alone would pack into, with a label. A stuck split names the right
   line, a refusal changes no file, and `expand` gives the first of its reasons.
 - Filler changes only the size in an outline's heading. A file whose filler was changed, lost or added
   on the way is refused.
-- Drawn panoramas, and two plans of a hundred (test/split.sh), take no more parts than filling each
-  with whole panoramas.
+- Drawn panoramas, and two plans of a hundred, take no more parts than filling each with whole
+  panoramas. These tests are in src/split.tests and test/split.sh.
 - On drawn plans with changed or lost commands, or with rounded or wrapped angles, the second pass
-  looks at no more commands than the first (src/fold.tests). Times are only measured by hand.
+  looks at no more commands than the first. Times are only measured by hand.
+- The examples on this page print what they show.
+
+To run the proofs, the tests and the scripts in test/, use `stet prove --thorough` and then
+`stet test --thorough --scripts`.
+
+## How it works
+
+This section is for whoever changes the code. [FORMAT.md](FORMAT.md) describes the packed bytes, and
+[NOTES.md](NOTES.md) has the rules that must always hold.
+
+**Reading.** src/listing.stet splits each line into its numbers and its form, which is everything else.
+Whole degrees and tenths can share a form, or be stored as different commands. If a plan mixes them,
+src/codec.stet packs both readings, and keeps the smaller file.
+
+**Finding loops.** There are two passes, and src/budget.stet limits the work of each.
+1. The first pass, in src/fold.stet, allows exceptions. src/seeds.stet guesses a period,
+   src/pattern.stet fits steps to a few turns by majority, and src/walk.stet and src/run.stet follow
+   those steps through the plan. Each run's body is folded in the same way, to price it. Then
+   src/choose.stet picks the cheapest mix of runs and plain commands by dynamic programming.
+2. The second pass, in src/nests.stet, allows none. It goes from the first command to the last, and
+   asks src/repeats.stet for a nest just after each one that it has found. It skips the rest of any loop
+   where the first pass is far ahead.
+
+src/layout.stet writes the best mix of the two passes, by their real bytes.
+
+**Finding cuts.** src/seams.stet ranks the places between commands by how much a cut there would break,
+and src/cuts.stet gives each part as many whole items as trial packs say will fit. It cuts into a loop
+only if that wouldn't fit a part of its own. A plan doesn't say where its panoramas begin, so it tries
+up to seven rankings, on all cores, and keeps the fewest parts. Last, it joins any neighbors that fit
+as one.
+
+**On board.** The rover needs only `packet.open`, src/decoder.stet and src/expander.stet. Their whole
+state is eight stack frames and one command.
